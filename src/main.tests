@@ -88,3 +88,18 @@ test "a shutdown doesn't wait for an idle robot" {
     expect receive("1") == "bye shutting-down\n"
   })
 }
+
+test "a plan is accepted, or refused with the reason" {
+  with_server(() => {
+    join("1")
+    expect send("1", "plan 0,0@0 0,1@1000\n") == "ok\n"
+    expect send("1", "plan 65535,65535@9999999999999\n") == "ok\n"
+    expect send("1", "plan\n") == "error no-steps\n"
+    expect send("1", "plan 0,0@5 0,1@5\n") == "error time-not-rising\n"
+    expect send("1", "plan 0,0@0 1,1@1000\n") == "error cells-not-adjacent\n"
+    expect send("1", "plan{" 0,0@0".repeat(1001)}\n") == "error too-many-steps\n"
+    for step in ["0,0", "0@0", "0,0,0@0", "-1,0@0", "0,65536@0", "0,0@10000000000000", "0,0@"] {
+      expect send("1", "plan {step}\n") == "error bad-step\n"
+    }
+  })
+}

@@ -2,6 +2,7 @@
 import net
 import shared_state
 import server/listener
+import ./route { Time }
 import ./state { Shared }
 import ./wire { Refusal, RobotId }
 
@@ -14,6 +15,10 @@ pub fn options(timeout: Duration) -> listener.Options {
     files_per_connection: 0,
     memory_per_connection: 4 * wire.max_line_size,
   }
+}
+
+fn now() -> Time {
+  Time.of(Clock.now().ms()) else panic("the clock isn't between 1970 and 2286")
 }
 
 // However the connection ends, even in a panic, this is dropped, and that runs the cleanup.
@@ -33,11 +38,11 @@ pub fn handle_connection(edit connection: listener.Connection) {
   connection.mark_idle()
   greeting = connection.read_line(wire.max_line_size)
   robot = connect(greeting) catch refusal { return connection.send(wire.refusal_line(refusal)) }
-  connection.send("welcome {robot.id}\n")
+  connection.send("welcome {now()}\n")
   loop {
     connection.mark_idle()
     line = connection.read_line(wire.max_line_size)
-    reply = run_command(line) catch refusal {
+    reply = run_command(robot.id, line) catch refusal {
       // The client may be speaking some other protocol.
       if refusal is :bad_command { return connection.send(wire.refusal_line(refusal)) }
       wire.refusal_line(refusal)
@@ -47,9 +52,13 @@ pub fn handle_connection(edit connection: listener.Connection) {
   }
 }
 
-fn run_command(line: [u8]) -> Text fails Refusal {
+fn run_command(id: RobotId, line: [u8]) -> Text fails Refusal {
   match wire.parse_command(line) {
     :hello(_) => fail Refusal.already_greeted
+    :plan(plan) => {
+      shared_state.change(Shared, (state, _) => state.publish(id, plan, now()))
+      "ok\n"
+    }
     :ping => "pong\n"
   }
 }

@@ -1,28 +1,58 @@
 // The protocol's text: the lines that robots send, and the lines that they're sent.
+import ./route { Cell, Plan, Step, Time }
 
 pub const max_line_size = 32 << 10
 
 pub type RobotId = u32
-pub type Command = hello(RobotId) | ping
+pub type Command = hello(RobotId) | plan(Plan) | ping
 
 // Why a command had no effect.
-pub table Refusal | reason: Str {
-  bad_command     | "bad-command"
-  hello_first     | "hello-first"
-  already_greeted | "already-greeted"
-  id_in_use       | "id-in-use"
-  too_many_robots | "too-many-robots"
+pub table Refusal    | reason: Str {
+  bad_command        | "bad-command"
+  hello_first        | "hello-first"
+  already_greeted    | "already-greeted"
+  id_in_use          | "id-in-use"
+  too_many_robots    | "too-many-robots"
+  bad_step           | "bad-step"
+  no_steps           | "no-steps"
+  too_many_steps     | "too-many-steps"
+  time_not_rising    | "time-not-rising"
+  cells_not_adjacent | "cells-not-adjacent"
 }
 
 pub fn parse_command(line: [u8]) -> Command fails Refusal {
   text = line.utf8() else fail Refusal.bad_command
-  match text.words().list() {
+  words = text.words().list()
+  match words {
     ["hello", id] => :hello(parse_id(id) else fail Refusal.bad_command)
+    ["plan", ..] => :plan(parse_plan(words[1..]))
     ["ping"] => :ping
     else => fail Refusal.bad_command
   }
 }
 
 fn parse_id(text: Str) -> RobotId? { u32.of(try text.parse_digits(10)) }
+
+fn parse_plan(words: [Str]) -> Plan fails Refusal {
+  steps = words.map(word => parse_step(word) else fail Refusal.bad_step)
+  Plan(steps) catch error {
+    match error {
+      :no_steps => fail Refusal.no_steps
+      :too_many_steps => fail Refusal.too_many_steps
+      :time_not_rising => fail Refusal.time_not_rising
+      :cells_not_adjacent => fail Refusal.cells_not_adjacent
+    }
+  }
+}
+
+// Reads X,Y@TIME.
+fn parse_step(word: Str) -> Step? {
+  (place, at) = word.cut('@')
+  (x, y) = place.cut(',')
+  cell = Cell { x: try parse_coordinate(x), y: try parse_coordinate(try y) }
+  Step { cell, at: try Time.of(try (try at).parse_digits(10)) }
+}
+
+fn parse_coordinate(text: Str) -> u16? { u16.of(try text.parse_digits(10)) }
 
 pub fn refusal_line(refusal: Refusal) -> Text { "error {refusal.reason}\n" }

@@ -1,0 +1,63 @@
+// Where a robot will be, and when.
+
+const max_steps = 1000
+
+// Milliseconds since 1970, up to the year 2286.
+pub type Time = Int where 0 <= it < 10_000_000_000_000
+
+pub data Cell { x: u16, y: u16 }
+
+// The robot enters `cell` at this time.
+pub data Step { cell: Cell, at: Time }
+
+// The robot holds `cell` up to, but not at, `until`. If that's none, it isn't known to leave.
+pub data Stay { cell: Cell, from: Time, until: Time? }
+
+pub type PlanError = no_steps | too_many_steps | time_not_rising | cells_not_adjacent
+
+pub type Plan { pub readonly steps: List<Step> }
+  claim @steps.size > 0
+  claim every i in 1..@steps.size { @steps[i - 1].at < @steps[i].at }
+
+// A plan that jumped, or cut a corner, would cross cells where no conflict is looked for.
+fn can_reach(from: Cell, to: Cell) -> Bool {
+  (Int(from.x) - Int(to.x)).abs() + (Int(from.y) - Int(to.y)).abs() <= 1
+}
+
+// A step that repeats a cell is a wait, and is left out, so each of the plan's steps is a move.
+pub fn Plan.new(steps: [Step]) -> Plan fails PlanError {
+  first = steps.first() else fail PlanError.no_steps
+  if steps.size > max_steps { fail PlanError.too_many_steps }
+
+  var moves: List<Step> = [first]
+  for i in 1..steps.size {
+    invariant moves.size > 0 and moves[moves.size - 1].at <= steps[i - 1].at
+    invariant every k in 1..moves.size { moves[k - 1].at < moves[k].at }
+
+    if steps[i].at <= steps[i - 1].at { fail PlanError.time_not_rising }
+    if not can_reach(steps[i - 1].cell, steps[i].cell) { fail PlanError.cells_not_adjacent }
+    if steps[i].cell != steps[i - 1].cell { moves.push(steps[i]) }
+  }
+
+  Plan { steps: moves }
+}
+
+pub type Route { pub readonly stays: List<Stay> }
+
+// A robot never vanishes: it waits in its plan's first cell from `now`, and parks in the last.
+pub fn Route.planned(plan: Plan, now: Time) -> Route {
+  claim result.stays.size == plan.steps.size
+  claim every i, stay in result.stays {
+    stay.cell == plan.steps[i].cell
+      and stay.from == (if i == 0 { min(now, plan.steps[0].at) } else { plan.steps[i].at })
+      and stay.until == plan.steps.get(i + 1)?.at
+  }
+
+  stays = List.filled_by(plan.steps.size, i => {
+    step = plan.steps[i]
+    from = if i == 0 { min(now, step.at) } else { step.at }
+    Stay { cell: step.cell, from, until: plan.steps.get(i + 1)?.at }
+  })
+
+  Route { stays }
+}
