@@ -42,7 +42,17 @@ pub fn Plan.new(steps: [Step]) -> Plan fails PlanError {
   Plan { steps: moves }
 }
 
-pub type Route { pub readonly stays: List<Stay> }
+// `visits` has the positions in `stays` of each cell, so comparing two routes takes one pass.
+pub type Route { pub readonly stays: List<Stay>, visits: Map<Cell, List<Int>> }
+
+fn index_visits(stays: [Stay]) -> Map<Cell, List<Int>> {
+  var visits = Map<Cell, List<Int>>()
+  for i, stay in stays { visits.get_or_insert(stay.cell, []).push(i) }
+
+  visits
+}
+
+pub fn Route.visits_to(self, cell: Cell) -> [Int] { @visits.get(cell) else [] }
 
 // A robot never vanishes: it waits in its plan's first cell from `now`, and parks in the last.
 pub fn Route.planned(plan: Plan, now: Time) -> Route {
@@ -59,5 +69,5 @@ pub fn Route.planned(plan: Plan, now: Time) -> Route {
     Stay { cell: step.cell, from, until: plan.steps.get(i + 1)?.at }
   })
 
-  Route { stays }
+  Route { visits: index_visits(stays), stays }
 }

@@ -1,8 +1,4 @@
-fn step(x: u16, y: u16, at: Time) -> Step { Step { cell: Cell { x, y }, at } }
-
-fn stay(x: u16, y: u16, from: Time, until: Time?) -> Stay {
-  Stay { cell: Cell { x, y }, from, until }
-}
+import ./helpers { stay, step }
 
 test "a robot waits in its first cell, and parks in its last" {
   plan = Plan([step(0, 0, 500), step(1, 0, 600), step(1, 1, 700)])
