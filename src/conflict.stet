@@ -13,16 +13,69 @@ pub table Kind | severity: Int | label: Str {
 
 pub data Conflict { kind: Kind, stretch: List<Stay> }
 
+// The stays are in one cell, and each begins no later than `gap` after the other ends.
+pub spec fn near(a: Stay, b: Stay, gap: Int) -> Bool {
+  a.cell == b.cell
+    and (if a.until is some(end) { b.from - end <= gap })
+    and (if b.until is some(end) { a.from - end <= gap })
+}
+
+pub spec fn is_near_route(stay: Stay, route: Route, gap: Int) -> Bool {
+  any other in route.stays { near(stay, other, gap) }
+}
+
+pub spec fn come_close(a: Route, b: Route, gap: Int) -> Bool {
+  any stay in b.stays { is_near_route(stay, a, gap) }
+}
+
+// `stay` is one of theirs, and at most a step from one that's near my route.
+spec fn is_relevant(stay: Stay, mine: Route, theirs: Route, gap: Int) -> Bool {
+  any i in 0..theirs.stays.size {
+    theirs.stays[i] == stay and any k in 0..theirs.stays.size {
+      i - 1 <= k <= i + 1 and is_near_route(theirs.stays[k], mine, gap)
+    }
+  }
+}
+
 // Returns none if the routes never come close. The stretch is a part of `theirs`: its stays that
 // are close to mine, with one more on each side to show where it comes from and where it goes.
 pub fn find(mine: Route, theirs: Route, gap: Gap) -> Conflict? {
+  claim (result is not none) == come_close(mine, theirs, gap)
+  claim if result is some(found) {
+    every stay in theirs.stays {
+      if is_near_route(stay, mine, gap) { found.stretch.has(stay) }
+    }
+  }
+
+  claim if result is some(found) {
+    every stay in found.stretch { is_relevant(stay, mine, theirs, gap) }
+  }
+
+  // No meeting is more severe than the conflict says.
+  claim every i in 0..theirs.stays.size {
+    every j in 0..mine.stays.size {
+      severity(meeting(theirs.stays, i, mine.stays, j, gap)) <= severity(result?.kind)
+    }
+  }
+
   kinds = List.filled_by(theirs.stays.size, i => worst_meeting(mine, theirs, i, gap))
   var worst: Kind? = none
-  for kind in kinds { worst = more_severe(worst, kind) }
+  for i, kind in kinds {
+    invariant every k in 0..i { severity(kinds[k]) <= severity(worst) }
+    invariant worst is none or any k in 0..i { kinds[k] == worst }
+
+    worst = more_severe(worst, kind)
+  }
 
   kind = try worst
   var stretch = List<Stay>()
   for i, stay in theirs.stays {
+    invariant every k in 0..i {
+      if kinds[k] is not none { stretch.has(theirs.stays[k]) }
+    }
+
+    invariant every kept in stretch { is_relevant(kept, mine, theirs, gap) }
+
     if is_in_stretch(kinds, i) { stretch.push(stay) }
   }
 
@@ -43,8 +96,21 @@ fn severity(kind: Kind?) -> Int { kind?.severity else 0 }
 
 // The most severe way in which their stay `i` meets any of mine.
 fn worst_meeting(mine: Route, theirs: Route, i: Int, gap: Gap) -> Kind? {
+  require 0 <= i < theirs.stays.size
+  claim (result is not none) == is_near_route(theirs.stays[i], mine, gap)
+  claim every j in 0..mine.stays.size {
+    severity(meeting(theirs.stays, i, mine.stays, j, gap)) <= severity(result)
+  }
+
+  visits = mine.visits_to(theirs.stays[i].cell)
   var worst: Kind? = none
-  for j in mine.visits_to(theirs.stays[i].cell) {
+  for done, j in visits {
+    invariant every k in visits[..done] {
+      severity(meeting(theirs.stays, i, mine.stays, k, gap)) <= severity(worst)
+    }
+
+    invariant worst is none or is_near_route(theirs.stays[i], mine, gap)
+
     worst = more_severe(worst, meeting(theirs.stays, i, mine.stays, j, gap))
   }
 
@@ -61,6 +127,8 @@ fn meeting(a: [Stay], i: Int, b: [Stay], j: Int, gap: Gap) -> Kind? {
 
 // This is true of a swap even with a gap of 0, as one robot enters just as the other leaves.
 pub fn are_close(a: Stay, b: Stay, gap: Gap) -> Bool {
+  claim result == near(a, b, gap)
+
   a.cell == b.cell and not is_gone_before(a, b, gap) and not is_gone_before(b, a, gap)
 }
 

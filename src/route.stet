@@ -44,15 +44,39 @@ pub fn Plan.new(steps: [Step]) -> Plan fails PlanError {
 
 // `visits` has the positions in `stays` of each cell, so comparing two routes takes one pass.
 pub type Route { pub readonly stays: List<Stay>, visits: Map<Cell, List<Int>> }
+  claim is_index_of(@visits, @stays)
+
+spec fn is_index_of(visits: Map<Cell, List<Int>>, stays: [Stay]) -> Bool {
+  (every i, stay in stays {
+    visits.get(stay.cell) is some(positions) and positions.has(i)
+  })
+    and every _, positions in visits {
+      every i in positions { 0 <= i < stays.size }
+    }
+}
 
 fn index_visits(stays: [Stay]) -> Map<Cell, List<Int>> {
+  claim is_index_of(result, stays)
+
   var visits = Map<Cell, List<Int>>()
-  for i, stay in stays { visits.get_or_insert(stay.cell, []).push(i) }
+  for i, stay in stays {
+    invariant is_index_of(visits, stays[..i])
+
+    visits.get_or_insert(stay.cell, []).push(i)
+  }
 
   visits
 }
 
-pub fn Route.visits_to(self, cell: Cell) -> [Int] { @visits.get(cell) else [] }
+pub fn Route.visits_to(self, cell: Cell) -> [Int] {
+  claim every i, stay in @stays {
+    if stay.cell == cell { result.has(i) }
+  }
+
+  claim every i in result { 0 <= i < @stays.size }
+
+  @visits.get(cell) else []
+}
 
 // A robot never vanishes: it waits in its plan's first cell from `now`, and parks in the last.
 pub fn Route.planned(plan: Plan, now: Time) -> Route {

@@ -1,0 +1,46 @@
+// The rules in NOTES.md, for any two routes. Nothing here runs.
+import ./conflict { Gap }
+import ./route { Cell, Plan, Route, Stay, Time }
+
+spec fn is_in(stay: Stay, cell: Cell, moment: Int) -> Bool {
+  stay.cell == cell and stay.from <= moment and if stay.until is some(end) { moment < end }
+}
+
+// If another robot is in a cell within the gap of when I am, I'm sent that part of its route.
+pub proof fn no_near_miss_is_silent(
+  mine: Route,
+  my_stay: Stay,
+  my_moment: Int,
+  theirs: Route,
+  their_stay: Stay,
+  their_moment: Int,
+  cell: Cell,
+  gap: Gap,
+) {
+  require mine.stays.has(my_stay), is_in(my_stay, cell, my_moment)
+  require theirs.stays.has(their_stay), is_in(their_stay, cell, their_moment)
+  require -gap <= my_moment - their_moment <= gap
+
+  claim conflict.find(mine, theirs, gap) is some(found) and found.stretch.has(their_stay)
+}
+
+pub proof fn conflicts_are_mutual(a: Route, b: Route, gap: Gap) {
+  claim (conflict.find(a, b, gap) is none) == (conflict.find(b, a, gap) is none)
+}
+
+// The plans trade cells at the same instant, so they never hold either of them together.
+pub proof fn a_swap_is_a_conflict(
+  a: Plan,
+  i: Int,
+  b: Plan,
+  j: Int,
+  a_sent: Time,
+  b_sent: Time,
+  gap: Gap,
+) {
+  require 1 <= i < a.steps.size, 1 <= j < b.steps.size
+  require a.steps[i].cell == b.steps[j - 1].cell, b.steps[j].cell == a.steps[i - 1].cell
+  require a.steps[i].at == b.steps[j].at
+
+  claim conflict.find(Route.planned(a, a_sent), Route.planned(b, b_sent), gap)?.kind == :head_on
+}
