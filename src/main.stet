@@ -1,4 +1,4 @@
-// broker --listen HOST:PORT [--timeout 10s]
+// broker --listen HOST:PORT [--gap 2s] [--timeout 10s]
 //
 // Tells each warehouse robot about the robots whose plans come close to its own. README.md
 // describes the protocol.
@@ -10,17 +10,19 @@ import server/listener
 import ./state { Shared }
 import ./talk
 
+type Gap = Duration where 0s <= it <= 1h
 type Timeout = Duration where it > 0s
 
 data Options is cli.Cli {
   listen: net.Address,     // where robots connect
+  gap: Gap = 2s,           // robots conflict if one enters a cell this soon after another leaves
   timeout: Timeout = 10s,  // how long a robot may be silent before it counts as lost
 }
 
 // The exit code is 2 for a bad option, and 1 for any other failure.
 fn main() {
-  Options { listen: address, timeout } = cli.read<Options>("broker")
-  with Shared = state.new() {
+  Options { listen: address, gap, timeout } = cli.read<Options>("broker")
+  with Shared = state.new(gap.ms()) {
     has_listened = listener.serve(
       address.host,
       address.port,

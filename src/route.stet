@@ -95,3 +95,6 @@ pub fn Route.planned(plan: Plan, now: Time) -> Route {
 
   Route { visits: index_visits(stays), stays }
 }
+
+// The route of a robot that's in nobody's way.
+pub fn Route.off_floor() -> Route { Route { stays: [], visits: Map() } }

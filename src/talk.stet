@@ -25,12 +25,12 @@ fn now() -> Time {
 unique type Connected { id: RobotId } cleanup disconnect(id)
 
 fn disconnect(id: RobotId) {
-  shared_state.change(Shared, (state, _) => state.disconnect(id))
+  shared_state.change(Shared, (floor, tx) => floor.disconnect(edit tx, id))
 }
 
 fn connect(line: [u8]) -> Connected fails Refusal {
   :hello(id) = wire.parse_command(line) else fail Refusal.hello_first
-  shared_state.change(Shared, (state, _) => state.connect(id))
+  shared_state.change(Shared, (floor, _) => floor.connect(id))
   Connected { id }
 }
 
@@ -38,25 +38,39 @@ pub fn handle_connection(edit connection: listener.Connection) {
   connection.mark_idle()
   greeting = connection.read_line(wire.max_line_size)
   robot = connect(greeting) catch refusal { return connection.send(wire.refusal_line(refusal)) }
-  connection.send("welcome {now()}\n")
+  send_notices(edit connection, robot.id, "welcome {now()}\n")
   loop {
     connection.mark_idle()
-    line = connection.read_line(wire.max_line_size)
+    line = connection.read_line_or(
+      wire.max_line_size,
+      state.output_for(robot.id),
+      () => shared_state.read(Shared, floor => floor.has_output(robot.id)),
+    ) else {
+      send_notices(edit connection, robot.id)
+      continue
+    }
+
     reply = run_command(robot.id, line) catch refusal {
       // The client may be speaking some other protocol.
       if refusal is :bad_command { return connection.send(wire.refusal_line(refusal)) }
       wire.refusal_line(refusal)
     }
 
-    connection.send(reply)
+    send_notices(edit connection, robot.id, reply)
   }
+}
+
+// The reply comes last, so a robot that has read it knows of every conflict that its command made.
+fn send_notices(edit connection: listener.Connection, id: RobotId, reply: Str = "") {
+  notices = shared_state.change(Shared, (floor, _) => floor.take_output(id))
+  connection.send(notices + reply)
 }
 
 fn run_command(id: RobotId, line: [u8]) -> Text fails Refusal {
   match wire.parse_command(line) {
     :hello(_) => fail Refusal.already_greeted
     :plan(plan) => {
-      shared_state.change(Shared, (state, _) => state.publish(id, plan, now()))
+      shared_state.change(Shared, (floor, tx) => floor.publish(edit tx, id, plan, now()))
       "ok\n"
     }
     :ping => "pong\n"

@@ -1,5 +1,6 @@
 // The protocol's text: the lines that robots send, and the lines that they're sent.
-import ./route { Cell, Plan, Step, Time }
+import ./notice { Notice }
+import ./route { Cell, Plan, Stay, Step, Time }
 
 pub const max_line_size = 32 << 10
 
@@ -56,3 +57,22 @@ fn parse_step(word: Str) -> Step? {
 fn parse_coordinate(text: Str) -> u16? { u16.of(try text.parse_digits(10)) }
 
 pub fn refusal_line(refusal: Refusal) -> Text { "error {refusal.reason}\n" }
+
+pub fn notice_line(subject: RobotId, update: Notice) -> Text {
+  match update {
+    :clear => "clear {subject}\n"
+    :conflict(found) => stretch_line("conflict {subject} {found.kind.label}", found.stretch)
+  }
+}
+
+// Each stay is written as X,Y@FROM..UNTIL, with no UNTIL if it has no end.
+fn stretch_line(take head: Text, stays: [Stay]) -> Text {
+  var line = head
+  for stay in stays {
+    line.add(" {stay.cell.x},{stay.cell.y}@{stay.from}..")
+    if stay.until is some(until) { line.add_int(until) }
+  }
+
+  line.push('\n')
+  line
+}
