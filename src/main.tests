@@ -19,7 +19,7 @@ fn send(connection: Str, text: Str) -> Text {
 fn receive(connection: Str) -> Text { send(connection, "") }
 
 // Connects a robot, on a connection that's named for its id.
-fn join(id: Str) { expect send(id, "hello {id}\n").starts_with("welcome ") }
+fn join(id: Str) { _ = join_at(id) }
 
 fn expect_last_words(connection: Str, text: Str, last_words: Str) {
   reply = write_bytes(connection, text, 1s)
@@ -176,4 +176,97 @@ test "robots that enter and leave a cell at once are told the same story of each
 // The lines about one robot, with its id left out.
 fn notices_about(id: Int, heard: Str) -> List<Text> {
   heard.lines().filter(line => line.words().get(1) == "{id}").map(line => line.replace(" {id}", ""))
+}
+
+// Connects a robot, and returns the broker's time.
+fn join_at(id: Str) -> Int {
+  send(id, "hello {id}\n").trim().strip_prefix("welcome ")?.to_int() else panic("no welcome")
+}
+
+// A plan to drive from 0,0 to 3,0, taking ten seconds for each cell.
+fn slowly_east(start: Int) -> Text {
+  "plan 0,0@{start} 1,0@{start + 10_000} 2,0@{start + 20_000} 3,0@{start + 30_000}\n"
+}
+
+fn drop_connection(id: Str) {
+  close(id)
+  wait(100ms)
+}
+
+test "a lost robot blocks what was left of its plan, but not the cells that it had passed" {
+  with_server(() => {
+    t = join_at("1")
+    for id in ["2", "3"] { join(id) }
+
+    expect send("1", slowly_east(t)) == "ok\n"
+    expect send("2", "plan 0,1@{t} 0,0@{t + 90_000}\n") == "ok\n"
+    expect send("3", "plan 1,1@{t} 1,0@{t + 90_000}\n") == "ok\n"
+    wait(12s)
+    expect send("1", "ping\n") == "pong\n"
+
+    // It may have stopped at any time since that ping.
+    wait(20s)
+    drop_connection("1")
+    expect receive("2") == ""
+    expect receive("3") == "obstacle 1 1,0@{t + 10_000}.. 2,0@{t + 20_000}.. 3,0@{t + 30_000}..\n"
+  })
+}
+
+test "a robot that falls silent is lost, however much it's being sent" {
+  with_server(flags: ["--timeout", "3s"], () => {
+    for id in ["1", "2"] { join(id) }
+
+    _ = send("1", "plan 4,0@0\n")
+    var heard = ""
+    for i in 0..4 {
+      heard.add(send("2", "plan 4,0@{i}\n"))
+      wait(1s)
+    }
+
+    expect heard.contains("obstacle 1 4,0@0..\n")
+  })
+}
+
+test "an obstacle meets later plans, and stays until its robot is back with a plan" {
+  with_server(() => {
+    for id in ["1", "2"] { join(id) }
+
+    _ = send("1", "plan 4,0@0\n")
+    drop_connection("1")
+    expect send("2", east) == "obstacle 1 4,0@0..\nok\n"
+
+    expect send("1", "hello 1\n")
+      .starts_with("conflict 2 shared 3,0@3000..4000 4,0@4000..\nwelcome ")
+    expect receive("2") == ""
+    expect send("1", "plan 4,1@0\n") == "clear 2\nok\n"
+    expect receive("2") == "clear 1\n"
+  })
+}
+
+test "an obstacle doesn't shrink when its robot comes back and is lost again" {
+  with_server(() => {
+    t = join_at("1")
+    _ = send("1", slowly_east(t))
+    drop_connection("1")
+    wait(50s)
+    join("1")
+    expect send("1", "ping\n") == "pong\n"
+    drop_connection("1")
+
+    join("2")
+    expect send("2", "plan 0,0@{t + 90_000}\n").starts_with("obstacle 1 0,0@{t}.. 1,0@")
+  })
+}
+
+test "a robot that leaves the floor is in nobody's way" {
+  with_server(() => {
+    for id in ["1", "2"] { join(id) }
+
+    _ = send("1", "plan 4,0@0\n")
+    _ = send("2", "plan 4,0@0\n")
+    _ = receive("1")
+    expect send("1", "leave\n") == "clear 2\nok\n"
+    drop_connection("1")
+    expect receive("2") == "clear 1\n"
+  })
 }

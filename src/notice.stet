@@ -1,15 +1,16 @@
 // What two robots have to be sent when one of them changes its route.
 import ./conflict { Conflict, Gap, come_close }
-import ./route { Route }
+import ./route { Route, Stay }
 
 // All that a robot knows about another. Each notice replaces the one before it.
-pub type Notice = clear | conflict(Conflict)
+pub type Notice = clear | conflict(Conflict) | obstacle(List<Stay>)
 
+// An obstacle is sent whole, so that a robot can plan a way around all of it.
 pub fn about(theirs: Route, mine: Route, gap: Gap) -> Notice {
   claim (result is :clear) == not come_close(mine, theirs, gap)
 
   found = conflict.find(mine, theirs, gap) else return :clear
-  :conflict(found)
+  if theirs.is_obstacle { :obstacle(theirs.stays) } else { :conflict(found) }
 }
 
 // A robot whose notice hasn't changed is sent none.

@@ -43,7 +43,11 @@ pub fn Plan.new(steps: [Step]) -> Plan fails PlanError {
 }
 
 // `visits` has the positions in `stays` of each cell, so comparing two routes takes one pass.
-pub type Route { pub readonly stays: List<Stay>, visits: Map<Cell, List<Int>> }
+pub type Route {
+  pub readonly stays: List<Stay>,
+  pub readonly is_obstacle: Bool = false,
+  visits: Map<Cell, List<Int>>,
+}
   claim is_index_of(@visits, @stays)
 
 spec fn is_index_of(visits: Map<Cell, List<Int>>, stays: [Stay]) -> Bool {
@@ -98,3 +102,26 @@ pub fn Route.planned(plan: Plan, now: Time) -> Route {
 
 // The route of a robot that's in nobody's way.
 pub fn Route.off_floor() -> Route { Route { stays: [], visits: Map() } }
+
+// Where a lost robot might be, if it had kept to its route until `since`. It may have driven on
+// and stopped anywhere, so it holds each remaining cell from its planned arrival, with no end.
+pub fn Route.obstacle_since(self, since: Int) -> Route {
+  claim result.is_obstacle
+  claim every stay in @stays {
+    if stay.lasts_until(since) { result.stays.has(Stay { ..stay, until: none }) }
+  }
+
+  claim every blocked in result.stays {
+    any stay in @stays {
+      stay.lasts_until(since) and blocked == Stay { ..stay, until: none }
+    }
+  }
+
+  stays = @stays.filter(stay => stay.lasts_until(since)).map(stay => Stay { ..stay, until: none })
+  Route { is_obstacle: true, visits: index_visits(stays), stays }
+}
+
+fn Stay.lasts_until(self, moment: Int) -> Bool {
+  until = @until else return true
+  moment <= until
+}

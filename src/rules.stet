@@ -1,5 +1,6 @@
 // The rules in NOTES.md, for any two routes. Nothing here runs.
 import ./conflict { Gap }
+import ./notice
 import ./route { Cell, Plan, Route, Stay, Time }
 
 spec fn is_in(stay: Stay, cell: Cell, moment: Int) -> Bool {
@@ -43,4 +44,24 @@ pub proof fn a_swap_is_a_conflict(
   require a.steps[i].at == b.steps[j].at
 
   claim conflict.find(Route.planned(a, a_sent), Route.planned(b, b_sent), gap)?.kind == :head_on
+}
+
+// A lost robot stops in a cell that it was to be in at or after `since`. If I'm in that cell then,
+// or at any later time, I'm told that it's blocked.
+pub proof fn nobody_drives_into_a_lost_robot_unwarned(
+  lost: Route,
+  its_stay: Stay,
+  stopped_at: Int,
+  since: Int,
+  mine: Route,
+  my_stay: Stay,
+  my_moment: Int,
+  cell: Cell,
+  gap: Gap,
+) {
+  require lost.stays.has(its_stay), is_in(its_stay, cell, stopped_at), since <= stopped_at
+  require mine.stays.has(my_stay), is_in(my_stay, cell, my_moment), stopped_at <= my_moment
+
+  claim notice.about(lost.obstacle_since(since), mine, gap) is :obstacle(stays)
+    and any stay in stays { is_in(stay, cell, my_moment) }
 }

@@ -13,10 +13,14 @@ const output_added = tasks.Notify.new()
 
 pub shared port Shared = SharedState<State>
 
-// A connected robot, with the lines that it has yet to be sent.
-type Session { outbox: Queue<Text> = Queue() }
+// A connected robot.
+type Session {
+  last_heard: Time,  // when it last showed that it was keeping to its plan
+  outbox: Queue<Text> = Queue(),
+}
 
-// What a robot has been told isn't stored, since it follows from the routes.
+// A robot with a route and no session is lost. What a robot has been told isn't stored, since it
+// follows from the routes.
 pub type State {
   gap: Gap,
   sessions: Table<RobotId, Session> = Table(),
@@ -32,19 +36,46 @@ fn State.visit_tables(edit self, edit visitor: Visitor) {
 
 pub fn new(gap: Gap) -> SharedState<State> { shared_state.new(State { gap }, State.visit_tables) }
 
-pub fn State.connect(edit self, id: RobotId) fails Refusal {
+// A lost robot that comes back stays an obstacle until it sends a plan, and is told about every
+// robot that knows of it.
+pub fn State.connect(edit self, edit tx: Tx, id: RobotId, now: Time) fails Refusal {
   if @sessions.has(id) { fail Refusal.id_in_use }
-  if @sessions.size() >= max_robots { fail Refusal.too_many_robots }
-  @sessions.put(id, Session {})
+  if not @routes.has(id) and @robot_count() >= max_robots { fail Refusal.too_many_robots }
+  @sessions.put(id, Session { last_heard: now })
+
+  mine = @route_of(id)
+  for other in @others(id) {
+    known = notice.about(@routes.at(other).value, mine.value, @gap)
+    if known is not :clear { @tell(edit tx, id, other, known) }
+  }
 }
 
+// The robots that are connected or lost.
+fn State.robot_count(self) -> Int {
+  @sessions.size() + @routes.count((id, _) => not @sessions.has(id))
+}
+
+pub fn State.ping(edit self, id: RobotId, now: Time) { @sessions.at_to_edit(id).last_heard = now }
+
 pub fn State.publish(edit self, edit tx: Tx, id: RobotId, plan: Plan, now: Time) {
+  @ping(id, now)
   @replace_route(edit tx, id, Route.planned(plan, now))
 }
 
-pub fn State.disconnect(edit self, edit tx: Tx, id: RobotId) {
-  @sessions.remove(id)
+pub fn State.leave(edit self, edit tx: Tx, id: RobotId) {
   @replace_route(edit tx, id, Route.off_floor())
+}
+
+// The robot may have stopped long before its connection ended, so the obstacle goes back to when it
+// was last heard, and by the gap more in case it was running late.
+pub fn State.disconnect(edit self, edit tx: Tx, id: RobotId) {
+  last_heard = @sessions.get(id)?.last_heard else return
+  @sessions.remove(id)
+  @replace_route(edit tx, id, @route_of(id).value.obstacle_since(last_heard - @gap))
+}
+
+fn State.others(self, id: RobotId) -> List<RobotId> {
+  @routes.keys_where((other, _) => other != id).sorted()
 }
 
 fn State.route_of(self, id: RobotId) -> Frozen<Route> {
@@ -54,8 +85,7 @@ fn State.route_of(self, id: RobotId) -> Frozen<Route> {
 // Every change to a route goes through here.
 fn State.replace_route(edit self, edit tx: Tx, id: RobotId, take after: Route) {
   before = @route_of(id)
-  for other in @routes.keys().sorted() {
-    if other == id { continue }
+  for other in @others(id) {
     updates = notice.updates(before.value, after, @routes.at(other).value, @gap)
     if updates.for_mover is some(update) { @tell(edit tx, id, other, update) }
     if updates.for_other is some(update) { @tell(edit tx, other, id, update) }

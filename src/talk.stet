@@ -30,7 +30,7 @@ fn disconnect(id: RobotId) {
 
 fn connect(line: [u8]) -> Connected fails Refusal {
   :hello(id) = wire.parse_command(line) else fail Refusal.hello_first
-  shared_state.change(Shared, (floor, _) => floor.connect(id))
+  shared_state.change(Shared, (floor, tx) => floor.connect(edit tx, id, now()))
   Connected { id }
 }
 
@@ -73,7 +73,14 @@ fn run_command(id: RobotId, line: [u8]) -> Text fails Refusal {
       shared_state.change(Shared, (floor, tx) => floor.publish(edit tx, id, plan, now()))
       "ok\n"
     }
-    :ping => "pong\n"
+    :leave => {
+      shared_state.change(Shared, (floor, tx) => floor.leave(edit tx, id))
+      "ok\n"
+    }
+    :ping => {
+      shared_state.change(Shared, (floor, _) => floor.ping(id, now()))
+      "pong\n"
+    }
   }
 }
 

@@ -5,7 +5,7 @@ import ./route { Cell, Plan, Stay, Step, Time }
 pub const max_line_size = 32 << 10
 
 pub type RobotId = u32
-pub type Command = hello(RobotId) | plan(Plan) | ping
+pub type Command = hello(RobotId) | plan(Plan) | leave | ping
 
 // Why a command had no effect.
 pub table Refusal    | reason: Str {
@@ -27,6 +27,7 @@ pub fn parse_command(line: [u8]) -> Command fails Refusal {
   match words {
     ["hello", id] => :hello(parse_id(id) else fail Refusal.bad_command)
     ["plan", ..] => :plan(parse_plan(words[1..]))
+    ["leave"] => :leave
     ["ping"] => :ping
     else => fail Refusal.bad_command
   }
@@ -62,6 +63,7 @@ pub fn notice_line(subject: RobotId, update: Notice) -> Text {
   match update {
     :clear => "clear {subject}\n"
     :conflict(found) => stretch_line("conflict {subject} {found.kind.label}", found.stretch)
+    :obstacle(stays) => stretch_line("obstacle {subject}", stays)
   }
 }
 
