@@ -1,0 +1,217 @@
+// Compares what robots are told with a model that looks at where they are in each millisecond.
+import ./route { Cell, Step }
+
+type Robot = u32 where it < 4
+type Small = Int where 0 <= it <= 2
+type Move = north | south | east | west | wait
+
+// It begins up to 2 ms before or after it's sent, on a floor of 3 by 3 cells.
+data Trip { x: Small, y: Small, early: Small, late: Small, moves: [(Move, Small); 5], size: Small }
+
+type Action = publish(Trip) | ping | leave | disconnect
+data Event { robot: Robot, action: Action, delay: Small }
+
+fn Trip.steps(self, now: Time) -> List<Step> {
+  var x: Int = @x, y: Int = @y, at = now + @late - @early
+  var steps = List<Step>()
+  for (move, pause) in @moves[..2 * @size + 1] {
+    steps.push(Step { cell: Cell { x: u16(x), y: u16(y) }, at })
+    at += 1 + pause
+    match move {
+      :north => y = max(y - 1, 0)
+      :south => y = min(y + 1, 2)
+      :west => x = max(x - 1, 0)
+      :east => x = min(x + 1, 2)
+      :wait => {}
+    }
+  }
+
+  steps
+}
+
+data Path { steps: List<Step>, sent: Int, lost_since: Int? = none }
+
+fn Path.start(self) -> Int { min(@sent, @steps[0].at) }
+
+fn Path.planned_cell(self, moment: Int) -> Cell? {
+  if moment < @start() { return none }
+  @steps.last_where(step => step.at <= moment)?.cell else @steps[0].cell
+}
+
+// A lost robot is anywhere that it was to be from just before `lost_since` on.
+fn Path.may_be_in(self, cell: Cell, moment: Int) -> Bool {
+  since = @lost_since else return @planned_cell(moment) == cell
+  for earlier in @start()..=moment {
+    if @planned_cell(earlier) == cell and @is_in_one_cell(earlier, since - 1) { return true }
+  }
+
+  false
+}
+
+fn Path.is_in_one_cell(self, from: Int, to: Int) -> Bool {
+  for moment in from..=to {
+    if @planned_cell(moment) != @planned_cell(from) { return false }
+  }
+
+  true
+}
+
+// When a robot enters each cell of its path.
+fn Path.arrivals(self) -> List<Step> {
+  var arrivals = List<Step>()
+  for at in @start()..=@end() {
+    if @planned_cell(at) is some(cell) and cell != @planned_cell(at - 1) {
+      arrivals.push(Step { cell, at })
+    }
+  }
+
+  arrivals
+}
+
+fn Path.end(self) -> Int { @steps[@steps.size - 1].at }
+
+// The notice that `mine` should hold about `theirs`, or none. The last moment in a cell is 1 ms
+// before the move, so two robots are close if their moments are within `gap + 1`.
+fn expected_notice(mine: Path, theirs: Path, gap: Int) -> Text? {
+  horizon = max(mine.end(), theirs.end()) + gap + 2
+  arrivals = theirs.arrivals()
+  var close = Set<Int>(), shown = List<Text>(), has_shared = false
+  for i, arrival in arrivals {
+    next = arrivals.get(i + 1)?.at
+    if theirs.lost_since is some(since) and next is some(left) and left < since { continue }
+
+    until = if theirs.lost_since is none { next else horizon } else { horizon }
+    for moment in arrival.at - gap - 1..until + gap + 1 {
+      if not mine.may_be_in(arrival.cell, moment) { continue }
+      close.add(i)
+      if arrival.at <= moment < until { has_shared = true }
+    }
+
+    shown.push("{arrival.cell.x},{arrival.cell.y}@{arrival.at}..")
+  }
+
+  if close.is_empty() { return none }
+  if theirs.lost_since is not none { return "obstacle {shown.join(" ")}" }
+
+  var stretch = List<Text>()
+  for i, text in shown {
+    if not [i - 1, i, i + 1].any(k => close.has(k)) { continue }
+    stretch.push(if arrivals.get(i + 1) is some(next) { "{text}{next.at}" } else { text })
+  }
+
+  kind = if have_swap(mine, theirs, gap) {
+    "swap"
+  } else if has_shared {
+    "shared"
+  } else {
+    "following"
+  }
+
+  "conflict {kind} {stretch.join(" ")}"
+}
+
+fn have_swap(mine: Path, theirs: Path, gap: Int) -> Bool {
+  mine.arrivals().any(a => theirs.arrivals().any(b => {
+    a.cell == theirs.planned_cell(b.at - 1)
+      and b.cell == mine.planned_cell(a.at - 1)
+      and (a.at - b.at).abs() <= gap
+      and a.at >= (mine.lost_since else 0)
+  }))
+}
+
+// What a connected robot knows, by the id of the robot that it's about.
+data Client { last_heard: Int, notices: Map<RobotId, Text> = Map() }
+
+// Each line has to be news: no notice is repeated, and none is withdrawn that wasn't held.
+fn Client.hear(edit self, output: Str) {
+  for line in output.lines() {
+    subject = u32(line.words().get(1)?.to_int() else panic("no id"))
+    if line == "clear {subject}" {
+      expect @notices.swap_remove(subject) is not none
+    } else {
+      text = line.replace(" {subject} ", " ")
+      expect @notices.get(subject) != text
+      @notices[subject] = text
+    }
+  }
+}
+
+data World {
+  state: State,
+  now: Int = 10,
+  paths: Map<RobotId, Path> = Map(),
+  clients: Map<RobotId, Client> = Map(),
+}
+
+// A robot connects first if it has to.
+fn World.run(edit self, event: Event) {
+  var tx = Tx.for_test()
+  id = event.robot
+  @now += event.delay
+  if not @clients.has(id) {
+    @state.connect(edit tx, id, @now)
+    @clients[id] = Client { last_heard: @now }
+  }
+
+  match event.action {
+    :publish(trip) => {
+      @state.publish(edit tx, id, Plan(trip.steps(@now)), @now)
+      @paths[id] = Path { steps: trip.steps(@now), sent: @now }
+      @clients[id].last_heard = @now
+    }
+    :ping => {
+      @state.ping(id, @now)
+      @clients[id].last_heard = @now
+    }
+    :leave => {
+      @state.leave(edit tx, id)
+      @paths.swap_remove(id)
+    }
+    :disconnect => {
+      @state.disconnect(edit tx, id)
+      if edit @paths.get(id) is some(path) and path.lost_since is none {
+        path.lost_since = @clients[id].last_heard - @state.gap
+      }
+
+      @clients.swap_remove(id)
+    }
+  }
+
+  for each_id in @clients.keys() { @clients[each_id].hear(@state.take_output(each_id)) }
+}
+
+test "every robot holds just the notices that the model gives it" (
+  gap: Small,
+  events: List<Event>,
+) {
+  var world = World { state: State { gap } }
+  for event in events {
+    world.run(event)
+    for id, client in world.clients {
+      var expected = Map<RobotId, Text>()
+      for other, theirs in world.paths {
+        mine = world.paths.get(id) else continue
+        if other != id and expected_notice(mine, theirs, gap) is some(text) {
+          expected[other] = text
+        }
+      }
+
+      expect client.notices == expected
+      for other, peer in world.clients { expect client.notices.has(other) == peer.notices.has(id) }
+    }
+  }
+}
+
+test "lost robots count toward the limit, and can always come back" {
+  var state = State { gap: 0 }, tx = Tx.for_test()
+  for id in 0..2000 { state.connect(edit tx, u32(id), 0) }
+
+  state.publish(edit tx, 0, Plan([Step { cell: Cell { x: 0, y: 0 }, at: 0 }]), 0)
+  state.disconnect(edit tx, 0)
+  expect state.connect(edit tx, 2000, 0) fails :too_many_robots
+
+  state.connect(edit tx, 0, 0)
+  state.leave(edit tx, 0)
+  state.disconnect(edit tx, 0)
+  state.connect(edit tx, 2000, 0)
+}
