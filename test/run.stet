@@ -1,32 +1,118 @@
-// A short check of the built server, for what a simulation can't show: real sockets, speed and
-// memory. Add your spec's largest sizes and loads here. Tests of behavior, races and failures go in
-// src/main.tests.
-//
-// stet runs this in an empty folder, with the program's path in PROGRAM and a free port in PORT.
-// For more ports, use the next few.
+// Runs the built broker on real sockets, with a warehouse of 500 robots that all plan at once.
+// PROGRAM is the broker's path, and PORT is a free port.
 import exec
 import net
+import random
 import settings
+import streams
+import tasks
 import unix
+
+const robot_count = 500
+const lost_count = 50
+const rounds = 10
+
+// `known` has the first word of the notice that it holds about each other robot.
+unique type Robot {
+  socket: net.Conn,
+  lines: streams.LineReader = streams.LineReader.new_fail_fast(max_line_bytes: 1 << 20),
+  known: Map<Int, Text> = Map(),
+  notice_count: Int = 0,
+}
+
+// Sends a command, and reads notices until its reply comes.
+fn Robot.ask(edit self, command: Str, reply: Str) {
+  @socket.add("{command}\n".bytes)
+  while @socket.next_line(edit @lines) {
+    line = @lines.line().utf8_lossy()
+    if line.starts_with(reply) { return }
+
+    id = line.words().get(1)?.to_int() else panic("unexpected line: {line}")
+    if line.starts_with("clear ") { @known.swap_remove(id) } else { @known[id] = line.cut(' ').0 }
+    @notice_count += 1
+  }
+
+  panic("the broker closed a connection")
+}
+
+// A trip of 200 cells on a floor of 200 by 200, along aisles that are four cells apart.
+fn random_plan(edit rng: random.Rng) -> Text {
+  var x = 4 * rng.below(51), y = 4 * rng.below(51), at = Clock.now().ms()
+  var plan = "plan"
+  for _ in 0..5 {
+    is_across = rng.chance(0.5)
+    position = if is_across { x } else { y }
+    direction = if position < 40 or (position <= 160 and rng.chance(0.5)) { 1 } else { -1 }
+    for _ in 0..40 {
+      plan.add(" {x},{y}@{at}")
+      if is_across { x += direction } else { y += direction }
+      at += 700
+    }
+  }
+
+  plan
+}
+
+fn catch_up(edit robots: [Robot]) {
+  tasks.each(edit robots, (_, robot) => robot.ask("ping", "pong"))
+}
+
+fn run_warehouse(port: net.Port) {
+  var robots = List<Robot>()
+  for _ in 0..robot_count {
+    robots.push(Robot { socket: net.connect("127.0.0.1", port) })
+  }
+
+  start = Clock.monotonic()
+  tasks.each(edit robots, (id, robot) => {
+    var rng = random.new(u64(id))
+    robot.ask("hello {id}", "welcome ")
+    for _ in 0..rounds { robot.ask(random_plan(edit rng), "ok") }
+  })
+
+  catch_up(edit robots)
+  plan_count = robot_count * rounds
+  notice_count = robots.sum(robot => robot.notice_count)
+  Console.print("{plan_count} plans made {notice_count} notices in {Clock.monotonic() - start}")
+  if notice_count == 0 or notice_count > plan_count * robot_count / 10 {
+    panic("a plan should reach some robots, but far from all")
+  }
+
+  for id, robot in robots {
+    for other, _ in robot.known {
+      if not robots[other].known.has(id) { panic("{id} knows of {other}, but not the reverse") }
+    }
+  }
+
+  // Dropping a robot closes its connection.
+  robots.truncate(robot_count - lost_count)
+  for _ in 0..100 {
+    catch_up(edit robots)
+    if robots.all(
+      robot => robot.known.all((id, word) => (word == "obstacle") == (id >= robots.size))
+    ) {
+      return
+    }
+
+    _ = tasks.sleep(100ms)
+  }
+
+  panic("the lost robots didn't become obstacles")
+}
 
 fn main() {
   program = Env.get("PROGRAM") else panic("PROGRAM isn't set")
   port = settings.port("PORT") else panic("PORT isn't set")
-  command = exec.any_program(program, ["--listen", "127.0.0.1:{port}"])
+  command = exec.any_program(program, ["--listen", "127.0.0.1:{port}", "--timeout", "60s"])
   :started(server) = exec.start(command, exec.Start { output: :pipe, error: :inherit })
-    else panic("the server didn't start")
-  if Exec.stream(server, :output)?.next() is none { panic("the server didn't start") }
+    else panic("the broker didn't start")
+  if Exec.stream(server, :output)?.next() is none { panic("the broker didn't start") }
 
-  var clients = List<net.Conn>()
-  for _ in 0..100 { clients.push(net.connect("127.0.0.1", port)) }
-  for id, client in clients { client.add("hello {id}\n".bytes) }
-  for client in clients {
-    if not (client.next() else []).starts_with("welcome ") { panic("a robot wasn't welcomed") }
-  }
+  run_warehouse(port)
 
   // On Windows, :term is a kill.
   stopped = exec.stop(server, :term, 10s)
   if stopped is not :exited(0) and Process.system() is not :windows {
-    panic("the server didn't stop cleanly")
+    panic("the broker didn't stop cleanly")
   }
 }
