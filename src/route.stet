@@ -82,6 +82,15 @@ pub fn Route.visits_to(self, cell: Cell) -> [Int] {
   @visits.get(cell) else []
 }
 
+// One stay for each of the route's cells, from the first arrival there to the last departure.
+pub fn Route.spans(self) -> List<Stay> {
+  @visits.map((cell, positions) => Stay {
+    cell,
+    from: @stays[positions[0]].from,
+    until: @stays[positions[positions.size - 1]].until,
+  })
+}
+
 // A robot never vanishes: it waits in its plan's first cell from `now`, and parks in the last.
 pub fn Route.planned(plan: Plan, now: Time) -> Route {
   claim result.stays.size == plan.steps.size

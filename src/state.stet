@@ -3,6 +3,7 @@
 // notices in the same change, so one is never told without the other.
 import shared_state { Queue, SharedState, Table, Tx, Visitor }
 import tasks
+import ./cell_index { CellIndex }
 import ./conflict { Gap }
 import ./notice { Notice }
 import ./route { Plan, Route, Time }
@@ -25,6 +26,7 @@ pub type State {
   gap: Gap,
   sessions: Table<RobotId, Session> = Table(),
   routes: Table<RobotId, Frozen<Route>> = Table(),
+  index: CellIndex = CellIndex(),
 }
 
 fn Session.visit_tables(edit self, edit visitor: Visitor) { @outbox.visit(edit visitor) }
@@ -32,6 +34,7 @@ fn Session.visit_tables(edit self, edit visitor: Visitor) { @outbox.visit(edit v
 fn State.visit_tables(edit self, edit visitor: Visitor) {
   @sessions.visit_with_rows(edit visitor, Session.visit_tables)
   @routes.visit(edit visitor)
+  @index.visit_tables(edit visitor)
 }
 
 pub fn new(gap: Gap) -> SharedState<State> { shared_state.new(State { gap }, State.visit_tables) }
@@ -44,7 +47,8 @@ pub fn State.connect(edit self, edit tx: Tx, id: RobotId, now: Time) fails Refus
   @sessions.put(id, Session { last_heard: now })
 
   mine = @route_of(id)
-  for other in @others(id) {
+  for other in @index.robots_near(mine.value, @gap).keys().sorted() {
+    if other == id { continue }
     known = notice.about(@routes.at(other).value, mine.value, @gap)
     if known is not :clear { @tell(edit tx, id, other, known) }
   }
@@ -74,10 +78,6 @@ pub fn State.disconnect(edit self, edit tx: Tx, id: RobotId) {
   @replace_route(edit tx, id, @route_of(id).value.obstacle_since(last_heard - @gap))
 }
 
-fn State.others(self, id: RobotId) -> List<RobotId> {
-  @routes.keys_where((other, _) => other != id).sorted()
-}
-
 fn State.route_of(self, id: RobotId) -> Frozen<Route> {
   @routes.get(id) else Frozen.of(Route.off_floor())
 }
@@ -85,7 +85,11 @@ fn State.route_of(self, id: RobotId) -> Frozen<Route> {
 // Every change to a route goes through here.
 fn State.replace_route(edit self, edit tx: Tx, id: RobotId, take after: Route) {
   before = @route_of(id)
-  for other in @others(id) {
+  @index.remove(id, before.value)
+  others = @index.robots_near(before.value, @gap).union(@index.robots_near(after, @gap))
+  @index.add(id, after)
+
+  for other in others.keys().sorted() {
     updates = notice.updates(before.value, after, @routes.at(other).value, @gap)
     if updates.for_mover is some(update) { @tell(edit tx, id, other, update) }
     if updates.for_other is some(update) { @tell(edit tx, other, id, update) }
