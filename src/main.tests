@@ -270,3 +270,27 @@ test "a robot that leaves the floor is in nobody's way" {
     expect receive("2") == "clear 1\n"
   })
 }
+
+fn long_plan(start: Int) -> Text {
+  "plan {List.filled_by(1000, x => "{x},0@{start + 10 * x}").join(" ")}\n"
+}
+
+test "a robot that stops reading holds nobody up, and is lost" {
+  with_server(flags: ["--timeout", "3s"], () => {
+    for id in ["1", "2"] { join(id) }
+
+    _ = send("1", long_plan(0))
+    var heard = ""
+    for start in 0..10 {
+      heard = send("2", long_plan(start))
+      expect heard.ends_with("ok\n")
+    }
+
+    for _ in 0..4 {
+      heard.add(send("2", "ping\n"))
+      wait(1s)
+    }
+
+    expect heard.contains("obstacle 1 999,0@9990..\n")
+  })
+}

@@ -10,6 +10,7 @@ import ./route { Plan, Route, Time }
 import ./wire { Refusal, RobotId }
 
 const max_robots = 2000
+const max_backlog = 4 << 20  // bytes
 const output_added = tasks.Notify.new()
 
 pub shared port Shared = SharedState<State>
@@ -18,6 +19,8 @@ pub shared port Shared = SharedState<State>
 type Session {
   last_heard: Time,  // when it last showed that it was keeping to its plan
   outbox: Queue<Text> = Queue(),
+  backlog: Int = 0,  // the size of the outbox's lines
+  has_missed_notice: Bool = false,
 }
 
 // A robot with a route and no session is lost. What a robot has been told isn't stored, since it
@@ -41,7 +44,7 @@ pub fn new(gap: Gap) -> SharedState<State> { shared_state.new(State { gap }, Sta
 
 // A lost robot that comes back stays an obstacle until it sends a plan, and is told about every
 // robot that knows of it.
-pub fn State.connect(edit self, edit tx: Tx, id: RobotId, now: Time) fails Refusal {
+pub fn State.connect(edit self, id: RobotId, now: Time) fails Refusal {
   if @sessions.has(id) { fail Refusal.id_in_use }
   if not @routes.has(id) and @robot_count() >= max_robots { fail Refusal.too_many_robots }
   @sessions.put(id, Session { last_heard: now })
@@ -50,7 +53,7 @@ pub fn State.connect(edit self, edit tx: Tx, id: RobotId, now: Time) fails Refus
   for other in @index.robots_near(mine.value, @gap).keys().sorted() {
     if other == id { continue }
     known = notice.about(@routes.at(other).value, mine.value, @gap)
-    if known is not :clear { @tell(edit tx, id, other, known) }
+    if known is not :clear { @answer(id, other, known) }
   }
 }
 
@@ -91,17 +94,35 @@ fn State.replace_route(edit self, edit tx: Tx, id: RobotId, take after: Route) {
 
   for other in others.keys().sorted() {
     updates = notice.updates(before.value, after, @routes.at(other).value, @gap)
-    if updates.for_mover is some(update) { @tell(edit tx, id, other, update) }
+    if updates.for_mover is some(update) { @answer(id, other, update) }
     if updates.for_other is some(update) { @tell(edit tx, other, id, update) }
   }
 
   if after.stays.is_empty() { @routes.remove(id) } else { @routes.put(id, Frozen.of(after)) }
 }
 
+// Queues a notice that the robot's own command caused. Its task takes those at once, and they have
+// no limit, or a robot with very many conflicts could never get back in to replace its plan.
+fn State.answer(edit self, receiver: RobotId, subject: RobotId, update: Notice) {
+  edit session = @sessions.get_to_edit(receiver) else return
+  session.push(wire.notice_line(subject, update))
+}
+
+// Queues a notice that another robot caused. A robot that misses one is disconnected.
 fn State.tell(edit self, edit tx: Tx, receiver: RobotId, subject: RobotId, update: Notice) {
   edit session = @sessions.get_to_edit(receiver) else return
-  session.outbox.push_back(wire.notice_line(subject, update))
+  if session.backlog >= max_backlog {
+    session.has_missed_notice = true
+  } else {
+    session.push(wire.notice_line(subject, update))
+  }
+
   tx.wake_all(output_for(receiver))
+}
+
+fn Session.push(edit self, take line: Text) {
+  @backlog += line.size
+  @outbox.push_back(line)
 }
 
 // What a robot's task waits on for `has_output`.
@@ -109,8 +130,13 @@ pub fn output_for(id: RobotId) -> tasks.Notify { output_added.derive(id) }
 
 pub fn State.has_output(self, id: RobotId) -> Bool { not @sessions.at(id).outbox.is_empty() }
 
-pub fn State.take_output(edit self, id: RobotId) -> Text {
+pub data TooFarBehind {}
+
+pub fn State.take_output(edit self, id: RobotId) -> Text fails TooFarBehind {
   edit session = @sessions.at_to_edit(id)
+  if session.has_missed_notice { fail TooFarBehind {} }
+
+  session.backlog = 0
   var output = ""
   while session.outbox.pop_front() is some(line) { output.add(line) }
 

@@ -149,7 +149,7 @@ fn World.run(edit self, event: Event) {
   id = event.robot
   @now += event.delay
   if not @clients.has(id) {
-    @state.connect(edit tx, id, @now)
+    @state.connect(id, @now)
     @clients[id] = Client { last_heard: @now }
   }
 
@@ -204,14 +204,36 @@ test "every robot holds just the notices that the model gives it" (
 
 test "lost robots count toward the limit, and can always come back" {
   var state = State { gap: 0 }, tx = Tx.for_test()
-  for id in 0..2000 { state.connect(edit tx, u32(id), 0) }
+  for id in 0..2000 { state.connect(u32(id), 0) }
 
   state.publish(edit tx, 0, Plan([Step { cell: Cell { x: 0, y: 0 }, at: 0 }]), 0)
   state.disconnect(edit tx, 0)
-  expect state.connect(edit tx, 2000, 0) fails :too_many_robots
+  expect state.connect(2000, 0) fails :too_many_robots
 
-  state.connect(edit tx, 0, 0)
+  state.connect(0, 0)
   state.leave(edit tx, 0)
   state.disconnect(edit tx, 0)
-  state.connect(edit tx, 2000, 0)
+  state.connect(2000, 0)
+}
+
+fn long_plan(start: Time) -> Plan {
+  Plan(List.filled_by(1000, x => Step { cell: Cell { x: u16(x), y: 0 }, at: start + 10 * x }))
+}
+
+test "a robot that lets over 4 MB of notices pile up is cut off, and one that keeps up isn't" {
+  var state = State { gap: 1000 }, tx = Tx.for_test()
+  for id in [0, 1, 2] {
+    state.connect(u32(id), 0)
+    state.publish(edit tx, u32(id), long_plan(1_800_000_000_000), 0)
+  }
+
+  // Each of these sends both others a notice of 35 KB.
+  for round in 1..=125 {
+    state.publish(edit tx, 0, long_plan(1_800_000_000_000 + round), 0)
+    _ = state.take_output(0)
+    expect state.take_output(1).contains("conflict 0 ")
+  }
+
+  expect state.has_output(2)
+  expect state.take_output(2) fails TooFarBehind {}
 }

@@ -1,6 +1,7 @@
 // Handles one robot's connection.
 import net
 import shared_state
+import tasks
 import server/listener
 import ./route { Time }
 import ./state { Shared }
@@ -30,7 +31,7 @@ fn disconnect(id: RobotId) {
 
 fn connect(line: [u8]) -> Connected fails Refusal {
   :hello(id) = wire.parse_command(line) else fail Refusal.hello_first
-  shared_state.change(Shared, (floor, tx) => floor.connect(edit tx, id, now()))
+  shared_state.change(Shared, (floor, _) => floor.connect(id, now()))
   Connected { id }
 }
 
@@ -38,32 +39,44 @@ pub fn handle_connection(edit connection: listener.Connection) {
   connection.mark_idle()
   greeting = connection.read_line(wire.max_line_size)
   robot = connect(greeting) catch refusal { return connection.send(wire.refusal_line(refusal)) }
-  send_notices(edit connection, robot.id, "welcome {now()}\n")
+  serve(edit connection, robot.id) catch state.TooFarBehind(_) {
+    send_in_time(edit connection, "bye too-far-behind\n")
+  }
+}
+
+fn serve(edit connection: listener.Connection, id: RobotId) {
+  send_notices(edit connection, id, "welcome {now()}\n")
   loop {
     connection.mark_idle()
     line = connection.read_line_or(
       wire.max_line_size,
-      state.output_for(robot.id),
-      () => shared_state.read(Shared, floor => floor.has_output(robot.id)),
+      state.output_for(id),
+      () => shared_state.read(Shared, floor => floor.has_output(id)),
     ) else {
-      send_notices(edit connection, robot.id)
+      send_notices(edit connection, id)
       continue
     }
 
-    reply = run_command(robot.id, line) catch refusal {
+    reply = run_command(id, line) catch refusal {
       // The client may be speaking some other protocol.
       if refusal is :bad_command { return connection.send(wire.refusal_line(refusal)) }
       wire.refusal_line(refusal)
     }
 
-    send_notices(edit connection, robot.id, reply)
+    send_notices(edit connection, id, reply)
   }
 }
 
 // The reply comes last, so a robot that has read it knows of every conflict that its command made.
 fn send_notices(edit connection: listener.Connection, id: RobotId, reply: Str = "") {
   notices = shared_state.change(Shared, (floor, _) => floor.take_output(id))
-  connection.send(notices + reply)
+  send_in_time(edit connection, notices + reply)
+}
+
+// The listener only limits how long a robot reads nothing. One that reads a trickle would be
+// driving on old notices, with nobody told that it's lost.
+fn send_in_time(edit connection: listener.Connection, text: Str) {
+  tasks.limit_waits(connection.idle_timeout, () => connection.send(text))
 }
 
 fn run_command(id: RobotId, line: [u8]) -> Text fails Refusal {
