@@ -1,7 +1,7 @@
 // These tests run the real main on a simulated network and clock, so a wait takes no time and a
 // race can be repeated.
 import tasks
-import server/scenarios { checkpoint, close, send_sigterm, wait, write_bytes }
+import server/scenarios { checkpoint, close, send_sigterm, wait, write_bytes, write_bytes_until }
 
 with scenarios
 
@@ -292,5 +292,16 @@ test "a robot that stops reading holds nobody up, and is lost" {
     }
 
     expect heard.contains("obstacle 1 999,0@9990..\n")
+  })
+}
+
+test "a flood of plans is slowed to 20 a second after the first 50, and none is dropped" {
+  with_server(() => {
+    join("1")
+    since = checkpoint()
+    oks = "ok\n".repeat(110)
+    reply = write_bytes_until("1", "plan 0,0@0\n".repeat(110), 10s, so_far => so_far.bytes() == oks)
+    expect reply.bytes() == oks
+    expect 3000 <= checkpoint().at - since.at <= 3200
   })
 }

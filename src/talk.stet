@@ -1,11 +1,15 @@
 // Handles one robot's connection.
 import net
+import rate_limit
 import shared_state
 import tasks
 import server/listener
 import ./route { Time }
 import ./state { Shared }
-import ./wire { Refusal, RobotId }
+import ./wire { Command, Refusal, RobotId }
+
+// Each plan is copied to its neighbors, so one robot that replanned nonstop could swamp them.
+const plan_pace = rate_limit.BucketLimit { n: 20, per: 1s, burst: 50 }
 
 pub fn options(timeout: Duration) -> listener.Options {
   listener.Options {
@@ -46,6 +50,7 @@ pub fn handle_connection(edit connection: listener.Connection) {
 
 fn serve(edit connection: listener.Connection, id: RobotId) {
   send_notices(edit connection, id, "welcome {now()}\n")
+  var allowance = rate_limit.Bucket.full(plan_pace, Clock.monotonic())
   loop {
     connection.mark_idle()
     line = connection.read_line_or(
@@ -57,7 +62,11 @@ fn serve(edit connection: listener.Connection, id: RobotId) {
       continue
     }
 
-    reply = run_command(id, line) catch refusal {
+    reply = {
+      command = wire.parse_command(line)
+      if command is :plan(_) { wait_for_turn(edit connection, edit allowance) }
+      run_command(id, command)
+    } catch Refusal(refusal) {
       // The client may be speaking some other protocol.
       if refusal is :bad_command { return connection.send(wire.refusal_line(refusal)) }
       wire.refusal_line(refusal)
@@ -79,8 +88,16 @@ fn send_in_time(edit connection: listener.Connection, text: Str) {
   tasks.limit_waits(connection.idle_timeout, () => connection.send(text))
 }
 
-fn run_command(id: RobotId, line: [u8]) -> Text fails Refusal {
-  match wire.parse_command(line) {
+// A plan that comes too soon is delayed. If it were refused, others would be left with an old one.
+fn wait_for_turn(edit connection: listener.Connection, edit allowance: rate_limit.Bucket) {
+  while allowance.try_take(plan_pace, Clock.monotonic()) is :wait(delay) {
+    connection.flush()
+    if tasks.sleep(delay) is not :woke { fail listener.EndReason.draining }
+  }
+}
+
+fn run_command(id: RobotId, command: Command) -> Text fails Refusal {
+  match command {
     :hello(_) => fail Refusal.already_greeted
     :plan(plan) => {
       shared_state.change(Shared, (floor, tx) => floor.publish(edit tx, id, plan, now()))
