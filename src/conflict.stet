@@ -82,6 +82,13 @@ pub fn find(mine: Route, theirs: Route, gap: Gap) -> Conflict? {
   Conflict { kind, stretch }
 }
 
+// Stops at the first meeting, so it's quicker than `find`.
+pub fn exists(mine: Route, theirs: Route, gap: Gap) -> Bool {
+  claim result == come_close(mine, theirs, gap)
+
+  theirs.stays.any(stay => mine.visits_to(stay.cell).any(j => are_close(stay, mine.stays[j], gap)))
+}
+
 fn is_in_stretch(kinds: [Kind?], i: Int) -> Bool {
   kinds[i] is not none
     or (i > 0 and kinds[i - 1] is not none)
@@ -117,10 +124,10 @@ fn worst_meeting(mine: Route, theirs: Route, i: Int, gap: Gap) -> Kind? {
   worst
 }
 
-// How the stays `a[i]` and `b[j]` meet, if they do.
+// How the stays `a[i]` and `b[j]` meet, if they do. A swap counts in the cell that `a` leaves.
 fn meeting(a: [Stay], i: Int, b: [Stay], j: Int, gap: Gap) -> Kind? {
   if not are_close(a[i], b[j], gap) { return none }
-  if leaves_against(a, i, b, j, gap) or leaves_against(b, j, a, i, gap) { return :head_on }
+  if leaves_against(a, i, b, j, gap) { return :head_on }
   if arrives_before_end(a[i], b[j]) and arrives_before_end(b[j], a[i]) { return :same_cell }
   :following
 }

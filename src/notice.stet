@@ -9,28 +9,34 @@ pub type Notice = clear | conflict(Conflict) | obstacle(List<Stay>)
 pub fn about(theirs: Route, mine: Route, gap: Gap) -> Notice {
   claim (result is :clear) == not come_close(mine, theirs, gap)
 
+  if theirs.is_obstacle {
+    return if conflict.exists(mine, theirs, gap) { :obstacle(theirs.stays) } else { :clear }
+  }
+
   found = conflict.find(mine, theirs, gap) else return :clear
-  if theirs.is_obstacle { :obstacle(theirs.stays) } else { :conflict(found) }
+  :conflict(found)
 }
 
-// A robot whose notice hasn't changed is sent none.
-pub data Updates { for_mover: Notice?, for_other: Notice? }
+// In the next two functions, the mover's route goes from `before` to `after`, and the other robot's
+// stays as it is. They return none if the robot's notice hasn't changed. Each claims that the robot
+// ends up knowing what's true now, and that exactly the conflicts that have ended are withdrawn.
 
-// The mover's route goes from `before` to `after`, and the other robot's stays as it is.
-pub fn updates(before: Route, after: Route, other: Route, gap: Gap) -> Updates {
-  // Each robot ends up knowing what's true now.
-  claim (result.for_mover else about(other, before, gap)) == about(other, after, gap)
-  claim (result.for_other else about(before, other, gap)) == about(after, other, gap)
+spec fn has_ended(before: Route, after: Route, other: Route, gap: Int) -> Bool {
+  come_close(before, other, gap) and not come_close(after, other, gap)
+}
 
-  // A conflict is withdrawn, from both, exactly when there was one and now there's none.
-  spec has_ended = come_close(before, other, gap) and not come_close(after, other, gap)
-  claim (result.for_mover is some(:clear)) == has_ended
-  claim (result.for_other is some(:clear)) == has_ended
+pub fn update_for_mover(before: Route, after: Route, other: Route, gap: Gap) -> Notice? {
+  claim (result else about(other, before, gap)) == about(other, after, gap)
+  claim (result is some(:clear)) == has_ended(before, after, other, gap)
 
-  Updates {
-    for_mover: if_changed(about(other, before, gap), about(other, after, gap)),
-    for_other: if_changed(about(before, other, gap), about(after, other, gap)),
-  }
+  if_changed(about(other, before, gap), about(other, after, gap))
+}
+
+pub fn update_for_other(before: Route, after: Route, other: Route, gap: Gap) -> Notice? {
+  claim (result else about(before, other, gap)) == about(after, other, gap)
+  claim (result is some(:clear)) == has_ended(before, after, other, gap)
+
+  if_changed(about(before, other, gap), about(after, other, gap))
 }
 
 fn if_changed(before: Notice, take after: Notice) -> Notice? {

@@ -15,10 +15,12 @@ const output_added = tasks.Notify.new()
 
 pub shared port Shared = SharedState<State>
 
+type Line = Frozen<Text>
+
 // A connected robot.
 type Session {
   last_heard: Time,  // when it last showed that it was keeping to its plan
-  outbox: Queue<Text> = Queue(),
+  outbox: Queue<Line> = Queue(),
   backlog: Int = 0,  // the size of the outbox's lines
   has_missed_notice: Bool = false,
 }
@@ -53,7 +55,7 @@ pub fn State.connect(edit self, id: RobotId, now: Time) fails Refusal {
   for other in @index.robots_near(mine.value, @gap).keys().sorted() {
     if other == id { continue }
     known = notice.about(@routes.at(other).value, mine.value, @gap)
-    if known is not :clear { @answer(id, other, known) }
+    if known is not :clear { @answer(id, line_about(other, known)) }
   }
 }
 
@@ -92,36 +94,51 @@ fn State.replace_route(edit self, edit tx: Tx, id: RobotId, take after: Route) {
   others = @index.robots_near(before.value, @gap).union(@index.robots_near(after, @gap))
   @index.add(id, after)
 
+  is_connected = @sessions.has(id)
+  var last_told: (Notice, Line)? = none
   for other in others.keys().sorted() {
-    updates = notice.updates(before.value, after, @routes.at(other).value, @gap)
-    if updates.for_mover is some(update) { @answer(id, other, update) }
-    if updates.for_other is some(update) { @tell(edit tx, other, id, update) }
+    theirs = @route_of(other)
+    if is_connected
+        and notice.update_for_mover(before.value, after, theirs.value, @gap) is some(update) {
+      @answer(id, line_about(other, update))
+    }
+
+    if not @sessions.has(other) { continue }
+    update = notice.update_for_other(before.value, after, theirs.value, @gap) else continue
+
+    // An obstacle's line is long and the same for everyone, and many robots can be lost at once.
+    if last_told is some((told, line)) and told == update {
+      @tell(edit tx, other, line)
+    } else {
+      line = line_about(id, update)
+      @tell(edit tx, other, line)
+      last_told = (update, line)
+    }
   }
 
   if after.stays.is_empty() { @routes.remove(id) } else { @routes.put(id, Frozen.of(after)) }
 }
 
+fn line_about(subject: RobotId, update: Notice) -> Line {
+  Frozen.of(wire.notice_line(subject, update))
+}
+
 // Queues a notice that the robot's own command caused. Its task takes those at once, and they have
 // no limit, or a robot with very many conflicts could never get back in to replace its plan.
-fn State.answer(edit self, receiver: RobotId, subject: RobotId, update: Notice) {
-  edit session = @sessions.get_to_edit(receiver) else return
-  session.push(wire.notice_line(subject, update))
+fn State.answer(edit self, receiver: RobotId, line: Line) {
+  @sessions.at_to_edit(receiver).push(line)
 }
 
 // Queues a notice that another robot caused. A robot that misses one is disconnected.
-fn State.tell(edit self, edit tx: Tx, receiver: RobotId, subject: RobotId, update: Notice) {
-  edit session = @sessions.get_to_edit(receiver) else return
-  if session.backlog >= max_backlog {
-    session.has_missed_notice = true
-  } else {
-    session.push(wire.notice_line(subject, update))
-  }
+fn State.tell(edit self, edit tx: Tx, receiver: RobotId, line: Line) {
+  edit session = @sessions.at_to_edit(receiver)
+  if session.backlog >= max_backlog { session.has_missed_notice = true } else { session.push(line) }
 
   tx.wake_all(output_for(receiver))
 }
 
-fn Session.push(edit self, take line: Text) {
-  @backlog += line.size
+fn Session.push(edit self, line: Line) {
+  @backlog += line.value.size
   @outbox.push_back(line)
 }
 
@@ -138,7 +155,7 @@ pub fn State.take_output(edit self, id: RobotId) -> Text fails TooFarBehind {
 
   session.backlog = 0
   var output = ""
-  while session.outbox.pop_front() is some(line) { output.add(line) }
+  while session.outbox.pop_front() is some(line) { output.add(line.value) }
 
   output
 }
