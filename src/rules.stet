@@ -27,6 +27,7 @@ pub proof fn no_near_miss_is_silent(
 
 pub proof fn conflicts_are_mutual(a: Route, b: Route, gap: Gap) {
   claim (conflict.find(a, b, gap) is none) == (conflict.find(b, a, gap) is none)
+  claim (notice.about(a, b, gap) is :clear) == (notice.about(b, a, gap) is :clear)
 }
 
 // The plans trade cells at the same instant, so they never hold either of them together.

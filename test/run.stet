@@ -100,6 +100,21 @@ fn run_warehouse(port: net.Port) {
   panic("the lost robots didn't become obstacles")
 }
 
+// The longest plan, with the widest numbers, against one that meets it in every cell.
+fn run_longest_plans(port: net.Port) {
+  steps = List.filled_by(1000, i => "{64_536 + i},65535@{9_999_999_999_000 + i}")
+  var robots = List<Robot>()
+  for id in [4_294_967_294, 4_294_967_295] {
+    var robot = Robot { socket: net.connect("127.0.0.1", port) }
+    robot.ask("hello {id}", "welcome ")
+    robot.ask("plan {steps.join(" ")}", "ok")
+    robots.push(robot)
+  }
+
+  robots[0].ask("ping", "conflict 4294967295 shared ")
+  if robots[0].lines.line().words().count() != 3 + 1000 { panic("a long stretch was cut short") }
+}
+
 fn main() {
   program = Env.get("PROGRAM") else panic("PROGRAM isn't set")
   port = settings.port("PORT") else panic("PORT isn't set")
@@ -109,6 +124,7 @@ fn main() {
   if Exec.stream(server, :output)?.next() is none { panic("the broker didn't start") }
 
   run_warehouse(port)
+  run_longest_plans(port)
 
   // On Windows, :term is a kill.
   stopped = exec.stop(server, :term, 10s)
