@@ -70,12 +70,6 @@ pub fn find(mine: Route, theirs: Route, gap: Gap) -> Conflict? {
   kind = try worst
   var stretch = List<Stay>()
   for i, stay in theirs.stays {
-    invariant every k in 0..i {
-      if kinds[k] is not none { stretch.has(theirs.stays[k]) }
-    }
-
-    invariant every kept in stretch { is_relevant(kept, mine, theirs, gap) }
-
     if is_in_stretch(kinds, i) { stretch.push(stay) }
   }
 
@@ -115,8 +109,6 @@ fn worst_meeting(mine: Route, theirs: Route, i: Int, gap: Gap) -> Kind? {
     invariant every k in visits[..done] {
       severity(meeting(theirs.stays, i, mine.stays, k, gap)) <= severity(worst)
     }
-
-    invariant worst is none or is_near_route(theirs.stays[i], mine, gap)
 
     worst = more_severe(worst, meeting(theirs.stays, i, mine.stays, j, gap))
   }

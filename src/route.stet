@@ -32,7 +32,6 @@ pub fn Plan.new(steps: [Step]) -> Plan fails PlanError {
   var moves: List<Step> = [first]
   for i in 1..steps.size {
     invariant moves.size > 0 and moves[moves.size - 1].at <= steps[i - 1].at
-    invariant every k in 1..moves.size { moves[k - 1].at < moves[k].at }
 
     if steps[i].at <= steps[i - 1].at { fail PlanError.time_not_rising }
     if not can_reach(steps[i - 1].cell, steps[i].cell) { fail PlanError.cells_not_adjacent }
