@@ -24,8 +24,8 @@
   `swap`, then `shared`, then `following`. Its stretch skips the way between meetings.
 - A swap is two moves across the same edge, in opposite directions, at most the gap apart.
 - Time alone never withdraws a conflict or an obstacle. Only a change to one of the routes does.
-- An obstacle begins at the cell where the robot was to be one gap before its last `ping` or accepted
-  plan. It holds each cell from the planned arrival there, with no end.
+- An obstacle begins at the cell where the robot was to be one gap before its last `ping` or
+  accepted plan. It holds each cell from the planned arrival there, with no end.
 - An obstacle is sent only to robots whose routes come close to it. A lost robot can't be told of
   them, so it's told when it comes back, before its `welcome`.
 - An obstacle doesn't shrink if its robot comes back, pings and is lost again without a new plan.
@@ -36,4 +36,4 @@
 - There's room for 2,000 robots, counting lost ones, and a lost one can always come back.
 - A line can have 32 KB.
 - After a burst of 50 plans, a robot's plans are slowed to 20 a second. None is dropped.
-- A robot that lets 4 MB of notices pile up is sent no more, and is disconnected within the timeout.
+- A robot that lets 4 MB of notices pile up is sent no more, and is disconnected.
