@@ -1,11 +1,13 @@
-// Compares what robots are told with a model that looks at where they are in each millisecond.
+// Compares what robots are told with a model that looks at where they are in each tick. To the
+// broker a tick is `tick_ms` long, so the same few ticks also try the longest gap.
+import ./helpers { step }
 import ./route { Cell, Step }
 
 type Robot = u32 where it < 4
 type Small = Int where 0 <= it <= 2
 type Move = north | south | east | west | wait
 
-// It begins up to 2 ms before or after it's sent, on a floor of 3 by 3 cells.
+// It begins up to 2 ticks before or after it's sent, on a floor of 3 by 3 cells.
 data Trip { x: Small, y: Small, early: Small, late: Small, moves: [(Move, Small); 5], size: Small }
 
 type Action = publish(Trip) | ping | leave | disconnect
@@ -35,7 +37,7 @@ fn Path.start(self) -> Int { min(@sent, @steps[0].at) }
 
 fn Path.planned_cell(self, moment: Int) -> Cell? {
   if moment < @start() { return none }
-  @steps.last_where(step => step.at <= moment)?.cell else @steps[0].cell
+  @steps.last_where(planned => planned.at <= moment)?.cell else @steps[0].cell
 }
 
 // A lost robot is anywhere that it was to be from just before `lost_since` on.
@@ -70,9 +72,9 @@ fn Path.arrivals(self) -> List<Step> {
 
 fn Path.end(self) -> Int { @steps[@steps.size - 1].at }
 
-// The notice that `mine` should hold about `theirs`, or none. The last moment in a cell is 1 ms
+// The notice that `mine` should hold about `theirs`, or none. The last moment in a cell is 1 tick
 // before the move, so two robots are close if their moments are within `gap + 1`.
-fn expected_notice(mine: Path, theirs: Path, gap: Int) -> Text? {
+fn expected_notice(mine: Path, theirs: Path, gap: Int, tick_ms: Int) -> Text? {
   horizon = max(mine.end(), theirs.end()) + gap + 2
   arrivals = theirs.arrivals()
   var close = Set<Int>(), shown = List<Text>(), has_shared = false
@@ -87,7 +89,7 @@ fn expected_notice(mine: Path, theirs: Path, gap: Int) -> Text? {
       if arrival.at <= moment < until { has_shared = true }
     }
 
-    shown.push("{arrival.cell.x},{arrival.cell.y}@{arrival.at}..")
+    shown.push("{arrival.cell.x},{arrival.cell.y}@{arrival.at * tick_ms}..")
   }
 
   if close.is_empty() { return none }
@@ -96,7 +98,7 @@ fn expected_notice(mine: Path, theirs: Path, gap: Int) -> Text? {
   var stretch = List<Text>()
   for i, text in shown {
     if not [i - 1, i, i + 1].any(k => close.has(k)) { continue }
-    stretch.push(if arrivals.get(i + 1) is some(next) { "{text}{next.at}" } else { text })
+    stretch.push(if arrivals.get(i + 1) is some(next) { "{text}{next.at * tick_ms}" } else { text })
   }
 
   kind = if have_swap(mine, theirs, gap) {
@@ -138,6 +140,8 @@ fn Client.hear(edit self, output: Str) {
 
 data World {
   state: State,
+  gap: Int,
+  tick_ms: Int,
   now: Int = 10,
   paths: Map<RobotId, Path> = Map(),
   clients: Map<RobotId, Client> = Map(),
@@ -148,19 +152,21 @@ fn World.run(edit self, event: Event) {
   var tx = Tx.for_test()
   id = event.robot
   @now += event.delay
+  now_ms = @now * @tick_ms
   if not @clients.has(id) {
-    @state.connect(id, @now)
+    @state.connect(id, now_ms)
     @clients[id] = Client { last_heard: @now }
   }
 
   match event.action {
     :publish(trip) => {
-      @state.publish(edit tx, id, Plan(trip.steps(@now)), @now)
+      steps = trip.steps(@now).map(tick => Step { ..tick, at: tick.at * @tick_ms })
+      @state.publish(edit tx, id, Plan(steps), now_ms)
       @paths[id] = Path { steps: trip.steps(@now), sent: @now }
       @clients[id].last_heard = @now
     }
     :ping => {
-      @state.ping(id, @now)
+      @state.ping(id, now_ms)
       @clients[id].last_heard = @now
     }
     :leave => {
@@ -170,7 +176,7 @@ fn World.run(edit self, event: Event) {
     :disconnect => {
       @state.disconnect(edit tx, id)
       if edit @paths.get(id) is some(path) and path.lost_since is none {
-        path.lost_since = @clients[id].last_heard - @state.gap
+        path.lost_since = @clients[id].last_heard - @gap
       }
 
       @clients.swap_remove(id)
@@ -180,18 +186,15 @@ fn World.run(edit self, event: Event) {
   for each_id in @clients.keys() { @clients[each_id].hear(@state.take_output(each_id)) }
 }
 
-test "every robot holds just the notices that the model gives it" (
-  gap: Small,
-  events: List<Event>,
-) {
-  var world = World { state: State { gap } }
+fn compare_with_model(gap: Small, tick_ms: Int, events: [Event]) {
+  var world = World { state: State { gap: gap * tick_ms }, gap, tick_ms }
   for event in events {
     world.run(event)
     for id, client in world.clients {
       var expected = Map<RobotId, Text>()
       for other, theirs in world.paths {
         mine = world.paths.get(id) else continue
-        if other != id and expected_notice(mine, theirs, gap) is some(text) {
+        if other != id and expected_notice(mine, theirs, gap, tick_ms) is some(text) {
           expected[other] = text
         }
       }
@@ -200,6 +203,30 @@ test "every robot holds just the notices that the model gives it" (
       for other, peer in world.clients { expect client.notices.has(other) == peer.notices.has(id) }
     }
   }
+}
+
+test "every robot holds just the notices that the model gives it" (
+  gap: Small,
+  events: List<Event>,
+) {
+  compare_with_model(gap, 1, events)
+}
+
+test "the model also holds with gaps of up to an hour" (gap: Small, events: List<Event>) {
+  compare_with_model(gap, 1_800_000, events)
+}
+
+test "an obstacle goes back exactly one gap from the last ping" {
+  gap = each(0, 101, 2000, 3_600_000)
+  is_within_gap = each(true, false)
+  var state = State { gap }, tx = Tx.for_test()
+  for id in [1, 2] { state.connect(u32(id), 0) }
+
+  state.publish(edit tx, 1, Plan([step(0, 0, 0), step(1, 0, 1000)]), 0)
+  state.publish(edit tx, 2, Plan([step(0, 1, 0), step(0, 0, 9_000_000)]), 0)
+  state.ping(1, 1000 + gap + if is_within_gap { 0 } else { 1 })
+  state.disconnect(edit tx, 1)
+  expect state.take_output(2) == if is_within_gap { "obstacle 1 0,0@0.. 1,0@1000..\n" } else { "" }
 }
 
 test "lost robots count toward the limit, and can always come back" {
