@@ -77,6 +77,16 @@ test "a robot stays connected for as long as it pings" {
   })
 }
 
+test "the timeout is 10 seconds unless it's set" {
+  with_server(flags: [], () => {
+    join("1")
+    wait(9500ms)
+    expect send("1", "ping\n") == "pong\n"
+    wait(10s)
+    expect_last_words("1", "", "bye silent\n")
+  })
+}
+
 test "a shutdown doesn't wait for an idle robot" {
   with_server(() => {
     join("1")
@@ -116,6 +126,19 @@ test "both robots in a swap get the other's stretch, and a bystander gets nothin
       == "conflict 1 swap 0,0@0..1000 1,0@1000..2000 2,0@2000..3000\nok\n"
     expect receive("1") == "conflict 2 swap 1,0@0..1000 0,0@1000..\n"
     expect receive("3") == ""
+  })
+}
+
+test "the gap is 2 seconds unless it's set, and can be from 0 to an hour" {
+  cases: List<(List<Str>, Int)> = [([], 2000), (["--gap", "0s"], 0), (["--gap", "1h"], 3_600_000)]
+  (flags, gap) = each(cases)
+  with_server(flags: flags, () => {
+    for id in ["1", "2"] { join(id) }
+
+    expect send("1", "plan 0,0@0 1,0@1000\n") == "ok\n"
+    expect send("2", "plan 0,1@0 0,0@{1000 + gap}\n")
+      == "conflict 1 following 0,0@0..1000 1,0@1000..\nok\n"
+    expect send("2", "plan 0,1@0 0,0@{1001 + gap}\n") == "clear 1\nok\n"
   })
 }
 
