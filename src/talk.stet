@@ -64,7 +64,7 @@ fn serve(edit connection: listener.Connection, id: RobotId) {
 
     reply = {
       command = wire.parse_command(line)
-      if command is :plan(_) { wait_for_turn(edit connection, edit allowance) }
+      if command is :plan(_) { wait_for_turn(edit allowance) }
       run_command(id, command)
     } catch Refusal(refusal) {
       // The client may be speaking some other protocol.
@@ -83,15 +83,18 @@ fn send_notices(edit connection: listener.Connection, id: RobotId, reply: Str = 
 }
 
 // The listener only limits how long a robot reads nothing. One that reads a trickle would be
-// driving on old notices, with nobody told that it's lost.
+// driving on old notices, with nobody told that it's lost. Without the flush, the listener could
+// hold the text back, and write it later with no limit.
 fn send_in_time(edit connection: listener.Connection, text: Str) {
-  tasks.limit_waits(connection.idle_timeout, () => connection.send(text))
+  tasks.limit_waits(connection.idle_timeout, () => {
+    connection.send(text)
+    connection.flush()
+  })
 }
 
 // A plan that comes too soon is delayed. If it were refused, others would be left with an old one.
-fn wait_for_turn(edit connection: listener.Connection, edit allowance: rate_limit.Bucket) {
+fn wait_for_turn(edit allowance: rate_limit.Bucket) {
   while allowance.try_take(plan_pace, Clock.monotonic()) is :wait(delay) {
-    connection.flush()
     if tasks.sleep(delay) is not :woke { fail listener.EndReason.draining }
   }
 }

@@ -1,0 +1,53 @@
+// A real socket reports each bit of progress, so the listener's write timeout never ends a robot
+// that reads a trickle. The simulated one doesn't, so these tests turn that timeout off.
+import server/scenarios { wait, write_bytes }
+
+with scenarios
+
+fn main_without_write_timeout() -> u8 {
+  with Shared = state.new(500) {
+    has_listened = listener.serve(
+      "127.0.0.1",
+      8090,
+      listener.Options { ..options(3s), write_timeout: forever },
+      _ => {},
+      connection => handle_connection(edit connection),
+      send_goodbye,
+    )
+    if has_listened { 0 } else { 1 }
+  }
+}
+
+fn send_as_neighbor(text: Str) -> Text { write_bytes("2", text, 200ms).bytes().utf8_lossy() }
+
+fn long_plan(start: Int) -> Text {
+  "plan {List.filled_by(1000, x => "{x},0@{start + 10 * x}").join(" ")}\n"
+}
+
+// Robot 1 has 90 KB of notices to read, of which its socket holds 64 KB. Each second it sends
+// `command` and reads `bytes_per_second`. Returns whether its neighbor hears of its loss in 5 s.
+fn is_slow_reader_lost(half_sent: Str, command: Str, bytes_per_second: Int) -> Bool {
+  slow = net.connect("127.0.0.1", 8090)
+  slow.add("hello 1\n{long_plan(0)}{half_sent}")
+  _ = send_as_neighbor("hello 2\n")
+  for start in 0..5 { _ = send_as_neighbor(long_plan(start)) }
+
+  for _ in 0..5 {
+    var notices = List<u8>()
+    _ = Net.write(slow, command)
+    _ = tasks.limit_waits(10ms, () => Net.read(slow, edit notices, bytes_per_second))
+    if send_as_neighbor("ping\n").contains("obstacle 1 999,0@9990..\n") { return true }
+    wait(1s)
+  }
+
+  false
+}
+
+// The listener may hold output back while more input is waiting, as it is with half a line.
+test "a robot that reads a trickle is lost though it pings, and one that catches up isn't" {
+  (half_sent, command) = each(("", "ping\n"), ("pi", "ng\npi"))
+  (bytes_per_second, is_lost) = each((1000, true), (30_000, false))
+  scenarios.run(main_without_write_timeout, () => {
+    expect is_slow_reader_lost(half_sent, command, bytes_per_second) == is_lost
+  })
+}
