@@ -18,6 +18,33 @@ pub type PlanError = no_steps | too_many_steps | time_not_rising | cells_not_adj
 pub type Plan { pub readonly steps: List<Step> }
   claim @steps.size > 0
   claim every i in 1..@steps.size { @steps[i - 1].at < @steps[i].at }
+  claim every i in 1..@steps.size { distance(@steps[i - 1].cell, @steps[i].cell) == 1 }
+
+spec fn distance(a: Cell, b: Cell) -> Int {
+  max(a.x, b.x) - min(a.x, b.x) + max(a.y, b.y) - min(a.y, b.y)
+}
+
+spec fn is_drivable(steps: [Step]) -> Bool {
+  every i in 1..steps.size {
+    steps[i - 1].at < steps[i].at and distance(steps[i - 1].cell, steps[i].cell) <= 1
+  }
+}
+
+spec fn without_waits(steps: [Step]) -> [Step] {
+  if steps.size <= 1 { return steps }
+  last = steps.size - 1
+  without_waits(steps[..last])
+    + if steps[last].cell == steps[last - 1].cell { [] } else { [steps[last]] }
+}
+
+// Move `k` has the cell of step `i`, and all of its time.
+spec fn move_covers(moves: [Step], k: Int, steps: [Step], i: Int) -> Bool {
+  0 <= k < moves.size
+    and 0 <= i < steps.size
+    and moves[k].cell == steps[i].cell
+    and moves[k].at <= steps[i].at
+    and if k + 1 < moves.size { i + 1 < steps.size and steps[i + 1].at <= moves[k + 1].at }
+}
 
 // A plan that jumped, or cut a corner, would cross cells where no conflict is looked for.
 fn can_reach(from: Cell, to: Cell) -> Bool {
@@ -26,12 +53,28 @@ fn can_reach(from: Cell, to: Cell) -> Bool {
 
 // A step that repeats a cell is a wait, and is left out, so each of the plan's steps is a move.
 pub fn Plan.new(steps: [Step]) -> Plan fails PlanError {
+  claim succeeds == (1 <= steps.size <= 1000 and is_drivable(steps))
+  claim if succeeds { result.steps == without_waits(steps) }
+
+  // No cell that the robot said it would be in is lost, and nor is any of its time there.
+  claim if succeeds {
+    every i in 0..steps.size {
+      any k in 0..result.steps.size { move_covers(result.steps, k, steps, i) }
+    }
+  }
+
   first = steps.first() else fail PlanError.no_steps
   if steps.size > max_steps { fail PlanError.too_many_steps }
 
   var moves: List<Step> = [first]
   for i in 1..steps.size {
     invariant moves.size > 0 and moves[moves.size - 1].at <= steps[i - 1].at
+    invariant moves[moves.size - 1].cell == steps[i - 1].cell
+    invariant moves == without_waits(steps[..i])
+    invariant is_drivable(steps[..i])
+    invariant every done in 0..i {
+      any k in 0..moves.size { move_covers(moves, k, steps, done) }
+    }
 
     if steps[i].at <= steps[i - 1].at { fail PlanError.time_not_rising }
     if not can_reach(steps[i - 1].cell, steps[i].cell) { fail PlanError.cells_not_adjacent }

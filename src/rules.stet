@@ -1,10 +1,25 @@
 // The rules in NOTES.md, for any two routes. Nothing here runs.
 import ./conflict { Gap }
 import ./notice
-import ./route { Cell, Plan, Route, Stay, Time }
+import ./route { Cell, Plan, Route, Stay, Step, Time }
 
 spec fn is_in(stay: Stay, cell: Cell, moment: Int) -> Bool {
   stay.cell == cell and stay.from <= moment and if stay.until is some(end) { moment < end }
+}
+
+// Wherever the steps that a robot sent put it at some moment, so does its route.
+pub proof fn a_route_follows_the_steps_that_were_sent(
+  steps: [Step],
+  now: Time,
+  i: Int,
+  moment: Int,
+) {
+  require 0 <= i < steps.size, steps[i].at <= moment
+  require if i + 1 < steps.size { moment < steps[i + 1].at }
+
+  claim if Plan.new(steps) returns plan {
+    any stay in Route.planned(plan, now).stays { is_in(stay, steps[i].cell, moment) }
+  }
 }
 
 // If another robot is in a cell within the gap of when I am, I'm sent that part of its route.
