@@ -28,19 +28,81 @@ pub spec fn come_close(a: Route, b: Route, gap: Int) -> Bool {
   any stay in b.stays { is_near_route(stay, a, gap) }
 }
 
+// Their stay `i` is near my route, or is a step before or after one that is.
+spec fn is_shown(mine: Route, theirs: Route, i: Int, gap: Int) -> Bool {
+  any k in 0..theirs.stays.size {
+    i - 1 <= k <= i + 1 and is_near_route(theirs.stays[k], mine, gap)
+  }
+}
+
 // `stay` is one of theirs, and at most a step from one that's near my route.
 spec fn is_relevant(stay: Stay, mine: Route, theirs: Route, gap: Int) -> Bool {
-  any i in 0..theirs.stays.size {
-    theirs.stays[i] == stay and any k in 0..theirs.stays.size {
-      i - 1 <= k <= i + 1 and is_near_route(theirs.stays[k], mine, gap)
+  any i in 0..theirs.stays.size { theirs.stays[i] == stay and is_shown(mine, theirs, i, gap) }
+}
+
+// The stretch that I'm due, out of their first `count` stays.
+pub spec fn stretch_due(mine: Route, theirs: Route, count: Int, gap: Int) -> [Stay] {
+  claim result.size <= max(min(count, theirs.stays.size), 0)
+  claim route.is_in_time_order(result)
+  claim every stay in result {
+    any i in 0..min(count, theirs.stays.size) {
+      theirs.stays[i] == stay and is_shown(mine, theirs, i, gap)
     }
   }
+
+  claim every i in 0..min(count, theirs.stays.size) {
+    if is_shown(mine, theirs, i, gap) { result.has(theirs.stays[i]) }
+  }
+
+  if count <= 0 { return [] }
+  before = stretch_due(mine, theirs, count - 1, gap)
+  if count <= theirs.stays.size and is_shown(mine, theirs, count - 1, gap) {
+    before + [theirs.stays[count - 1]]
+  } else {
+    before
+  }
+}
+
+// They leave their stay `i` across the edge by which I enter my stay `j`, at most `gap` apart.
+spec fn is_swap(theirs: [Stay], i: Int, mine: [Stay], j: Int, gap: Int) -> Bool {
+  0 <= i < theirs.size - 1
+    and 1 <= j < mine.size
+    and theirs[i].cell == mine[j].cell
+    and theirs[i + 1].cell == mine[j - 1].cell
+    and -gap <= theirs[i + 1].from - mine[j].from <= gap
+}
+
+// Both robots hold the cell at once, when the later one arrives.
+spec fn is_shared(a: Stay, b: Stay) -> Bool {
+  a.cell == b.cell
+    and (if a.until is some(end) { max(a.from, b.from) < end })
+    and (if b.until is some(end) { max(a.from, b.from) < end })
+}
+
+spec fn swaps_at(mine: Route, theirs: Route, i: Int, gap: Int) -> Bool {
+  any j in 0..mine.stays.size { is_swap(theirs.stays, i, mine.stays, j, gap) }
+}
+
+spec fn shares_with(stay: Stay, route: Route) -> Bool {
+  any other in route.stays { is_shared(stay, other) }
+}
+
+// The worst way in which two routes meet, given that they come close.
+pub spec fn kind_due(mine: Route, theirs: Route, gap: Int) -> Kind {
+  if any i in 0..theirs.stays.size { swaps_at(mine, theirs, i, gap) } { return :head_on }
+  if any stay in theirs.stays { shares_with(stay, mine) } { return :same_cell }
+  :following
 }
 
 // Returns none if the routes never come close. The stretch is a part of `theirs`: its stays that
 // are close to mine, with one more on each side to show where it comes from and where it goes.
 pub fn find(mine: Route, theirs: Route, gap: Gap) -> Conflict? {
   claim (result is not none) == come_close(mine, theirs, gap)
+  claim if result is some(found) { found.kind == kind_due(mine, theirs, gap) }
+  claim if result is some(found) {
+    found.stretch == stretch_due(mine, theirs, theirs.stays.size, gap)
+  }
+
   claim if result is some(found) {
     every stay in theirs.stays {
       if is_near_route(stay, mine, gap) { found.stretch.has(stay) }
@@ -70,6 +132,9 @@ pub fn find(mine: Route, theirs: Route, gap: Gap) -> Conflict? {
   kind = try worst
   var stretch = List<Stay>()
   for i, stay in theirs.stays {
+    invariant stretch == stretch_due(mine, theirs, i, gap)
+
+    prove is_in_stretch(kinds, i) == is_shown(mine, theirs, i, gap)
     if is_in_stretch(kinds, i) { stretch.push(stay) }
   }
 
@@ -99,6 +164,8 @@ fn severity(kind: Kind?) -> Int { kind?.severity else 0 }
 fn worst_meeting(mine: Route, theirs: Route, i: Int, gap: Gap) -> Kind? {
   require 0 <= i < theirs.stays.size
   claim (result is not none) == is_near_route(theirs.stays[i], mine, gap)
+  claim (result == :head_on) == swaps_at(mine, theirs, i, gap)
+  claim if result != :head_on { (result == :same_cell) == shares_with(theirs.stays[i], mine) }
   claim every j in 0..mine.stays.size {
     severity(meeting(theirs.stays, i, mine.stays, j, gap)) <= severity(result)
   }
@@ -109,6 +176,9 @@ fn worst_meeting(mine: Route, theirs: Route, i: Int, gap: Gap) -> Kind? {
     invariant every k in visits[..done] {
       severity(meeting(theirs.stays, i, mine.stays, k, gap)) <= severity(worst)
     }
+
+    invariant if worst == :head_on { swaps_at(mine, theirs, i, gap) }
+    invariant if worst == :same_cell { shares_with(theirs.stays[i], mine) }
 
     worst = more_severe(worst, meeting(theirs.stays, i, mine.stays, j, gap))
   }

@@ -5,9 +5,20 @@ import ./route { Route, Stay }
 // All that a robot knows about another. Each notice replaces the one before it.
 pub type Notice = clear | conflict(Conflict) | obstacle(List<Stay>)
 
+// The notice that a robot on `mine` should hold about one on `theirs`.
+pub spec fn due(theirs: Route, mine: Route, gap: Int) -> Notice {
+  if not come_close(mine, theirs, gap) { return :clear }
+  if theirs.is_obstacle { return :obstacle(theirs.stays) }
+  :conflict(Conflict {
+    kind: conflict.kind_due(mine, theirs, gap),
+    stretch: conflict.stretch_due(mine, theirs, theirs.stays.size, gap),
+  })
+}
+
 // An obstacle is sent whole, so that a robot can plan a way around all of it.
 pub fn about(theirs: Route, mine: Route, gap: Gap) -> Notice {
   claim (result is :clear) == not come_close(mine, theirs, gap)
+  claim result == due(theirs, mine, gap)
 
   if theirs.is_obstacle {
     return if conflict.exists(mine, theirs, gap) { :obstacle(theirs.stays) } else { :clear }

@@ -91,6 +91,18 @@ pub type Route {
   visits: Map<Cell, List<Int>>,
 }
   claim is_index_of(@visits, @stays)
+  claim is_in_time_order(@stays)
+
+  // A robot is always somewhere, and an obstacle never moves on.
+  claim every i, stay in @stays {
+    stay.until == if @is_obstacle { none } else { @stays.get(i + 1)?.from }
+  }
+
+pub spec fn is_in_time_order(stays: [Stay]) -> Bool {
+  every j in 0..stays.size {
+    every i in 0..j { stays[i].from < stays[j].from }
+  }
+}
 
 spec fn is_index_of(visits: Map<Cell, List<Int>>, stays: [Stay]) -> Bool {
   (every i, stay in stays {
@@ -135,7 +147,7 @@ pub fn Route.spans(self) -> List<Stay> {
 
 // A robot never vanishes: it waits in its plan's first cell from `now`, and parks in the last.
 pub fn Route.planned(plan: Plan, now: Time) -> Route {
-  claim result.stays.size == plan.steps.size
+  claim not result.is_obstacle and result.stays.size == plan.steps.size
   claim every i, stay in result.stays {
     stay.cell == plan.steps[i].cell
       and stay.from == (if i == 0 { min(now, plan.steps[0].at) } else { plan.steps[i].at })

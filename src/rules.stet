@@ -38,11 +38,68 @@ pub proof fn no_near_miss_is_silent(
   require -gap <= my_moment - their_moment <= gap
 
   claim conflict.find(mine, theirs, gap) is some(found) and found.stretch.has(their_stay)
+  claim match notice.about(theirs, mine, gap) {
+    :clear => false
+    :conflict(found) => found.stretch.has(their_stay)
+    :obstacle(stays) => stays.has(their_stay)
+  }
+}
+
+// The stretch that I'm sent has each stay that's near my route and the one on each side of it, in
+// the order that they're driven, and nothing else.
+pub proof fn a_stretch_is_whole_and_in_order(mine: Route, theirs: Route, gap: Gap) {
+  claim if notice.about(theirs, mine, gap) is :conflict(found) {
+    every i, stay in theirs.stays {
+      found.stretch.has(stay)
+        == (is_near_at(mine, theirs, i - 1, gap)
+          or is_near_at(mine, theirs, i, gap)
+          or is_near_at(mine, theirs, i + 1, gap))
+    }
+  }
+
+  claim if notice.about(theirs, mine, gap) is :conflict(found) {
+    route.is_in_time_order(found.stretch) and every stay in found.stretch { theirs.stays.has(stay) }
+  }
+}
+
+spec fn is_near_at(mine: Route, theirs: Route, i: Int, gap: Int) -> Bool {
+  0 <= i < theirs.stays.size and conflict.is_near_route(theirs.stays[i], mine, gap)
+}
+
+// I'm never told of a shared cell unless we're both in one at the same moment.
+pub proof fn a_shared_cell_is_really_shared(mine: Route, theirs: Route, gap: Gap) {
+  claim if notice.about(theirs, mine, gap) is :conflict(found) and found.kind == :same_cell {
+    any a in theirs.stays {
+      any b in mine.stays {
+        is_in(a, b.cell, max(a.from, b.from)) and is_in(b, a.cell, max(a.from, b.from))
+      }
+    }
+  }
+}
+
+// If we're in one cell at the same moment, I'm never told that one of us only follows the other.
+pub proof fn a_collision_is_never_called_following(
+  mine: Route,
+  my_stay: Stay,
+  theirs: Route,
+  their_stay: Stay,
+  cell: Cell,
+  moment: Int,
+  gap: Gap,
+) {
+  require mine.stays.has(my_stay), is_in(my_stay, cell, moment)
+  require theirs.stays.has(their_stay), is_in(their_stay, cell, moment)
+
+  claim if notice.about(theirs, mine, gap) is :conflict(found) { found.kind != :following }
 }
 
 pub proof fn conflicts_are_mutual(a: Route, b: Route, gap: Gap) {
   claim (conflict.find(a, b, gap) is none) == (conflict.find(b, a, gap) is none)
   claim (notice.about(a, b, gap) is :clear) == (notice.about(b, a, gap) is :clear)
+  claim if notice.about(a, b, gap) is :conflict(ours)
+      and notice.about(b, a, gap) is :conflict(theirs) {
+    ours.kind == theirs.kind
+  }
 }
 
 // The plans trade cells at the same instant, so they never hold either of them together.
@@ -60,6 +117,8 @@ pub proof fn a_swap_is_a_conflict(
   require a.steps[i].at == b.steps[j].at
 
   claim conflict.find(Route.planned(a, a_sent), Route.planned(b, b_sent), gap)?.kind == :head_on
+  claim notice.about(Route.planned(b, b_sent), Route.planned(a, a_sent), gap) is :conflict(found)
+    and found.kind == :head_on
 }
 
 // A lost robot stops in a cell that it was to be in at or after `since`. If I'm in that cell then,
