@@ -108,8 +108,12 @@ spec fn is_index_of(visits: Map<Cell, List<Int>>, stays: [Stay]) -> Bool {
   (every i, stay in stays {
     visits.get(stay.cell) is some(positions) and positions.has(i)
   })
-    and every _, positions in visits {
-      every i in positions { 0 <= i < stays.size }
+    and every cell, positions in visits {
+      positions.size > 0 and every i in positions {
+        positions[0] <= i <= positions[positions.size - 1]
+          and 0 <= i < stays.size
+          and stays[i].cell == cell
+      }
     }
 }
 
@@ -136,8 +140,25 @@ pub fn Route.visits_to(self, cell: Cell) -> [Int] {
   @visits.get(cell) else []
 }
 
+// `span` is in the cell of `stay`, for all of its time.
+pub spec fn covers(span: Stay, stay: Stay) -> Bool {
+  span.cell == stay.cell
+    and span.from <= stay.from
+    and if span.until is some(end) { stay.until is some(until) and until <= end }
+}
+
+pub spec fn Route.passes(self, cell: Cell) -> Bool {
+  any stay in @stays { stay.cell == cell }
+}
+
 // One stay for each of the route's cells, from the first arrival there to the last departure.
 pub fn Route.spans(self) -> List<Stay> {
+  claim every stay in @stays {
+    any span in result { covers(span, stay) }
+  }
+
+  claim every span in result { @passes(span.cell) }
+
   @visits.map((cell, positions) => Stay {
     cell,
     from: @stays[positions[0]].from,
