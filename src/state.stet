@@ -3,8 +3,8 @@
 // notices in the same change, so one is never told without the other.
 import shared_state { Queue, SharedState, Table, Tx, Visitor }
 import tasks
-import ./cell_index { CellIndex }
 import ./conflict { Gap }
+import ./floor { Floor }
 import ./notice { Notice }
 import ./route { Plan, Route, Time }
 import ./wire { Refusal, RobotId }
@@ -27,19 +27,13 @@ type Session {
 
 // A robot with a route and no session is lost. What a robot has been told isn't stored, since it
 // follows from the routes.
-pub type State {
-  gap: Gap,
-  sessions: Table<RobotId, Session> = Table(),
-  routes: Table<RobotId, Frozen<Route>> = Table(),
-  index: CellIndex = CellIndex(),
-}
+pub type State { gap: Gap, sessions: Table<RobotId, Session> = Table(), floor: Floor = Floor() }
 
 fn Session.visit_tables(edit self, edit visitor: Visitor) { @outbox.visit(edit visitor) }
 
 fn State.visit_tables(edit self, edit visitor: Visitor) {
   @sessions.visit_with_rows(edit visitor, Session.visit_tables)
-  @routes.visit(edit visitor)
-  @index.visit_tables(edit visitor)
+  @floor.visit_tables(edit visitor)
 }
 
 pub fn new(gap: Gap) -> SharedState<State> { shared_state.new(State { gap }, State.visit_tables) }
@@ -48,21 +42,19 @@ pub fn new(gap: Gap) -> SharedState<State> { shared_state.new(State { gap }, Sta
 // robot that knows of it.
 pub fn State.connect(edit self, id: RobotId, now: Time) fails Refusal {
   if @sessions.has(id) { fail Refusal.id_in_use }
-  if not @routes.has(id) and @robot_count() >= max_robots { fail Refusal.too_many_robots }
+  if not @floor.has(id) and @robot_count() >= max_robots { fail Refusal.too_many_robots }
   @sessions.put(id, Session { last_heard: now })
 
-  mine = @route_of(id)
-  for other in @index.robots_near(mine.value, @gap).keys().sorted() {
+  mine = @floor.route_of(id)
+  for other in @floor.robots_near(mine.value, @gap).keys().sorted() {
     if other == id { continue }
-    known = notice.about(@routes.at(other).value, mine.value, @gap)
+    known = notice.about(@floor.route_of(other).value, mine.value, @gap)
     if known is not :clear { @answer(id, line_about(other, known)) }
   }
 }
 
 // The robots that are connected or lost.
-fn State.robot_count(self) -> Int {
-  @sessions.size() + @routes.count((id, _) => not @sessions.has(id))
-}
+fn State.robot_count(self) -> Int { @sessions.size() + @floor.count(id => not @sessions.has(id)) }
 
 pub fn State.ping(edit self, id: RobotId, now: Time) { @sessions.at_to_edit(id).last_heard = now }
 
@@ -80,24 +72,18 @@ pub fn State.leave(edit self, edit tx: Tx, id: RobotId) {
 pub fn State.disconnect(edit self, edit tx: Tx, id: RobotId) {
   last_heard = @sessions.get(id)?.last_heard else return
   @sessions.remove(id)
-  @replace_route(edit tx, id, @route_of(id).value.obstacle_since(last_heard - @gap))
-}
-
-fn State.route_of(self, id: RobotId) -> Frozen<Route> {
-  @routes.get(id) else Frozen.of(Route.off_floor())
+  @replace_route(edit tx, id, @floor.route_of(id).value.obstacle_since(last_heard - @gap))
 }
 
 // Every change to a route goes through here.
 fn State.replace_route(edit self, edit tx: Tx, id: RobotId, take after: Route) {
-  before = @route_of(id)
-  @index.remove(id, before.value)
-  others = @index.robots_near(before.value, @gap).union(@index.robots_near(after, @gap))
-  @index.add(id, after)
-
+  before = @floor.route_of(id)
+  others = @floor.robots_near(before.value, @gap).union(@floor.robots_near(after, @gap))
   is_connected = @sessions.has(id)
   var last_told: (Notice, Line)? = none
   for other in others.keys().sorted() {
-    theirs = @route_of(other)
+    if other == id { continue }
+    theirs = @floor.route_of(other)
     if is_connected
         and notice.update_for_mover(before.value, after, theirs.value, @gap) is some(update) {
       @answer(id, line_about(other, update))
@@ -116,7 +102,7 @@ fn State.replace_route(edit self, edit tx: Tx, id: RobotId, take after: Route) {
     }
   }
 
-  if after.stays.is_empty() { @routes.remove(id) } else { @routes.put(id, Frozen.of(after)) }
+  @floor.set_route(id, after)
 }
 
 fn line_about(subject: RobotId, update: Notice) -> Line {

@@ -30,12 +30,12 @@ fn now() -> Time {
 unique type Connected { id: RobotId } cleanup disconnect(id)
 
 fn disconnect(id: RobotId) {
-  shared_state.change(Shared, (floor, tx) => floor.disconnect(edit tx, id))
+  shared_state.change(Shared, (broker, tx) => broker.disconnect(edit tx, id))
 }
 
 fn connect(line: [u8]) -> Connected fails Refusal {
   :hello(id) = wire.parse_command(line) else fail Refusal.hello_first
-  shared_state.change(Shared, (floor, _) => floor.connect(id, now()))
+  shared_state.change(Shared, (broker, _) => broker.connect(id, now()))
   Connected { id }
 }
 
@@ -56,7 +56,7 @@ fn serve(edit connection: listener.Connection, id: RobotId) {
     line = connection.read_line_or(
       wire.max_line_size,
       state.output_for(id),
-      () => shared_state.read(Shared, floor => floor.has_output(id)),
+      () => shared_state.read(Shared, broker => broker.has_output(id)),
     ) else {
       send_notices(edit connection, id)
       continue
@@ -78,7 +78,7 @@ fn serve(edit connection: listener.Connection, id: RobotId) {
 
 // The reply comes last, so a robot that has read it knows of every conflict that its command made.
 fn send_notices(edit connection: listener.Connection, id: RobotId, reply: Str = "") {
-  notices = shared_state.change(Shared, (floor, _) => floor.take_output(id))
+  notices = shared_state.change(Shared, (broker, _) => broker.take_output(id))
   send_in_time(edit connection, notices + reply)
 }
 
@@ -103,15 +103,15 @@ fn run_command(id: RobotId, command: Command) -> Text fails Refusal {
   match command {
     :hello(_) => fail Refusal.already_greeted
     :plan(plan) => {
-      shared_state.change(Shared, (floor, tx) => floor.publish(edit tx, id, plan, now()))
+      shared_state.change(Shared, (broker, tx) => broker.publish(edit tx, id, plan, now()))
       "ok\n"
     }
     :leave => {
-      shared_state.change(Shared, (floor, tx) => floor.leave(edit tx, id))
+      shared_state.change(Shared, (broker, tx) => broker.leave(edit tx, id))
       "ok\n"
     }
     :ping => {
-      shared_state.change(Shared, (floor, _) => floor.ping(id, now()))
+      shared_state.change(Shared, (broker, _) => broker.ping(id, now()))
       "pong\n"
     }
   }
