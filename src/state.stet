@@ -1,35 +1,23 @@
 // The state that all connections share. A change runs on a draft, so if it fails or panics, the
 // state stays as it was and the other connections carry on. Both robots in a conflict get their
 // notices in the same change, so one is never told without the other.
-import shared_state { Queue, SharedState, Table, Tx, Visitor }
+import shared_state { SharedState, Table, Tx, Visitor }
 import tasks
 import ./conflict { Gap }
 import ./floor { Floor }
-import ./notice { Notice }
+import ./notice
 import ./route { Plan, Route, Time }
+import ./session { Message, Session, TooFarBehind }
 import ./wire { Refusal, RobotId }
 
 const max_robots = 2000
-const max_backlog = 4 << 20  // bytes
 const output_added = tasks.Notify.new()
 
 pub shared port Shared = SharedState<State>
 
-type Line = Frozen<Text>
-
-// A connected robot.
-type Session {
-  last_heard: Time,  // when it last showed that it was keeping to its plan
-  outbox: Queue<Line> = Queue(),
-  backlog: Int = 0,  // the size of the outbox's lines
-  has_missed_notice: Bool = false,
-}
-
 // A robot with a route and no session is lost. What a robot has been told isn't stored, since it
 // follows from the routes.
 pub type State { gap: Gap, sessions: Table<RobotId, Session> = Table(), floor: Floor = Floor() }
-
-fn Session.visit_tables(edit self, edit visitor: Visitor) { @outbox.visit(edit visitor) }
 
 fn State.visit_tables(edit self, edit visitor: Visitor) {
   @sessions.visit_with_rows(edit visitor, Session.visit_tables)
@@ -43,14 +31,16 @@ pub fn new(gap: Gap) -> SharedState<State> { shared_state.new(State { gap }, Sta
 pub fn State.connect(edit self, id: RobotId, now: Time) fails Refusal {
   if @sessions.has(id) { fail Refusal.id_in_use }
   if not @floor.has(id) and @robot_count() >= max_robots { fail Refusal.too_many_robots }
-  @sessions.put(id, Session { last_heard: now })
 
+  var joined = Session(now)
   mine = @floor.route_of(id)
   for other in @floor.robots_near(mine.value, @gap).keys().sorted() {
     if other == id { continue }
     known = notice.about(@floor.route_of(other).value, mine.value, @gap)
-    if known is not :clear { @answer(id, line_about(other, known)) }
+    if known is not :clear { joined.answer(Message(other, known)) }
   }
+
+  @sessions.put(id, joined)
 }
 
 // The robots that are connected or lost.
@@ -80,68 +70,38 @@ fn State.replace_route(edit self, edit tx: Tx, id: RobotId, take after: Route) {
   before = @floor.route_of(id)
   others = @floor.robots_near(before.value, @gap).union(@floor.robots_near(after, @gap))
   is_connected = @sessions.has(id)
-  var last_told: (Notice, Line)? = none
+  var last_told: Message? = none
   for other in others.keys().sorted() {
     if other == id { continue }
     theirs = @floor.route_of(other)
     if is_connected
         and notice.update_for_mover(before.value, after, theirs.value, @gap) is some(update) {
-      @answer(id, line_about(other, update))
+      @sessions.at_to_edit(id).answer(Message(other, update))
     }
 
     if not @sessions.has(other) { continue }
     update = notice.update_for_other(before.value, after, theirs.value, @gap) else continue
 
     // An obstacle's line is long and the same for everyone, and many robots can be lost at once.
-    if last_told is some((told, line)) and told == update {
-      @tell(edit tx, other, line)
+    message = if last_told is some(told) and told.notice == update {
+      told
     } else {
-      line = line_about(id, update)
-      @tell(edit tx, other, line)
-      last_told = (update, line)
+      Message(id, update)
     }
+
+    @sessions.at_to_edit(other).tell(message)
+    tx.wake_all(output_for(other))
+    last_told = message
   }
 
   @floor.set_route(id, after)
 }
 
-fn line_about(subject: RobotId, update: Notice) -> Line {
-  Frozen.of(wire.notice_line(subject, update))
-}
-
-// Queues a notice that the robot's own command caused. Its task takes those at once, and they have
-// no limit, or a robot with very many conflicts could never get back in to replace its plan.
-fn State.answer(edit self, receiver: RobotId, line: Line) {
-  @sessions.at_to_edit(receiver).push(line)
-}
-
-// Queues a notice that another robot caused. A robot that misses one is disconnected.
-fn State.tell(edit self, edit tx: Tx, receiver: RobotId, line: Line) {
-  edit session = @sessions.at_to_edit(receiver)
-  if session.backlog >= max_backlog { session.has_missed_notice = true } else { session.push(line) }
-
-  tx.wake_all(output_for(receiver))
-}
-
-fn Session.push(edit self, line: Line) {
-  @backlog += line.value.size
-  @outbox.push_back(line)
-}
-
 // What a robot's task waits on for `has_output`.
 pub fn output_for(id: RobotId) -> tasks.Notify { output_added.derive(id) }
 
-pub fn State.has_output(self, id: RobotId) -> Bool { not @sessions.at(id).outbox.is_empty() }
-
-pub data TooFarBehind {}
+pub fn State.has_output(self, id: RobotId) -> Bool { @sessions.at(id).has_output() }
 
 pub fn State.take_output(edit self, id: RobotId) -> Text fails TooFarBehind {
-  edit session = @sessions.at_to_edit(id)
-  if session.has_missed_notice { fail TooFarBehind {} }
-
-  session.backlog = 0
-  var output = ""
-  while session.outbox.pop_front() is some(line) { output.add(line.value) }
-
-  output
+  @sessions.at_to_edit(id).take_output()
 }

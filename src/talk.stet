@@ -5,6 +5,7 @@ import shared_state
 import tasks
 import server/listener
 import ./route { Time }
+import ./session
 import ./state { Shared }
 import ./wire { Command, Refusal, RobotId }
 
@@ -43,7 +44,7 @@ pub fn handle_connection(edit connection: listener.Connection) {
   connection.mark_idle()
   greeting = connection.read_line(wire.max_line_size)
   robot = connect(greeting) catch refusal { return connection.send(wire.refusal_line(refusal)) }
-  serve(edit connection, robot.id) catch state.TooFarBehind(_) {
+  serve(edit connection, robot.id) catch session.TooFarBehind(_) {
     send_in_time(edit connection, "bye too-far-behind\n")
   }
 }

@@ -1,0 +1,79 @@
+// A connected robot, and the notices that are on their way to it.
+import shared_state { Queue, Visitor }
+import ./notice { Notice }
+import ./route { Time }
+import ./wire { RobotId }
+
+const max_backlog = 4 << 20  // bytes
+
+// A notice and its line, which is only written once however many robots it's sent to.
+pub type Message { pub readonly subject: RobotId, pub readonly notice: Notice, line: Frozen<Text> }
+  claim @line.value == wire.notice_line(@subject, @notice)
+
+pub fn Message.new(subject: RobotId, take update: Notice) -> Message {
+  Message { subject, line: Frozen.of(wire.notice_line(subject, update)), notice: update }
+}
+
+spec data Told { notices: List<Notice> }
+
+pub type Session {
+  pub last_heard: Time,  // when it last showed that it was keeping to its plan
+  outbox: Queue<Frozen<Text>> = Queue(),
+  pub readonly backlog: Int = 0,  // the size of the outbox's lines
+  pub readonly has_missed_notice: Bool = false,
+
+  // Every notice that has ever been put in the outbox, by the robot that it's about.
+  history: ProofOnly<SpecMap<RobotId, Told>> = proof_only(SpecMap<RobotId, Told>()),
+}
+
+pub spec fn Session.told_about(self, subject: RobotId) -> [Notice] {
+  @history.get(subject)?.notices else []
+}
+
+// What the robot knows of `subject` once it has read its notices.
+pub spec fn Session.holds(self, subject: RobotId) -> Notice {
+  @told_about(subject).last() else :clear
+}
+
+pub fn Session.new(now: Time) -> Session { Session { last_heard: now } }
+
+pub fn Session.visit_tables(edit self, edit visitor: Visitor) { @outbox.visit(edit visitor) }
+
+// Queues a notice that the robot's own command caused. Its task takes those at once, and they have
+// no limit, or a robot with very many conflicts could never get back in to replace its plan.
+pub fn Session.answer(edit self, message: Message) {
+  claim @outbox.get(old @outbox.size()) == message.line
+  claim @told_about(message.subject) == (old self).told_about(message.subject) + [message.notice]
+  claim every other: RobotId {
+    other == message.subject or @told_about(other) == (old self).told_about(other)
+  }
+
+  @backlog += message.line.value.size
+  @outbox.push_back(message.line)
+  @history = proof_only(
+    @history.with_entry(message.subject, Told {
+      notices: @told_about(message.subject) + [message.notice],
+    })
+  )
+}
+
+// Queues a notice that another robot caused. A robot that misses one is disconnected.
+pub fn Session.tell(edit self, message: Message) {
+  if @backlog >= max_backlog { @has_missed_notice = true } else { @answer(message) }
+}
+
+pub fn Session.has_output(self) -> Bool { not @outbox.is_empty() }
+
+pub data TooFarBehind {}
+
+pub fn Session.take_output(edit self) -> Text fails TooFarBehind {
+  claim fails == old @has_missed_notice
+
+  if @has_missed_notice { fail TooFarBehind {} }
+
+  @backlog = 0
+  var output = ""
+  while @outbox.pop_front() is some(line) { output.add(line.value) }
+
+  output
+}
