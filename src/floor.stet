@@ -2,6 +2,7 @@
 import shared_state { Table, Visitor }
 import ./cell_index { CellIndex }
 import ./conflict { Gap, come_close }
+import ./notice { Notice }
 import ./route { Cell, Route }
 import ./wire { RobotId }
 
@@ -32,6 +33,11 @@ pub spec fn Floor.has_route(self, id: RobotId, route: Route) -> Bool {
 
 pub spec fn Floor.agrees_on(self, other: Floor, id: RobotId) -> Bool {
   identical(@route_of(id), other.route_of(id))
+}
+
+// The notice that robot `me` should hold about `other`.
+pub spec fn Floor.due(self, me: RobotId, other: RobotId, gap: Int) -> Notice {
+  if me == other { :clear } else { notice.due(@route_of(other).value, @route_of(me).value, gap) }
 }
 
 pub fn Floor.new() -> Floor {

@@ -7,6 +7,10 @@ pub type Notice = clear | conflict(Conflict) | obstacle(List<Stay>)
 
 // The notice that a robot on `mine` should hold about one on `theirs`.
 pub spec fn due(theirs: Route, mine: Route, gap: Int) -> Notice {
+  opaque
+
+  claim (result is :clear) == not come_close(mine, theirs, gap)
+
   if not come_close(mine, theirs, gap) { return :clear }
   if theirs.is_obstacle { return :obstacle(theirs.stays) }
   :conflict(Conflict {

@@ -35,6 +35,14 @@ pub spec fn Session.holds(self, subject: RobotId) -> Notice {
   @told_about(subject).last() else :clear
 }
 
+// This is `was` with one more notice.
+pub spec fn Session.was_also_told(self, was: Session, message: Message) -> Bool {
+  every subject: RobotId {
+    @told_about(subject)
+      == was.told_about(subject) + if subject == message.subject { [message.notice] } else { [] }
+  }
+}
+
 pub fn Session.new(now: Time) -> Session { Session { last_heard: now } }
 
 pub fn Session.visit_tables(edit self, edit visitor: Visitor) { @outbox.visit(edit visitor) }
@@ -43,10 +51,8 @@ pub fn Session.visit_tables(edit self, edit visitor: Visitor) { @outbox.visit(ed
 // no limit, or a robot with very many conflicts could never get back in to replace its plan.
 pub fn Session.answer(edit self, message: Message) {
   claim @outbox.get(old @outbox.size()) == message.line
-  claim @told_about(message.subject) == (old self).told_about(message.subject) + [message.notice]
-  claim every other: RobotId {
-    other == message.subject or @told_about(other) == (old self).told_about(other)
-  }
+  claim @was_also_told(old self, message)
+  claim @last_heard == old @last_heard and @has_missed_notice == old @has_missed_notice
 
   @backlog += message.line.value.size
   @outbox.push_back(message.line)
@@ -59,6 +65,10 @@ pub fn Session.answer(edit self, message: Message) {
 
 // Queues a notice that another robot caused. A robot that misses one is disconnected.
 pub fn Session.tell(edit self, message: Message) {
+  claim @has_missed_notice == (old @has_missed_notice or old @backlog >= 4 << 20)
+  claim @has_missed_notice or @was_also_told(old self, message)
+  claim @last_heard == old @last_heard
+
   if @backlog >= max_backlog { @has_missed_notice = true } else { @answer(message) }
 }
 

@@ -3,9 +3,9 @@
 // notices in the same change, so one is never told without the other.
 import shared_state { SharedState, Table, Tx, Visitor }
 import tasks
-import ./conflict { Gap }
+import ./conflict { Gap, come_close }
 import ./floor { Floor }
-import ./notice
+import ./notice { Notice }
 import ./route { Plan, Route, Time }
 import ./session { Message, Session, TooFarBehind }
 import ./wire { Refusal, RobotId }
@@ -15,9 +15,48 @@ const output_added = tasks.Notify.new()
 
 pub shared port Shared = SharedState<State>
 
+type Sessions = Table<RobotId, Session>
+
 // A robot with a route and no session is lost. What a robot has been told isn't stored, since it
 // follows from the routes.
-pub type State { gap: Gap, sessions: Table<RobotId, Session> = Table(), floor: Floor = Floor() }
+pub type State { gap: Gap, sessions: Sessions = Table(), floor: Floor = Floor() }
+  // Each connected robot holds just the notices that it's due, unless it's about to be cut off.
+  claim every me: RobotId {
+    if @sessions.get(me) is some(mine) and not mine.has_missed_notice {
+      every other: RobotId { mine.holds(other) == @floor.due(me, other, @gap) }
+    }
+  }
+
+  // A robot is sent a notice when what it's due changes, and at no other time.
+  claim every method {
+    @gap == old @gap and every me: RobotId {
+      every other: RobotId {
+        is_sent(old @sessions, @sessions, me, other, news(old @floor, @floor, me, other, @gap))
+      }
+    }
+  }
+
+// What `me` has to be sent about `other`, when the floor goes from `before` to `after`.
+spec fn news(before: Floor, after: Floor, me: RobotId, other: RobotId, gap: Int) -> [Notice] {
+  due = after.due(me, other, gap)
+  if due == before.due(me, other, gap) { [] } else { [due] }
+}
+
+// If `me` stays connected and keeps up, these are all the notices that it's sent about `other`.
+spec fn is_sent(
+  before: Sessions,
+  after: Sessions,
+  me: RobotId,
+  other: RobotId,
+  notices: [Notice],
+) -> Bool {
+  if before.get(me) is some(was) and after.get(me) is some(now) and not now.has_missed_notice {
+    not was.has_missed_notice and now.told_about(other) == was.told_about(other) + notices
+  }
+}
+
+// This is none unless the robot is connected.
+spec fn State.last_heard(self, id: RobotId) -> Time? { @sessions.get(id)?.last_heard }
 
 fn State.visit_tables(edit self, edit visitor: Visitor) {
   @sessions.visit_with_rows(edit visitor, Session.visit_tables)
@@ -34,7 +73,12 @@ pub fn State.connect(edit self, id: RobotId, now: Time) fails Refusal {
 
   var joined = Session(now)
   mine = @floor.route_of(id)
-  for other in @floor.robots_near(mine.value, @gap).keys().sorted() {
+  others = @floor.robots_near(mine.value, @gap).keys().sorted()
+  for i, other in others {
+    invariant every done: RobotId {
+      joined.holds(done) == if others[..i].has(done) { @floor.due(id, done, @gap) } else { :clear }
+    }
+
     if other == id { continue }
     known = notice.about(@floor.route_of(other).value, mine.value, @gap)
     if known is not :clear { joined.answer(Message(other, known)) }
@@ -46,7 +90,14 @@ pub fn State.connect(edit self, id: RobotId, now: Time) fails Refusal {
 // The robots that are connected or lost.
 fn State.robot_count(self) -> Int { @sessions.size() + @floor.count(id => not @sessions.has(id)) }
 
-pub fn State.ping(edit self, id: RobotId, now: Time) { @sessions.at_to_edit(id).last_heard = now }
+pub fn State.ping(edit self, id: RobotId, now: Time) {
+  claim @last_heard(id) == now and identical(@floor, old @floor)
+  claim every other: RobotId {
+    other == id or @last_heard(other) == (old self).last_heard(other)
+  }
+
+  @sessions.at_to_edit(id).last_heard = now
+}
 
 pub fn State.publish(edit self, edit tx: Tx, id: RobotId, plan: Plan, now: Time) {
   @ping(id, now)
@@ -66,21 +117,61 @@ pub fn State.disconnect(edit self, edit tx: Tx, id: RobotId) {
 }
 
 // Every change to a route goes through here.
-fn State.replace_route(edit self, edit tx: Tx, id: RobotId, take after: Route) {
+fn State.replace_route(edit self, edit tx: Tx, id: RobotId, take route: Route) {
+  claim @floor.has_route(id, old route)
+  claim every other: RobotId { other == id or @floor.agrees_on(old @floor, other) }
+  claim every robot: RobotId { @last_heard(robot) == (old self).last_heard(robot) }
+
   before = @floor.route_of(id)
-  others = @floor.robots_near(before.value, @gap).union(@floor.robots_near(after, @gap))
+  @floor.set_route(id, route)
+  after = @floor.route_of(id)
+
+  nearby = @floor.robots_near(before.value, @gap).union(@floor.robots_near(after.value, @gap))
+  others = nearby.keys().sorted()
   is_connected = @sessions.has(id)
   var last_told: Message? = none
-  for other in others.keys().sorted() {
+  for i, other in others {
+    invariant last_told is none or last_told?.subject == id
+    invariant every me: RobotId {
+      @sessions.get(me)?.last_heard == (old @sessions).get(me)?.last_heard
+    }
+
+    invariant every me: RobotId {
+      every subject: RobotId {
+        is_done = (me == id and others[..i].has(subject)) or (subject == id and others[..i].has(me))
+        sent = if is_done { news(old @floor, @floor, me, subject, @gap) } else { [] }
+        is_sent(old @sessions, @sessions, me, subject, sent)
+      }
+    }
+
+    prove not others[..i].has(other)
+    prove every robot: RobotId {
+      others[..i + 1].has(robot) == (others[..i].has(robot) or robot == other)
+    }
+
     if other == id { continue }
     theirs = @floor.route_of(other)
+    prove @floor.agrees_on(old @floor, other)
+    spec at_start = @sessions
     if is_connected
-        and notice.update_for_mover(before.value, after, theirs.value, @gap) is some(update) {
+        and notice.update_for_mover(before.value, after.value, theirs.value, @gap) is some(update) {
       @sessions.at_to_edit(id).answer(Message(other, update))
     }
 
+    prove every me: RobotId {
+      every subject: RobotId {
+        sent = if me == id and subject == other {
+          news(old @floor, @floor, id, other, @gap)
+        } else {
+          []
+        }
+
+        is_sent(at_start, @sessions, me, subject, sent)
+      }
+    }
+
     if not @sessions.has(other) { continue }
-    update = notice.update_for_other(before.value, after, theirs.value, @gap) else continue
+    update = notice.update_for_other(before.value, after.value, theirs.value, @gap) else continue
 
     // An obstacle's line is long and the same for everyone, and many robots can be lost at once.
     message = if last_told is some(told) and told.notice == update {
@@ -89,12 +180,34 @@ fn State.replace_route(edit self, edit tx: Tx, id: RobotId, take after: Route) {
       Message(id, update)
     }
 
+    prove news(old @floor, @floor, other, id, @gap) == [message.notice]
     @sessions.at_to_edit(other).tell(message)
     tx.wake_all(output_for(other))
     last_told = message
   }
 
-  @floor.set_route(id, after)
+  prove every robot: RobotId { others.has(robot) == nearby.has(robot) }
+  prove every robot: RobotId {
+    if not nearby.has(robot) {
+      not come_close(before.value, @floor.route_of(robot).value, @gap)
+        and not come_close(after.value, @floor.route_of(robot).value, @gap)
+    }
+  }
+
+  prove every robot: RobotId {
+    if not others.has(robot) {
+      (old @floor).due(id, robot, @gap) == @floor.due(id, robot, @gap)
+        and (old @floor).due(robot, id, @gap) == @floor.due(robot, id, @gap)
+    }
+  }
+
+  prove every me: RobotId {
+    every subject: RobotId {
+      if me != id and subject != id {
+        (old @floor).due(me, subject, @gap) == @floor.due(me, subject, @gap)
+      }
+    }
+  }
 }
 
 // What a robot's task waits on for `has_output`.
