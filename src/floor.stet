@@ -35,6 +35,10 @@ pub spec fn Floor.agrees_on(self, other: Floor, id: RobotId) -> Bool {
   identical(@route_of(id), other.route_of(id))
 }
 
+pub spec fn Floor.come_close(self, a: RobotId, b: RobotId, gap: Int) -> Bool {
+  conflict.come_close(@route_of(a).value, @route_of(b).value, gap)
+}
+
 // The notice that robot `me` should hold about `other`.
 pub spec fn Floor.due(self, me: RobotId, other: RobotId, gap: Int) -> Notice {
   if me == other { :clear } else { notice.due(@route_of(other).value, @route_of(me).value, gap) }

@@ -1,7 +1,9 @@
-// The rules in NOTES.md, for any two routes. Nothing here runs.
+// The rules in NOTES.md, for any two routes and then for the whole floor. Nothing here runs.
 import ./conflict { Gap }
 import ./notice
 import ./route { Cell, Plan, Route, Stay, Step, Time }
+import ./state { State }
+import ./wire { RobotId }
 
 spec fn is_in(stay: Stay, cell: Cell, moment: Int) -> Bool {
   stay.cell == cell and stay.from <= moment and if stay.until is some(end) { moment < end }
@@ -139,4 +141,26 @@ pub proof fn nobody_drives_into_a_lost_robot_unwarned(
 
   claim notice.about(lost.obstacle_since(since), mine, gap) is :obstacle(stays)
     and any stay in stays { is_in(stay, cell, my_moment) }
+}
+
+// In any state that the broker can be in, what I hold about another robot is the notice that the
+// rules above are about.
+pub proof fn robots_hold_the_current_notice(broker: State, me: RobotId, other: RobotId) {
+  claim if me != other and broker.holds(me, other) is some(held) {
+    held == notice.about(
+      broker.floor.route_of(other).value,
+      broker.floor.route_of(me).value,
+      broker.gap,
+    )
+  }
+
+  claim if broker.holds(me, other) is some(held) {
+    (held is not :clear) == (me != other and broker.floor.come_close(me, other, broker.gap))
+  }
+}
+
+pub proof fn robots_know_of_each_other(broker: State, a: RobotId, b: RobotId) {
+  claim if broker.holds(a, b) is some(ours) and broker.holds(b, a) is some(theirs) {
+    (ours is :clear) == (theirs is :clear)
+  }
 }

@@ -6,7 +6,7 @@ import tasks
 import ./conflict { Gap, come_close }
 import ./floor { Floor }
 import ./notice { Notice }
-import ./route { Plan, Route, Time }
+import ./route { Plan, Route, Stay, Time }
 import ./session { Message, Session, TooFarBehind }
 import ./wire { Refusal, RobotId }
 
@@ -19,7 +19,11 @@ type Sessions = Table<RobotId, Session>
 
 // A robot with a route and no session is lost. What a robot has been told isn't stored, since it
 // follows from the routes.
-pub type State { gap: Gap, sessions: Sessions = Table(), floor: Floor = Floor() }
+pub type State {
+  pub readonly gap: Gap,
+  sessions: Sessions = Table(),
+  pub readonly floor: Floor = Floor(),
+}
   // Each connected robot holds just the notices that it's due, unless it's about to be cut off.
   claim every me: RobotId {
     if @sessions.get(me) is some(mine) and not mine.has_missed_notice {
@@ -36,8 +40,20 @@ pub type State { gap: Gap, sessions: Sessions = Table(), floor: Floor = Floor() 
     }
   }
 
+  // The two claims above let off a robot that has missed a notice, so that has to be its own fault.
+  claim every method {
+    every me: RobotId {
+      if @sessions.get(me)?.has_missed_notice == true {
+        (old @sessions).get(me) is some(was) and (was.has_missed_notice or was.backlog >= 4 << 20)
+      }
+    }
+  }
+
 // What `me` has to be sent about `other`, when the floor goes from `before` to `after`.
 spec fn news(before: Floor, after: Floor, me: RobotId, other: RobotId, gap: Int) -> [Notice] {
+  claim result.has(:clear)
+    == (me != other and before.come_close(me, other, gap) and not after.come_close(me, other, gap))
+
   due = after.due(me, other, gap)
   if due == before.due(me, other, gap) { [] } else { [due] }
 }
@@ -58,7 +74,23 @@ spec fn is_sent(
 // This is none unless the robot is connected.
 spec fn State.last_heard(self, id: RobotId) -> Time? { @sessions.get(id)?.last_heard }
 
+// What `me` knows of `other`. This is none unless it's connected and has missed no notice.
+pub spec fn State.holds(self, me: RobotId, other: RobotId) -> Notice? {
+  mine = try @sessions.get(me)
+  if mine.has_missed_notice { none } else { mine.holds(other) }
+}
+
+spec fn State.is_unchanged_for(self, was: State, id: RobotId) -> Bool {
+  @floor.agrees_on(was.floor, id) and @last_heard(id) == was.last_heard(id)
+}
+
+spec fn State.changes_only(self, was: State, id: RobotId) -> Bool {
+  every other: RobotId { other == id or @is_unchanged_for(was, other) }
+}
+
 fn State.visit_tables(edit self, edit visitor: Visitor) {
+  claim every id: RobotId { @is_unchanged_for(old self, id) }
+
   @sessions.visit_with_rows(edit visitor, Session.visit_tables)
   @floor.visit_tables(edit visitor)
 }
@@ -68,6 +100,15 @@ pub fn new(gap: Gap) -> SharedState<State> { shared_state.new(State { gap }, Sta
 // A lost robot that comes back stays an obstacle until it sends a plan, and is told about every
 // robot that knows of it.
 pub fn State.connect(edit self, id: RobotId, now: Time) fails Refusal {
+  claim identical(@floor, old @floor) and @changes_only(old self, id)
+  claim if succeeds { (old self).last_heard(id) is none and @last_heard(id) == now }
+  claim if fails { identical(self, old self) }
+
+  // A lost robot can always come back.
+  claim if not @floor.route_of(id).value.stays.is_empty() and (old self).last_heard(id) is none {
+    succeeds
+  }
+
   if @sessions.has(id) { fail Refusal.id_in_use }
   if not @floor.has(id) and @robot_count() >= max_robots { fail Refusal.too_many_robots }
 
@@ -92,25 +133,47 @@ fn State.robot_count(self) -> Int { @sessions.size() + @floor.count(id => not @s
 
 pub fn State.ping(edit self, id: RobotId, now: Time) {
   claim @last_heard(id) == now and identical(@floor, old @floor)
-  claim every other: RobotId {
-    other == id or @last_heard(other) == (old self).last_heard(other)
-  }
+  claim @changes_only(old self, id)
 
   @sessions.at_to_edit(id).last_heard = now
 }
 
 pub fn State.publish(edit self, edit tx: Tx, id: RobotId, plan: Plan, now: Time) {
+  claim @floor.has_route(id, Route.planned(plan, now)) and @last_heard(id) == now
+  claim @changes_only(old self, id)
+
   @ping(id, now)
   @replace_route(edit tx, id, Route.planned(plan, now))
 }
 
 pub fn State.leave(edit self, edit tx: Tx, id: RobotId) {
+  claim @floor.route_of(id).value.stays.is_empty() and @last_heard(id) == (old self).last_heard(id)
+  claim @changes_only(old self, id)
+
   @replace_route(edit tx, id, Route.off_floor())
 }
 
 // The robot may have stopped long before its connection ended, so the obstacle goes back to when it
 // was last heard, and by the gap more in case it was running late.
 pub fn State.disconnect(edit self, edit tx: Tx, id: RobotId) {
+  claim @last_heard(id) is none and @changes_only(old self, id)
+  claim match (old self).last_heard(id) {
+    some(heard) =>
+      @floor.has_route(id, (old @floor).route_of(id).value.obstacle_since(heard - @gap))
+    none => identical(self, old self)
+  }
+
+  // It stays blocked wherever it could have got to, even if it was running a whole gap late.
+  claim if (old self).last_heard(id) is some(heard) {
+    left = @floor.route_of(id).value
+    every stay in (old @floor).route_of(id).value.stays {
+      may_be_there = if stay.until is some(until) { until + @gap >= heard } else { true }
+      if may_be_there {
+        left.is_obstacle and left.stays.has(Stay { ..stay, until: none })
+      }
+    }
+  }
+
   last_heard = @sessions.get(id)?.last_heard else return
   @sessions.remove(id)
   @replace_route(edit tx, id, @floor.route_of(id).value.obstacle_since(last_heard - @gap))
@@ -131,6 +194,18 @@ fn State.replace_route(edit self, edit tx: Tx, id: RobotId, take route: Route) {
   is_connected = @sessions.has(id)
   var last_told: Message? = none
   for i, other in others {
+    invariant every me: RobotId {
+      if (old @sessions).get(me) is some(was) and @sessions.get(me) is some(now) {
+        if me == id {
+          now.has_missed_notice == was.has_missed_notice
+        } else if others[..i].has(me) {
+          now.has_missed_notice == was.has_missed_notice or was.backlog >= 4 << 20
+        } else {
+          identical(now, was)
+        }
+      }
+    }
+
     invariant last_told is none or last_told?.subject == id
     invariant every me: RobotId {
       @sessions.get(me)?.last_heard == (old @sessions).get(me)?.last_heard
@@ -216,5 +291,8 @@ pub fn output_for(id: RobotId) -> tasks.Notify { output_added.derive(id) }
 pub fn State.has_output(self, id: RobotId) -> Bool { @sessions.at(id).has_output() }
 
 pub fn State.take_output(edit self, id: RobotId) -> Text fails TooFarBehind {
+  claim fails == ((old @sessions).get(id)?.has_missed_notice == true)
+  claim every robot: RobotId { @is_unchanged_for(old self, robot) }
+
   @sessions.at_to_edit(id).take_output()
 }
