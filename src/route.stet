@@ -24,13 +24,13 @@ spec fn distance(a: Cell, b: Cell) -> Int {
   max(a.x, b.x) - min(a.x, b.x) + max(a.y, b.y) - min(a.y, b.y)
 }
 
-spec fn is_drivable(steps: [Step]) -> Bool {
+pub spec fn is_drivable(steps: [Step]) -> Bool {
   every i in 1..steps.size {
     steps[i - 1].at < steps[i].at and distance(steps[i - 1].cell, steps[i].cell) <= 1
   }
 }
 
-spec fn without_waits(steps: [Step]) -> [Step] {
+pub spec fn without_waits(steps: [Step]) -> [Step] {
   if steps.size <= 1 { return steps }
   last = steps.size - 1
   without_waits(steps[..last])

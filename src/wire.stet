@@ -1,4 +1,5 @@
 // The protocol's text: the lines that robots send, and the lines that they're sent.
+import ./conflict { Kind }
 import ./notice { Notice }
 import ./route { Cell, Plan, Stay, Step, Time }
 
@@ -35,7 +36,18 @@ pub fn parse_command(line: [u8]) -> Command fails Refusal {
 
 fn parse_id(text: Str) -> RobotId? { u32.of(try text.parse_digits(10)) }
 
+spec fn spells(words: [Str], steps: [Step]) -> Bool {
+  words.size == steps.size and every i, step in steps { words[i] == step_text(step.cell, step.at) }
+}
+
 fn parse_plan(words: [Str]) -> Plan fails Refusal {
+  claim every sent: List<Step> {
+    if spells(words, sent) {
+      succeeds == (1 <= sent.size <= 1000 and route.is_drivable(sent))
+        and if succeeds { result.steps == route.without_waits(sent) }
+    }
+  }
+
   steps = words.map(word => parse_step(word) else fail Refusal.bad_step)
   Plan(steps) catch error {
     match error {
@@ -49,6 +61,10 @@ fn parse_plan(words: [Str]) -> Plan fails Refusal {
 
 // Reads X,Y@TIME.
 fn parse_step(word: Str) -> Step? {
+  claim every step: Step {
+    if word == step_text(step.cell, step.at) { result == step }
+  }
+
   (place, at) = word.cut('@')
   (x, y) = place.cut(',')
   cell = Cell { x: try parse_coordinate(x), y: try parse_coordinate(try y) }
@@ -59,7 +75,36 @@ fn parse_coordinate(text: Str) -> u16? { u16.of(try text.parse_digits(10)) }
 
 pub fn refusal_line(refusal: Refusal) -> Text { "error {refusal.reason}\n" }
 
+spec fn kind_word(kind: Kind) -> [u8] {
+  match kind {
+    :following => "following"
+    :same_cell => "shared"
+    :head_on => "swap"
+  }
+}
+
+spec fn step_text(cell: Cell, at: Int) -> [u8] {
+  signed_decimal(cell.x) + "," + signed_decimal(cell.y) + "@" + signed_decimal(at)
+}
+
+spec fn stays_text(stays: [Stay]) -> [u8] {
+  last = stays.last() else return []
+  end = if last.until is some(until) { signed_decimal(until) } else { [] }
+  stays_text(stays[..stays.size - 1]) + " " + step_text(last.cell, last.from) + ".." + end
+}
+
 pub fn notice_line(subject: RobotId, update: Notice) -> Text {
+  claim result == match update {
+    :clear => "clear " + signed_decimal(subject) + "\n"
+    :conflict(found) => "conflict "
+      + signed_decimal(subject)
+      + " "
+      + kind_word(found.kind)
+      + stays_text(found.stretch)
+      + "\n"
+    :obstacle(stays) => "obstacle " + signed_decimal(subject) + stays_text(stays) + "\n"
+  }
+
   match update {
     :clear => "clear {subject}\n"
     :conflict(found) => stretch_line("conflict {subject} {found.kind.label}", found.stretch)
@@ -69,8 +114,12 @@ pub fn notice_line(subject: RobotId, update: Notice) -> Text {
 
 // Each stay is written as X,Y@FROM..UNTIL, with no UNTIL if it has no end.
 fn stretch_line(take head: Text, stays: [Stay]) -> Text {
+  claim result == old head + stays_text(stays) + "\n"
+
   var line = head
-  for stay in stays {
+  for i, stay in stays {
+    invariant line == old head + stays_text(stays[..i])
+
     line.add(" {stay.cell.x},{stay.cell.y}@{stay.from}..")
     if stay.until is some(until) { line.add_int(until) }
   }
