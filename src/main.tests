@@ -235,6 +235,36 @@ test "a lost robot blocks what was left of its plan, but not the cells that it h
   })
 }
 
+test "a refused plan doesn't show that a robot kept to its last one" {
+  with_server(() => {
+    t = join_at("1")
+    expect send("1", slowly_east(t)) == "ok\n"
+    wait(25s)
+    expect send("1", "plan 7,7@0 9,9@1\n") == "error cells-not-adjacent\n"
+    drop_connection("1")
+
+    join("2")
+    expect send("2", "plan 0,0@{t + 90_000}\n").starts_with("obstacle 1 0,0@{t}.. 1,0@")
+  })
+}
+
+test "a robot that's cut off for a bad line is an obstacle" {
+  (line, last_words) =
+    each(("dance\n", "error bad-command\n"), (ping_of_size(32_769), "bye line-too-long\n"))
+  with_server(() => {
+    for id in ["1", "2"] { join(id) }
+
+    _ = send("2", "plan 4,0@0\n")
+    expect send("1", "plan 4,0@0\n{ping_of_size(32_768)}")
+      == "conflict 2 shared 4,0@0..\nok\npong\n"
+    expect_last_words("1", line, last_words)
+    expect receive("2") == "conflict 1 shared 4,0@0..\nobstacle 1 4,0@0..\n"
+  })
+}
+
+// The size doesn't count the newline.
+fn ping_of_size(size: Size) -> Text { "ping".pad_end(size) + "\n" }
+
 test "a robot that falls silent is lost, however much it's being sent" {
   with_server(flags: ["--timeout", "3s"], () => {
     for id in ["1", "2"] { join(id) }
@@ -315,6 +345,21 @@ test "a robot that stops reading holds nobody up, and is lost" {
     }
 
     expect heard.contains("obstacle 1 999,0@9990..\n")
+  })
+}
+
+test "a robot that falls 4 MB behind is told so, and is lost" {
+  with_server(() => {
+    for id in ["1", "2"] { join(id) }
+
+    // Each of these plans sends both robots a notice of 35 KB, and robot 1 reads none of them yet.
+    t = 1_800_000_000_000
+    _ = send("1", long_plan(t))
+    for round in 0..130 { expect send("2", long_plan(t + round)).ends_with("ok\n") }
+
+    reply = write_bytes_until("1", "", 5s, _ => false)
+    expect reply.bytes().ends_with("..\nbye too-far-behind\n") and reply.is_closed()
+    expect receive("2").starts_with("obstacle 1 ")
   })
 }
 
