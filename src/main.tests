@@ -1,5 +1,6 @@
 // These tests run the real main on a simulated network and clock, so a wait takes no time and a
 // race can be repeated.
+import net
 import tasks
 import server/scenarios { checkpoint, close, send_sigterm, wait, write_bytes, write_bytes_until }
 
@@ -372,4 +373,50 @@ test "a flood of plans is slowed to 20 a second after the first 50, and none is 
     expect reply.bytes() == oks
     expect 3000 <= checkpoint().at - since.at <= 3200
   })
+}
+
+// Has robot 2 plan to park in 0,0 long after robot 1 was to leave it.
+fn is_first_cell_blocked(t: Int) -> Bool {
+  send("2", "plan 0,0@{t + 90_000}\n").contains("obstacle 1 0,0@{t}.. 1,0@")
+}
+
+test "plans that were slowed don't show that a robot kept going after it sent them" {
+  with_server(() => {
+    t = join_at("1")
+    join("2")
+    oks = "ok\n".repeat(300)
+    reply = write_bytes_until("1", slowly_east(t).repeat(300), 20s, so_far => so_far.bytes() == oks)
+    expect reply.bytes() == oks
+    drop_connection("1")
+    expect is_first_cell_blocked(t)
+  })
+}
+
+test "a ping that waited behind unread notices counts from when it was sent" {
+  pings_again = each(false, true)
+  with_server(() => {
+    t = join_at("2")
+    slow = net.connect("127.0.0.1", 8090)
+    steps = List.filled_by(999, x => "{x + 1},0@{t + 10_000 + 1000 * x}").join(" ")
+    slow.add("hello 1\nplan 0,0@{t} {steps}\n")
+    for round in 0..3 { _ = send("2", "plan 0,0@{t + round} {steps}\n") }
+
+    slow.add("ping\n")
+    wait(15s)
+    read_through_pong(slow)
+    if pings_again {
+      wait(100ms)
+      slow.add("ping\n")
+      read_through_pong(slow)
+    }
+
+    slow.add("dance\n")
+    wait(100ms)
+    expect is_first_cell_blocked(t) == not pings_again
+  })
+}
+
+fn read_through_pong(socket: net.Conn) {
+  var heard = List<u8>()
+  while not heard.contains("pong\n") { expect Net.read(socket, edit heard, 1 << 16) is :ok(_) }
 }

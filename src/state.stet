@@ -131,18 +131,18 @@ pub fn State.connect(edit self, id: RobotId, now: Time) fails Refusal {
 // The robots that are connected or lost.
 fn State.robot_count(self) -> Int { @sessions.size() + @floor.count(id => not @sessions.has(id)) }
 
-pub fn State.ping(edit self, id: RobotId, now: Time) {
-  claim @last_heard(id) == now and identical(@floor, old @floor)
+pub fn State.ping(edit self, id: RobotId, sent: Time) {
+  claim @last_heard(id) == sent and identical(@floor, old @floor)
   claim @changes_only(old self, id)
 
-  @sessions.at_to_edit(id).last_heard = now
+  @sessions.at_to_edit(id).last_heard = sent
 }
 
-pub fn State.publish(edit self, edit tx: Tx, id: RobotId, plan: Plan, now: Time) {
-  claim @floor.has_route(id, Route.planned(plan, now)) and @last_heard(id) == now
+pub fn State.publish(edit self, edit tx: Tx, id: RobotId, plan: Plan, sent: Time, now: Time) {
+  claim @floor.has_route(id, Route.planned(plan, now)) and @last_heard(id) == sent
   claim @changes_only(old self, id)
 
-  @ping(id, now)
+  @ping(id, sent)
   @replace_route(edit tx, id, Route.planned(plan, now))
 }
 

@@ -161,7 +161,7 @@ fn World.run(edit self, event: Event) {
   match event.action {
     :publish(trip) => {
       steps = trip.steps(@now).map(tick => Step { ..tick, at: tick.at * @tick_ms })
-      @state.publish(edit tx, id, Plan(steps), now_ms)
+      @state.publish(edit tx, id, Plan(steps), now_ms, now_ms)
       @paths[id] = Path { steps: trip.steps(@now), sent: @now }
       @clients[id].last_heard = @now
     }
@@ -222,8 +222,8 @@ test "an obstacle goes back exactly one gap from the last ping" {
   var state = State { gap }, tx = Tx.for_test()
   for id in [1, 2] { state.connect(u32(id), 0) }
 
-  state.publish(edit tx, 1, Plan([step(0, 0, 0), step(1, 0, 1000)]), 0)
-  state.publish(edit tx, 2, Plan([step(0, 1, 0), step(0, 0, 9_000_000)]), 0)
+  state.publish(edit tx, 1, Plan([step(0, 0, 0), step(1, 0, 1000)]), 0, 0)
+  state.publish(edit tx, 2, Plan([step(0, 1, 0), step(0, 0, 9_000_000)]), 0, 0)
   state.ping(1, 1000 + gap + if is_within_gap { 0 } else { 1 })
   state.disconnect(edit tx, 1)
   expect state.take_output(2) == if is_within_gap { "obstacle 1 0,0@0.. 1,0@1000..\n" } else { "" }
@@ -233,7 +233,7 @@ test "lost robots count toward the limit, and can always come back" {
   var state = State { gap: 0 }, tx = Tx.for_test()
   for id in 0..2000 { state.connect(u32(id), 0) }
 
-  state.publish(edit tx, 0, Plan([Step { cell: Cell { x: 0, y: 0 }, at: 0 }]), 0)
+  state.publish(edit tx, 0, Plan([Step { cell: Cell { x: 0, y: 0 }, at: 0 }]), 0, 0)
   state.disconnect(edit tx, 0)
   expect state.connect(2000, 0) fails :too_many_robots
 
@@ -251,12 +251,12 @@ test "a robot that lets over 4 MB of notices pile up is cut off, and one that ke
   var state = State { gap: 1000 }, tx = Tx.for_test()
   for id in [0, 1, 2] {
     state.connect(u32(id), 0)
-    state.publish(edit tx, u32(id), long_plan(1_800_000_000_000), 0)
+    state.publish(edit tx, u32(id), long_plan(1_800_000_000_000), 0, 0)
   }
 
   // Each of these sends both others a notice of 35 KB.
   for round in 1..=125 {
-    state.publish(edit tx, 0, long_plan(1_800_000_000_000 + round), 0)
+    state.publish(edit tx, 0, long_plan(1_800_000_000_000 + round), 0, 0)
     _ = state.take_output(0)
     expect state.take_output(1).contains("conflict 0 ")
   }

@@ -50,15 +50,22 @@ pub fn handle_connection(edit connection: listener.Connection) {
 }
 
 fn serve(edit connection: listener.Connection, id: RobotId) {
+  // A line that had to wait for the broker may be as old as this. Dating it later would leave the
+  // cells where its robot was then out of an obstacle.
+  var caught_up_at = now()
   send_notices(edit connection, id, "welcome {now()}\n")
   var allowance = rate_limit.Bucket.full(plan_pace, Clock.monotonic())
   loop {
     connection.mark_idle()
-    line = connection.read_line_or(
+    is_caught_up = not may_have_line_waiting(connection)
+    next_line = connection.read_line_or(
       wire.max_line_size,
       state.output_for(id),
       () => shared_state.read(Shared, broker => broker.has_output(id)),
-    ) else {
+    )
+
+    if is_caught_up { caught_up_at = now() }
+    line = next_line else {
       send_notices(edit connection, id)
       continue
     }
@@ -66,7 +73,7 @@ fn serve(edit connection: listener.Connection, id: RobotId) {
     reply = {
       command = wire.parse_command(line)
       if command is :plan(_) { wait_for_turn(edit allowance) }
-      run_command(id, command)
+      run_command(id, command, caught_up_at)
     } catch Refusal(refusal) {
       // The client may be speaking some other protocol.
       if refusal is :bad_command { return connection.send(wire.refusal_line(refusal)) }
@@ -75,6 +82,10 @@ fn serve(edit connection: listener.Connection, id: RobotId) {
 
     send_notices(edit connection, id, reply)
   }
+}
+
+fn may_have_line_waiting(connection: listener.Connection) -> Bool {
+  connection.buffered().has('\n') or not net.read_would_block(connection.socket)
 }
 
 // The reply comes last, so a robot that has read it knows of every conflict that its command made.
@@ -100,11 +111,11 @@ fn wait_for_turn(edit allowance: rate_limit.Bucket) {
   }
 }
 
-fn run_command(id: RobotId, command: Command) -> Text fails Refusal {
+fn run_command(id: RobotId, command: Command, sent: Time) -> Text fails Refusal {
   match command {
     :hello(_) => fail Refusal.already_greeted
     :plan(plan) => {
-      shared_state.change(Shared, (broker, tx) => broker.publish(edit tx, id, plan, now()))
+      shared_state.change(Shared, (broker, tx) => broker.publish(edit tx, id, plan, sent, now()))
       "ok\n"
     }
     :leave => {
@@ -112,7 +123,7 @@ fn run_command(id: RobotId, command: Command) -> Text fails Refusal {
       "ok\n"
     }
     :ping => {
-      shared_state.change(Shared, (broker, _) => broker.ping(id, now()))
+      shared_state.change(Shared, (broker, _) => broker.ping(id, sent))
       "pong\n"
     }
   }
