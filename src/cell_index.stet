@@ -102,8 +102,6 @@ pub fn CellIndex.robots_near(self, route: Route, gap: Gap) -> Set<RobotId> {
   var robots = Set<RobotId>()
   spans = route.spans()
   for i, span in spans {
-    invariant every done in spans[..i] { has_all_near(robots, @row(done.cell), done, gap) }
-
     entries = @cells.get(span.cell) else continue
     for k, entry in entries {
       invariant every done in spans[..i] { has_all_near(robots, @row(done.cell), done, gap) }

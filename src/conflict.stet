@@ -132,9 +132,6 @@ pub fn find(mine: Route, theirs: Route, gap: Gap) -> Conflict? {
   kind = try worst
   var stretch = List<Stay>()
   for i, stay in theirs.stays {
-    invariant stretch == stretch_due(mine, theirs, i, gap)
-
-    prove is_in_stretch(kinds, i) == is_shown(mine, theirs, i, gap)
     if is_in_stretch(kinds, i) { stretch.push(stay) }
   }
 

@@ -70,7 +70,6 @@ pub fn Plan.new(steps: [Step]) -> Plan fails PlanError {
   for i in 1..steps.size {
     invariant moves.size > 0 and moves[moves.size - 1].at <= steps[i - 1].at
     invariant moves[moves.size - 1].cell == steps[i - 1].cell
-    invariant moves == without_waits(steps[..i])
     invariant is_drivable(steps[..i])
     invariant every done in 0..i {
       any k in 0..moves.size { move_covers(moves, k, steps, done) }

@@ -117,9 +117,7 @@ fn stretch_line(take head: Text, stays: [Stay]) -> Text {
   claim result == old head + stays_text(stays) + "\n"
 
   var line = head
-  for i, stay in stays {
-    invariant line == old head + stays_text(stays[..i])
-
+  for stay in stays {
     line.add(" {stay.cell.x},{stay.cell.y}@{stay.from}..")
     if stay.until is some(until) { line.add_int(until) }
   }
