@@ -3,7 +3,7 @@
 // notices in the same change, so one is never told without the other.
 import shared_state { SharedState, Table, Tx, Visitor }
 import tasks
-import ./conflict { Gap, come_close }
+import ./conflict { Gap }
 import ./floor { Floor }
 import ./notice { Notice }
 import ./route { Plan, Route, Stay, Time }
@@ -17,8 +17,8 @@ pub shared port Shared = SharedState<State>
 
 type Sessions = Table<RobotId, Session>
 
-// A robot with a route and no session is lost. What a robot has been told isn't stored, since it
-// follows from the routes.
+// A robot with a route and no session is lost. What a robot has been told is only kept for proofs,
+// since it follows from the routes.
 pub type State {
   pub readonly gap: Gap,
   sessions: Sessions = Table(),
@@ -195,22 +195,10 @@ fn State.replace_route(edit self, edit tx: Tx, id: RobotId, take route: Route) {
   var last_told: Message? = none
   for i, other in others {
     invariant every me: RobotId {
-      if (old @sessions).get(me) is some(was) and @sessions.get(me) is some(now) {
-        if me == id {
-          now.has_missed_notice == was.has_missed_notice
-        } else if others[..i].has(me) {
-          now.has_missed_notice == was.has_missed_notice or was.backlog >= 4 << 20
-        } else {
-          identical(now, was)
-        }
-      }
+      is_undisturbed(old @sessions, @sessions, me, id, others[..i])
     }
 
     invariant last_told is none or last_told?.subject == id
-    invariant every me: RobotId {
-      @sessions.get(me)?.last_heard == (old @sessions).get(me)?.last_heard
-    }
-
     invariant every me: RobotId {
       every subject: RobotId {
         is_done = (me == id and others[..i].has(subject)) or (subject == id and others[..i].has(me))
@@ -219,6 +207,7 @@ fn State.replace_route(edit self, edit tx: Tx, id: RobotId, take route: Route) {
       }
     }
 
+    // Each robot comes up once, so neither of the pair has had its notice yet.
     prove not others[..i].has(other)
     prove every robot: RobotId {
       others[..i + 1].has(robot) == (others[..i].has(robot) or robot == other)
@@ -233,6 +222,7 @@ fn State.replace_route(edit self, edit tx: Tx, id: RobotId, take route: Route) {
       @sessions.at_to_edit(id).answer(Message(other, update))
     }
 
+    // The mover has had its notice, and nothing else has been sent.
     prove every me: RobotId {
       every subject: RobotId {
         sent = if me == id and subject == other {
@@ -262,25 +252,45 @@ fn State.replace_route(edit self, edit tx: Tx, id: RobotId, take route: Route) {
   }
 
   prove every robot: RobotId { others.has(robot) == nearby.has(robot) }
-  prove every robot: RobotId {
-    if not nearby.has(robot) {
-      not come_close(before.value, @floor.route_of(robot).value, @gap)
-        and not come_close(after.value, @floor.route_of(robot).value, @gap)
-    }
+  proof only_neighbors_get_news(old @floor, @floor, id, nearby, @gap)
+}
+
+// Robot `id` has moved, and the robots in `done` have been told. That connects or loses nobody, and
+// `me` only misses its notice if it was already far behind.
+spec fn is_undisturbed(
+  before: Sessions,
+  after: Sessions,
+  me: RobotId,
+  id: RobotId,
+  done: [RobotId],
+) -> Bool {
+  was = before.get(me) else return not after.has(me)
+  now = after.get(me) else return false
+  if me != id and not done.has(me) { return identical(now, was) }
+  now.last_heard == was.last_heard
+    and (now.has_missed_notice == was.has_missed_notice or (me != id and was.backlog >= 4 << 20))
+}
+
+// When robot `id` moves, the only news is between it and the robots near its old or its new route.
+proof fn only_neighbors_get_news(
+  before: Floor,
+  after: Floor,
+  id: RobotId,
+  nearby: Set<RobotId>,
+  gap: Gap,
+) {
+  require every other: RobotId { other == id or after.agrees_on(before, other) }
+  require every other: RobotId {
+    other == id
+      or nearby.has(other)
+      or not (before.come_close(id, other, gap) or after.come_close(id, other, gap))
   }
 
-  prove every robot: RobotId {
-    if not others.has(robot) {
-      (old @floor).due(id, robot, @gap) == @floor.due(id, robot, @gap)
-        and (old @floor).due(robot, id, @gap) == @floor.due(robot, id, @gap)
-    }
-  }
-
-  prove every me: RobotId {
+  claim every me: RobotId {
     every subject: RobotId {
-      if me != id and subject != id {
-        (old @floor).due(me, subject, @gap) == @floor.due(me, subject, @gap)
-      }
+      (me == id and nearby.has(subject))
+        or (subject == id and nearby.has(me))
+        or news(before, after, me, subject, gap).is_empty()
     }
   }
 }
