@@ -10,7 +10,7 @@ disconnects is announced as an obstacle wherever it might be.
 | Option | Default | Meaning |
 |-|-|-|
 | `--gap TIME` | `2s` | Robots conflict if one enters a cell this soon after the other leaves it, or sooner. |
-| `--timeout TIME` | `10s` | A robot is lost if it's silent for this long, or takes this long to read a batch of notices. |
+| `--timeout TIME` | `10s` | A robot is lost if it's silent for this long, or if its socket is full and a batch of notices takes this long to send. |
 
 There's no sign-in and nothing is saved, so run it on the robots' own network.
 
@@ -68,21 +68,45 @@ An obstacle stays until its robot connects again and sends `plan` or `leave`. To
 carried away, send `hello ID` and `leave` for it.
 
 ## What's proved, and what's tested
-These are proved for any two routes and any gap:
-- If two robots are in one cell within the gap of each other, a conflict is found, and its stretch
-  has that part of the other's route.
-- None is found unless they come that close, and a stretch has nothing that's more than a step from
-  such a place.
-- If there's a notice for one robot about another, there's one the other way too.
-- Two plans that trade cells at the same instant conflict as a `swap`.
-- When a route is replaced, the update for each robot leaves it with the current notice, and is a
-  `clear` exactly when there was a conflict and now there's none.
-- If a lost robot stops in any cell that was left of its route, a route that's in that cell then or
-  later gets an obstacle that covers it.
+The proofs hold for any gap and any number of robots. They run from a plan's words to the lines that
+are put in each robot's outbox. They don't rule out a panic, which would undo that one change.
 
-The rest is only tested: reading and writing lines, checking a plan's moves, telling `shared` from
-`following` and a near swap from both, the index that picks which routes to compare, deciding when a
-robot was last on its route, and delivering notices. Random histories are compared, notice for
-notice, with a model that looks at every millisecond. Other tests run the whole broker on a
-simulated network, and test/run.stet runs the built one with 500 robots. In that run, one core
-handles about 1,300 plans of 200 steps a second.
+**Plans** (src/wire.stet, src/route.stet)
+- Steps that are written as `X,Y@TIME`, with no leading zeros, are accepted exactly when they make a
+  valid plan. The plan is those steps without the waits.
+- Wherever the steps put a robot at some moment, so does its route.
+
+**The notice about another robot** (src/notice.stet, src/rules.stet)
+- If two robots are in one cell within the gap of each other, each is due a notice with that part of
+  the other's route. Neither is due one unless they come that close.
+- A conflict's stretch has the stays that are close and one on each side, in order, and no others.
+- Its kind is that of the worst real meeting, and is the same for both robots. Two plans that trade
+  cells at the same instant conflict as a `swap`.
+- If a lost robot stops in any cell that was left of its route, a route that's in that cell then or
+  later is due an obstacle that covers it.
+- A notice's line has its id, its kind and all of its stays, as the protocol spells them.
+
+**The whole floor** (src/state.stet, src/floor.stet), after any plans, leaves, losses and returns
+- The index has all of every route, so it never hides a robot that comes close.
+- The last notice that a connected robot was given about each other one is the one that it's due.
+  So of two connected robots, each knows of the other or neither does.
+- While a robot stays connected, it's given a notice only when the one that it's due changes. That's
+  a `clear` exactly when there was a conflict and now there's none.
+- Those two leave out a robot that has missed a notice. That only happens once its count of unsent
+  bytes has reached 4 MB, and it can then take no more from its outbox.
+- A plan replaces that robot's route, `leave` removes it, and nothing changes another robot's.
+- A loss leaves an obstacle in every cell that the robot was to be in from one gap before it was
+  last heard. A lost robot can always come back, and that doesn't change its obstacle.
+
+**Only tested**
+- Splitting a line into a command and its words, reading an id, and which error a refusal names.
+- Admitting a new robot, the limits on robots, lines and the pace of plans, and the defaults.
+- Everything about a connection: passing on its commands, deciding when a robot was last heard, and
+  noticing that it's silent, slow or gone.
+- Delivery: counting an outbox's bytes, waking its robot's task, and sending its lines in order.
+- That a robot which comes back is sent each notice just once.
+
+Random histories are compared, notice for notice, with a model that looks at every tick, with gaps
+from 0 to an hour. Other tests run the whole broker on a simulated network, and test/run.stet runs
+the built one with 500 robots. In that run, one core handles about 1,300 plans of 200 steps a
+second. Nothing tests `bye full`.
