@@ -420,3 +420,15 @@ fn read_through_pong(socket: net.Conn) {
   var heard = List<u8>()
   while not heard.contains("pong\n") { expect Net.read(socket, edit heard, 1 << 16) is :ok(_) }
 }
+
+test "a robot that's lost before its last plan is answered blocks that plan, not an older one" {
+  with_server(() => {
+    join("1")
+    expect send("1", "plan 0,0@0\n".repeat(100) + "plan 7,7@0\n").starts_with("ok\n")
+    close("1")
+    wait(10s)
+
+    join("2")
+    expect send("2", "plan 7,7@0\n") == "obstacle 1 7,7@0..\nok\n"
+  })
+}
