@@ -432,3 +432,55 @@ test "a robot that's lost before its last plan is answered blocks that plan, not
     expect send("2", "plan 7,7@0\n") == "obstacle 1 7,7@0..\nok\n"
   })
 }
+
+type Column = Int where 1 <= it <= 3
+type Line = park(Column) | leave | ping | refused_plan | nonsense
+type Ending = closes | closes_while_slowed | stops_reading
+
+fn Line.text(self) -> Text {
+  match self {
+    :park(x) => "plan {x},9@0\n"
+    :leave => "leave\n"
+    :ping => "ping\n"
+    :refused_plan => "plan 1,9@0 3,9@1\n"
+    :nonsense => "dance\n"
+  }
+}
+
+test "however a connection ends, the robot is where its last whole command put it" (
+  lines: [Line; 4],
+  ending: Ending,
+) {
+  with_server(flags: ["--timeout", "3s"], () => {
+    join("2")
+    robot = net.connect("127.0.0.1", 8090)
+    robot.add("hello 1\n")
+    match ending {
+      :closes => {}
+      :closes_while_slowed => robot.add("plan 0,0@0\n".repeat(60))
+      :stops_reading => {
+        robot.add(long_plan(0))
+        for start in 0..5 { _ = send("2", long_plan(start)) }
+      }
+    }
+
+    // The last line is cut short, so it isn't a command.
+    robot.add("plan 1,9@0\n{lines.map(line => line.text()).join("")}plan 4,9@0")
+    if ending is not :stops_reading { Net.close(robot) }
+    wait(4s)
+
+    var column: Int? = 1
+    for line in lines {
+      match line {
+        :park(x) => column = x
+        :leave => column = none
+        :ping | :refused_plan => {}
+        :nonsense => break
+      }
+    }
+
+    join("3")
+    expect send("3", "plan 0,9@0 1,9@1 2,9@2 3,9@3 4,9@4\n")
+      == if column is some(x) { "obstacle 1 {x},9@0..\nok\n" } else { "ok\n" }
+  })
+}
