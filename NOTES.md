@@ -41,4 +41,5 @@
 - There's room for 2,000 robots, counting lost ones, and a lost one can always come back.
 - A line can have 32 KB.
 - After a burst of 50 plans, a robot's plans are slowed to 20 a second. None is dropped.
+- If a robot is lost with lines unanswered, the last `plan` or `leave` among them takes effect first.
 - A robot that lets 4 MB of notices pile up is sent no more, and is disconnected.

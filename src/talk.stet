@@ -12,6 +12,9 @@ import ./wire { Command, Refusal, RobotId }
 // Each plan is copied to its neighbors, so one robot that replanned nonstop could swamp them.
 const plan_pace = rate_limit.BucketLimit { n: 20, per: 1s, burst: 50 }
 
+// More than a socket holds, so only a robot that never stops sending gets this far.
+const max_unread = 32 << 20
+
 pub fn options(timeout: Duration) -> listener.Options {
   listener.Options {
     idle_timeout: timeout,
@@ -44,18 +47,30 @@ pub fn handle_connection(edit connection: listener.Connection) {
   connection.mark_idle()
   greeting = connection.read_line(wire.max_line_size)
   robot = connect(greeting) catch refusal { return connection.send(wire.refusal_line(refusal)) }
-  serve(edit connection, robot.id) catch session.TooFarBehind(_) {
+  serve(edit connection, robot) catch session.TooFarBehind(_) {
     send_in_time(edit connection, "bye too-far-behind\n")
   }
 }
 
-fn serve(edit connection: listener.Connection, id: RobotId) {
+// The robot is lost as soon as this ends.
+fn serve(edit connection: listener.Connection, take robot: Connected) {
+  id = robot.id
+
   // A line that had to wait for the broker may be as old as this. Dating it later would leave the
   // cells where its robot was then out of an obstacle.
   var caught_up_at = now()
-  send_notices(edit connection, id, "welcome {now()}\n")
+  var reply = "welcome {now()}\n"
   var allowance = rate_limit.Bucket.full(plan_pace, Clock.monotonic())
   loop {
+    send_notices(edit connection, id, reply) catch failure {
+      // It can't be answered any more, but it's still following the last plan that it sent.
+      if last_move(unread_input(connection)) is some(command) {
+        _ = run_command(id, command, caught_up_at) catch _ { panic("only a hello is refused") }
+      }
+
+      fail failure
+    }
+
     connection.mark_idle()
     is_caught_up = not may_have_line_waiting(connection)
     next_line = connection.read_line_or(
@@ -66,7 +81,7 @@ fn serve(edit connection: listener.Connection, id: RobotId) {
 
     if is_caught_up { caught_up_at = now() }
     line = next_line else {
-      send_notices(edit connection, id)
+      reply = ""
       continue
     }
 
@@ -79,9 +94,32 @@ fn serve(edit connection: listener.Connection, id: RobotId) {
       if refusal is :bad_command { return connection.send(wire.refusal_line(refusal)) }
       wire.refusal_line(refusal)
     }
-
-    send_notices(edit connection, id, reply)
   }
+}
+
+// What has arrived so far. This doesn't wait for more.
+fn unread_input(connection: listener.Connection) -> List<u8> {
+  var input = copy connection.buffered()
+  while input.size < max_unread and not net.read_would_block(connection.socket) {
+    if Net.read(connection.socket, edit input, 64 << 10) is not :ok(_) { break }
+  }
+
+  input
+}
+
+// The last `plan` or `leave` in whole lines, up to any line that would end the connection.
+fn last_move(input: [u8]) -> Command? {
+  var last: Command? = none
+  for line in input[..try input.find_last('\n')].split('\n') {
+    if line.size > wire.max_line_size { break }
+    command = wire.parse_command(line) catch refusal {
+      if refusal is :bad_command { break } else { continue }
+    }
+
+    if command is :plan(_) | :leave { last = command }
+  }
+
+  last
 }
 
 fn may_have_line_waiting(connection: listener.Connection) -> Bool {
@@ -89,7 +127,7 @@ fn may_have_line_waiting(connection: listener.Connection) -> Bool {
 }
 
 // The reply comes last, so a robot that has read it knows of every conflict that its command made.
-fn send_notices(edit connection: listener.Connection, id: RobotId, reply: Str = "") {
+fn send_notices(edit connection: listener.Connection, id: RobotId, reply: Str) {
   notices = shared_state.change(Shared, (broker, _) => broker.take_output(id))
   send_in_time(edit connection, notices + reply)
 }
