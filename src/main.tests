@@ -484,3 +484,15 @@ test "however a connection ends, the robot is where its last whole command put i
       == if column is some(x) { "obstacle 1 {x},9@0..\nok\n" } else { "ok\n" }
   })
 }
+
+test "a ping that waited for a stalled broker doesn't show that a robot kept going" {
+  with_server(() => {
+    t = join_at("1")
+    join("2")
+    expect send("1", slowly_east(t)) == "ok\n"
+    scenarios.main_host().pause(15s)
+    expect write_bytes("1", "ping\n", 20s).bytes() == "pong\n"
+    drop_connection("1")
+    expect is_first_cell_blocked(t)
+  })
+}
