@@ -496,3 +496,45 @@ test "a ping that waited for a stalled broker doesn't show that a robot kept goi
     expect is_first_cell_blocked(t)
   })
 }
+
+type Wait = Int where 0 <= it <= 8000  // ms
+type Sign = ping | plan | end_of_ping | hello_and_plan
+
+// The robot's last sign of life is sent `late_by` into a stall, which goes on for `held_for`.
+test "an obstacle begins a gap before its robot was last heard, or not much before that" (
+  sign: Sign,
+  quiet_for: Wait,
+  late_by: Wait,
+  held_for: Wait,
+) {
+  with_server(() => {
+    t = join_at("2")
+    plan = "plan {List.filled_by(300, x => "{x},0@{t + 100 * x}").join(" ")}\n"
+    if sign is not :hello_and_plan {
+      join("1")
+      expect send("1", if sign is :end_of_ping { "{plan}pi" } else { plan }) == "ok\n"
+    }
+
+    wait(Duration.from_ms(quiet_for))
+    stalled_at = Clock.now().ms()
+    scenarios.main_host().pause(Duration.from_ms(late_by + held_for))
+    wait(Duration.from_ms(late_by))
+
+    sent_at = Clock.now().ms()
+    text = match sign {
+      :ping => "ping\n"
+      :plan => plan
+      :end_of_ping => "ng\n"
+      :hello_and_plan => "hello 1\n{plan}"
+    }
+
+    reply = if sign is :ping | :end_of_ping { "pong\n" } else { "ok\n" }
+    expect write_bytes("1", text, 20s).bytes().ends_with(reply)
+    drop_connection("1")
+
+    obstacle = send("2", "plan 299,0@{t + 90_000}\n")
+    x = obstacle.strip_prefix("obstacle 1 ")?.cut(',').0.to_int() else panic("no obstacle")
+    expect x == 0 or t + 100 * x <= sent_at - 500
+    if sign is not :hello_and_plan { expect t + 100 * (x + 1) >= stalled_at - 500 - 250 }
+  })
+}
