@@ -7,9 +7,9 @@
   robots publish again when they reconnect, but one that's still lost is forgotten.
 - **Does a lost robot stop, or drive on?** The spec doesn't say, so the broker allows for both, and
   blocks all that was left of its plan. If robots are known to brake, that could be much shorter.
-- **Should a `ping` say when it was sent?** It doesn't, so the broker dates it by its arrival. If
-  the network or an overloaded broker holds one up for longer than the gap, and the robot stops
-  meanwhile, its obstacle can begin too far along its route.
+- **Should a `ping` say when it was sent?** It doesn't, so the broker goes by its arrival. If the
+  network holds one up for longer than the gap, and the robot stops meanwhile, its obstacle can
+  begin too far along its route.
 - **Are neighboring cells "close"?** They're taken not to be, since robots in parallel lanes would
   then always hear each other. A robot is taken to fit in one cell, and never to move diagonally.
 
@@ -29,8 +29,9 @@
 - Time alone never withdraws a conflict or an obstacle. Only a change to one of the routes does.
 - An obstacle begins at the cell where the robot was to be one gap before its last `ping` or
   accepted plan. It holds each cell from the planned arrival there, with no end.
-- A `ping` or a plan that had to wait for the broker, behind slowed plans or unread notices, counts
-  from when the broker had last read all of that robot's lines. That can only lengthen an obstacle.
+- A `ping` or a plan counts from when the broker last saw no line waiting from that robot. It looks
+  four times a second, unless it's held up. A line that comes right behind the `hello` counts from
+  the broker's start. All that can only lengthen an obstacle.
 - An obstacle is sent only to robots whose routes come close to it. A lost robot can't be told of
   them, so it's told when it comes back, before its `welcome`.
 - An obstacle doesn't shrink if its robot comes back, pings and is lost again without a new plan.

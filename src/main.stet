@@ -22,13 +22,14 @@ data Options is cli.Cli {
 // The exit code is 2 for a bad option, and 1 for any other failure.
 fn main() {
   Options { listen: address, gap, timeout } = cli.read<Options>("broker")
+  started_at = talk.now()
   with Shared = state.new(gap.ms()) {
     has_listened = listener.serve(
       address.host,
       address.port,
       talk.options(timeout),
       port => Console.line("listening on {address.line_with_port(port)}"),
-      connection => talk.handle_connection(edit connection),
+      connection => talk.handle_connection(edit connection, started_at),
       talk.send_goodbye,
     )
     if not has_listened { tasks.quit(1) }

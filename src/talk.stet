@@ -12,6 +12,9 @@ import ./wire { Command, Refusal, RobotId }
 // Each plan is copied to its neighbors, so one robot that replanned nonstop could swamp them.
 const plan_pace = rate_limit.BucketLimit { n: 20, per: 1s, burst: 50 }
 
+// How often the broker notes that a quiet robot has sent nothing yet.
+const look_interval = 250ms
+
 // More than a socket holds, so only a robot that never stops sending gets this far.
 const max_unread = 32 << 20
 
@@ -26,7 +29,7 @@ pub fn options(timeout: Duration) -> listener.Options {
   }
 }
 
-fn now() -> Time {
+pub fn now() -> Time {
   Time.of(Clock.now().ms()) else panic("the clock isn't between 1970 and 2286")
 }
 
@@ -43,22 +46,22 @@ fn connect(line: [u8]) -> Connected fails Refusal {
   Connected { id }
 }
 
-pub fn handle_connection(edit connection: listener.Connection) {
+pub fn handle_connection(edit connection: listener.Connection, started_at: Time) {
   connection.mark_idle()
   greeting = connection.read_line(wire.max_line_size)
   robot = connect(greeting) catch refusal { return connection.send(wire.refusal_line(refusal)) }
-  serve(edit connection, robot) catch session.TooFarBehind(_) {
+  serve(edit connection, robot, started_at) catch session.TooFarBehind(_) {
     send_in_time(edit connection, "bye too-far-behind\n")
   }
 }
 
 // The robot is lost as soon as this ends.
-fn serve(edit connection: listener.Connection, take robot: Connected) {
+fn serve(edit connection: listener.Connection, take robot: Connected, started_at: Time) {
   id = robot.id
 
-  // A line that had to wait for the broker may be as old as this. Dating it later would leave the
-  // cells where its robot was then out of an obstacle.
-  var caught_up_at = now()
+  // When the broker last saw that no line was waiting, so the next one may be as old as this.
+  // Dating it later would leave the cells where its robot was then out of an obstacle.
+  var caught_up_at = started_at
   var reply = "welcome {now()}\n"
   var allowance = rate_limit.Bucket.full(plan_pace, Clock.monotonic())
   loop {
@@ -72,15 +75,9 @@ fn serve(edit connection: listener.Connection, take robot: Connected) {
     }
 
     connection.mark_idle()
-    is_caught_up = not may_have_line_waiting(connection)
-    next_line = connection.read_line_or(
-      wire.max_line_size,
-      state.output_for(id),
-      () => shared_state.read(Shared, broker => broker.has_output(id)),
-    )
-
-    if is_caught_up { caught_up_at = now() }
-    line = next_line else {
+    looked_at = now()
+    if not may_have_line_waiting(connection) { caught_up_at = looked_at }
+    line = next_line(edit connection, id) else {
       reply = ""
       continue
     }
@@ -95,6 +92,20 @@ fn serve(edit connection: listener.Connection, take robot: Connected) {
       wire.refusal_line(refusal)
     }
   }
+}
+
+// Returns none if there are notices to send first, or it's time to look again.
+fn next_line(edit connection: listener.Connection, id: RobotId) -> List<u8>? {
+  look_again_at = Clock.monotonic() + look_interval
+  tasks.cancel_when(
+    () => connection.read_line_or(wire.max_line_size, state.output_for(id), () => {
+      Clock.monotonic() >= look_again_at
+        or shared_state.read(Shared, broker => broker.has_output(id))
+    }),
+    () => {
+      while tasks.sleep(look_interval) is :woke { state.output_for(id).wake_all() }
+    },
+  )
 }
 
 // What has arrived so far. This doesn't wait for more.

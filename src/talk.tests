@@ -5,13 +5,14 @@ import server/scenarios { wait, write_bytes }
 with scenarios
 
 fn main_without_write_timeout() -> u8 {
+  started_at = now()
   with Shared = state.new(500) {
     has_listened = listener.serve(
       "127.0.0.1",
       8090,
       listener.Options { ..options(3s), write_timeout: forever },
       _ => {},
-      connection => handle_connection(edit connection),
+      connection => handle_connection(edit connection, started_at),
       send_goodbye,
     )
     if has_listened { 0 } else { 1 }
