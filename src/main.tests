@@ -375,6 +375,22 @@ test "a flood of plans is slowed to 20 a second after the first 50, and none is 
   })
 }
 
+test "a robot that keeps reconnecting has its plans slowed like any other" {
+  with_server(() => {
+    since = checkpoint()
+    oks = "ok\n".repeat(50)
+    for _ in 0..4 {
+      join("1")
+      reply =
+        write_bytes_until("1", "plan 0,0@0\n".repeat(50), 10s, so_far => so_far.bytes() == oks)
+      expect reply.bytes() == oks
+      drop_connection("1")
+    }
+
+    expect checkpoint().at - since.at >= 150 * 50
+  })
+}
+
 // Has robot 2 plan to park in 0,0 long after robot 1 was to leave it.
 fn is_first_cell_blocked(t: Int) -> Bool {
   send("2", "plan 0,0@{t + 90_000}\n").contains("obstacle 1 0,0@{t}.. 1,0@")
