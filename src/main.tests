@@ -391,6 +391,32 @@ test "a robot that keeps reconnecting has its plans slowed like any other" {
   })
 }
 
+type Few = Int where 0 <= it <= 3
+
+// Robot 1 connects again and again, sends a few lines, and closes without reading the replies.
+test "however a robot connects, a neighbor hears of 50 of its plans and then 20 a second" (
+  pings: Few,
+  extra_plans: Few,
+  leaves: Bool,
+  pause: Few,
+) {
+  with_server(() => {
+    join("2")
+    _ = send("2", "plan 0,0@0\n")
+    start = Clock.now()
+    for round in 0..100 {
+      robot = net.connect("127.0.0.1", 8090)
+      plans = List.filled_by(1 + extra_plans, i => "plan 0,0@{4 * round + i}\n").join("")
+      robot.add("hello 1\n{"ping\n".repeat(pings)}{if leaves { "leave\n" } else { "" }}{plans}")
+      Net.close(robot)
+      _ = tasks.sleep(5ms + 5ms * pause)
+    }
+
+    heard = receive("2").count("conflict 1 ")
+    expect 50 < heard <= 50 + (Clock.now() - start).ms() / 50
+  })
+}
+
 // Has robot 2 plan to park in 0,0 long after robot 1 was to leave it.
 fn is_first_cell_blocked(t: Int) -> Bool {
   send("2", "plan 0,0@{t + 90_000}\n").contains("obstacle 1 0,0@{t}.. 1,0@")
