@@ -41,6 +41,7 @@
 - As the broker shuts down, robots that are still connected may hear of the others as obstacles.
 - There's room for 2,000 robots, counting lost ones, and a lost one can always come back.
 - A line can have 32 KB.
-- After a burst of 50 plans, a robot's plans are slowed to 20 a second. None is dropped.
+- After a burst of 50 plans, a robot's plans are slowed to 20 a second, even if it reconnects. Each
+  is still run and answered.
 - If a robot is lost with lines unanswered, the last `plan` or `leave` among them takes effect first.
 - A robot that lets 4 MB of notices pile up is sent no more, and is disconnected.

@@ -1,16 +1,16 @@
 // Handles one robot's connection.
 import net
-import rate_limit
 import shared_state
 import tasks
 import server/listener
+import server/rate
 import ./route { Time }
 import ./session
 import ./state { Shared }
 import ./wire { Command, Refusal, RobotId }
 
 // Each plan is copied to its neighbors, so one robot that replanned nonstop could swamp them.
-const plan_pace = rate_limit.BucketLimit { n: 20, per: 1s, burst: 50 }
+const plan_pace = rate.Rate { name: "plans", n: 20, per: 1s, burst: 50 }
 
 // How often the broker notes that a quiet robot has sent nothing yet.
 const look_interval = 250ms
@@ -63,12 +63,13 @@ fn serve(edit connection: listener.Connection, take robot: Connected, started_at
   // Dating it later would leave the cells where its robot was then out of an obstacle.
   var caught_up_at = started_at
   var reply = "welcome {now()}\n"
-  var allowance = rate_limit.Bucket.full(plan_pace, Clock.monotonic())
   loop {
     send_notices(edit connection, id, reply) catch failure {
       // It can't be answered any more, but it's still following the last plan that it sent.
       if last_move(unread_input(connection)) is some(command) {
-        _ = run_command(id, command, caught_up_at) catch _ { panic("only a hello is refused") }
+        _ = run_command(id, command, caught_up_at) catch Refusal(_) {
+          panic("only a hello is refused")
+        }
       }
 
       fail failure
@@ -82,11 +83,7 @@ fn serve(edit connection: listener.Connection, take robot: Connected, started_at
       continue
     }
 
-    reply = {
-      command = wire.parse_command(line)
-      if command is :plan(_) { wait_for_turn(edit allowance) }
-      run_command(id, command, caught_up_at)
-    } catch Refusal(refusal) {
+    reply = run_command(id, wire.parse_command(line), caught_up_at) catch Refusal(refusal) {
       // The client may be speaking some other protocol.
       if refusal is :bad_command { return connection.send(wire.refusal_line(refusal)) }
       wire.refusal_line(refusal)
@@ -154,16 +151,18 @@ fn send_in_time(edit connection: listener.Connection, text: Str) {
 }
 
 // A plan that comes too soon is delayed. If it were refused, others would be left with an old one.
-fn wait_for_turn(edit allowance: rate_limit.Bucket) {
-  while allowance.try_take(plan_pace, Clock.monotonic()) is :wait(delay) {
+fn wait_for_turn(id: RobotId) {
+  while not rate.spend(plan_pace, "{id}", 1) {
+    delay = Duration.from_ms(rate.remaining(plan_pace, "{id}").wait_ms)
     if tasks.sleep(delay) is not :woke { fail listener.EndReason.draining }
   }
 }
 
-fn run_command(id: RobotId, command: Command, sent: Time) -> Text fails Refusal {
+fn run_command(id: RobotId, command: Command, sent: Time) -> Text {
   match command {
     :hello(_) => fail Refusal.already_greeted
     :plan(plan) => {
+      wait_for_turn(id)
       shared_state.change(Shared, (broker, tx) => broker.publish(edit tx, id, plan, sent, now()))
       "ok\n"
     }
