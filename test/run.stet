@@ -115,6 +115,25 @@ fn run_longest_plans(port: net.Port) {
   if robots[0].lines.line().words().count() != 3 + 1000 { panic("a long stretch was cut short") }
 }
 
+// Robots that take turns on one long aisle. None is close to another, but its obstacle would be.
+fn queue_for_aisle(port: net.Port) -> List<Robot> {
+  List.filled_by(robot_count, i => {
+    start = Clock.now().ms() + 20_000 * (i + 1)
+    aisle = List.filled_by(998, x => "{i + x},1000@{start + 10 * (x + 1)}").join(" ")
+    var robot = Robot { socket: net.connect("127.0.0.1", port) }
+    robot.ask("hello {1000 + i}", "welcome ")
+    robot.ask("plan {i},999@{start} {aisle} {i + 997},1001@{start + 10_000}", "ok")
+    robot
+  })
+}
+
+fn Robot.last_line(edit self) -> Text {
+  var line = ""
+  while @socket.next_line(edit @lines) { line = @lines.line().utf8_lossy() }
+
+  line
+}
+
 fn main() {
   program = Env.get("PROGRAM") else panic("PROGRAM isn't set")
   port = settings.port("PORT") else panic("PORT isn't set")
@@ -126,9 +145,12 @@ fn main() {
   run_warehouse(port)
   run_longest_plans(port)
 
-  // On Windows, :term is a kill.
-  stopped = exec.stop(server, :term, 10s)
-  if stopped is not :exited(0) and Process.system() is not :windows {
-    panic("the broker didn't stop cleanly")
+  var robots = queue_for_aisle(port)
+  catch_up(edit robots)
+  stopped = exec.stop(server, :term, 4s)
+  if Process.system() is :windows { return }  // There, :term is a kill.
+  if stopped is not :exited(0) { panic("the broker didn't stop cleanly within 4 s") }
+  for edit robot in robots {
+    if robot.last_line() != "bye shutting-down" { panic("a robot wasn't told of the shutdown") }
   }
 }
