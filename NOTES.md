@@ -38,7 +38,7 @@
 - A robot with no plan is told nothing, and leaves no obstacle.
 - An id that's connected can't be taken over. After a dead link, a robot may get `id-in-use` until
   the timeout has passed.
-- As the broker shuts down, robots that are still connected may hear of the others as obstacles.
+- Once the broker is shutting down, it announces no more obstacles.
 - There's room for 2,000 robots, counting lost ones, and a lost one can always come back.
 - A line can have 32 KB.
 - After a burst of 50 plans, a robot's plans are slowed to 20 a second, even if it reconnects. Each

@@ -37,6 +37,8 @@ pub fn now() -> Time {
 unique type Connected { id: RobotId } cleanup disconnect(id)
 
 fn disconnect(id: RobotId) {
+  // At a shutdown every robot is going, and their obstacles could take a minute to work out.
+  if listener.is_draining() { return }
   shared_state.change(Shared, (broker, tx) => broker.disconnect(edit tx, id))
 }
 
