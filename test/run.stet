@@ -35,6 +35,13 @@ fn Robot.ask(edit self, command: Str, reply: Str) {
   panic("the broker closed a connection")
 }
 
+fn new_robot(port: net.Port, id: Int, steps: Str) -> Robot {
+  var robot = Robot { socket: net.connect("127.0.0.1", port) }
+  robot.ask("hello {id}", "welcome ")
+  robot.ask("plan {steps}", "ok")
+  robot
+}
+
 // A trip of 200 cells on a floor of 200 by 200, along aisles that are four cells apart.
 fn random_plan(edit rng: random.Rng) -> Text {
   var x = 4 * rng.below(51), y = 4 * rng.below(51), at = Clock.now().ms()
@@ -103,16 +110,23 @@ fn run_warehouse(port: net.Port) {
 // The longest plan, with the widest numbers, against one that meets it in every cell.
 fn run_longest_plans(port: net.Port) {
   steps = List.filled_by(1000, i => "{64_536 + i},65535@{9_999_999_999_000 + i}")
-  var robots = List<Robot>()
-  for id in [4_294_967_294, 4_294_967_295] {
-    var robot = Robot { socket: net.connect("127.0.0.1", port) }
-    robot.ask("hello {id}", "welcome ")
-    robot.ask("plan {steps.join(" ")}", "ok")
-    robots.push(robot)
-  }
-
+  var robots = [4_294_967_294, 4_294_967_295].map(id => new_robot(port, id, steps.join(" ")))
   robots[0].ask("ping", "conflict 4294967295 shared ")
   if robots[0].lines.line().words().count() != 3 + 1000 { panic("a long stretch was cut short") }
+}
+
+// An access point fails, and one robot is due 12 MB of obstacles at once.
+fn run_mass_loss(port: net.Port) {
+  now = Clock.now().ms()
+  var others = List.filled_by(robot_count, i => {
+    steps = List.filled_by(1000, x => "{x},{2000 + i}@{now + 1000 * x}")
+    new_robot(port, 2000 + i, steps.join(" "))
+  })
+
+  across = List.filled_by(robot_count, i => "500,{2000 + i}@{now + 2_000_000 + i}")
+  var robot = new_robot(port, 3000, across.join(" "))
+  others.clear()
+  while robot.known.size < robot_count { robot.ask("ping", "pong") }
 }
 
 // Robots that take turns on one long aisle. None is close to another, but its obstacle would be.
@@ -120,10 +134,7 @@ fn queue_for_aisle(port: net.Port) -> List<Robot> {
   List.filled_by(robot_count, i => {
     start = Clock.now().ms() + 20_000 * (i + 1)
     aisle = List.filled_by(998, x => "{i + x},1000@{start + 10 * (x + 1)}").join(" ")
-    var robot = Robot { socket: net.connect("127.0.0.1", port) }
-    robot.ask("hello {1000 + i}", "welcome ")
-    robot.ask("plan {i},999@{start} {aisle} {i + 997},1001@{start + 10_000}", "ok")
-    robot
+    new_robot(port, 1000 + i, "{i},999@{start} {aisle} {i + 997},1001@{start + 10_000}")
   })
 }
 
@@ -144,6 +155,7 @@ fn main() {
 
   run_warehouse(port)
   run_longest_plans(port)
+  run_mass_loss(port)
 
   var robots = queue_for_aisle(port)
   catch_up(edit robots)
