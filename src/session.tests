@@ -1,0 +1,39 @@
+import ./conflict { Conflict }
+import ./helpers { stay }
+
+// The longest notices that there are, of about 40 KB for a conflict and 28 KB for an obstacle.
+fn long_notice(is_obstacle: Bool) -> Notice {
+  t = 9_000_000_000_000
+  stays = List.filled_by(1000, i => {
+    stay(u16(60_000 + i), 60_000, t + i, if is_obstacle { none } else { t + i + 1 })
+  })
+
+  if is_obstacle {
+    :obstacle(stays)
+  } else {
+    :conflict(Conflict { kind: :head_on, stretch: stays })
+  }
+}
+
+type Before = nothing | took_long_notices | has_short_notices_waiting
+
+test "a robot is never cut off by a notice about each of its neighbors, however long" {
+  update = long_notice(each(false, true))
+  neighbors = 160
+  var session = Session(0)
+  match each(Before.all) {
+    :nothing => {}
+    :took_long_notices => {
+      for id in 0..neighbors { session.answer(Message(u32(id), update)) }
+
+      _ = session.take_output()
+    }
+    :has_short_notices_waiting => {
+      for id in 0..neighbors { session.tell(Message(u32(id), :clear)) }
+    }
+  }
+
+  for id in 0..neighbors { session.tell(Message(u32(id), update)) }
+
+  expect not session.has_missed_notice
+}
