@@ -44,4 +44,5 @@
 - After a burst of 50 plans, a robot's plans are slowed to 20 a second, even if it reconnects. Each
   is still run and answered.
 - If a robot is lost with lines unanswered, the last `plan` or `leave` among them takes effect first.
-- A robot that lets 4 MB of notices pile up is sent no more, and is disconnected.
+- A robot is sent no more, and is disconnected, once 4 MB of its unsent notices have been replaced by
+  later ones. The latest about each robot doesn't count.

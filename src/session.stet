@@ -1,5 +1,5 @@
 // A connected robot, and the notices that are on their way to it.
-import shared_state { Queue, Visitor }
+import shared_state { Queue, Table, Visitor }
 import ./notice { Notice }
 import ./route { Time }
 import ./wire { RobotId }
@@ -19,7 +19,11 @@ spec data Told { notices: List<Notice> }
 pub type Session {
   pub last_heard: Time,  // when it last showed that it was keeping to its plan
   outbox: Queue<Frozen<Text>> = Queue(),
-  pub readonly backlog: Int = 0,  // the size of the outbox's lines
+  latest_sizes: Table<RobotId, Int> = Table(),  // of the outbox's last line about each robot
+
+  // The size of the outbox's lines that later ones have made out of date. The rest are what the
+  // robot is due now, and it's no fault of its own if many neighbors have news for it at once.
+  pub readonly backlog: Int = 0,
   pub readonly has_missed_notice: Bool = false,
 
   // Every notice that has ever been put in the outbox, by the robot that it's about.
@@ -45,7 +49,10 @@ pub spec fn Session.was_also_told(self, was: Session, message: Message) -> Bool 
 
 pub fn Session.new(now: Time) -> Session { Session { last_heard: now } }
 
-pub fn Session.visit_tables(edit self, edit visitor: Visitor) { @outbox.visit(edit visitor) }
+pub fn Session.visit_tables(edit self, edit visitor: Visitor) {
+  @outbox.visit(edit visitor)
+  @latest_sizes.visit(edit visitor)
+}
 
 // Queues a notice that the robot's own command caused. Its task takes those at once, and they have
 // no limit, or a robot with very many conflicts could never get back in to replace its plan.
@@ -54,7 +61,8 @@ pub fn Session.answer(edit self, message: Message) {
   claim @was_also_told(old self, message)
   claim @last_heard == old @last_heard and @has_missed_notice == old @has_missed_notice
 
-  @backlog += message.line.value.size
+  @backlog += (@latest_sizes.get(message.subject) else 0)
+  @latest_sizes.put(message.subject, message.line.value.size)
   @outbox.push_back(message.line)
   @history = proof_only(
     @history.with_entry(message.subject, Told {
@@ -76,14 +84,15 @@ pub fn Session.has_output(self) -> Bool { not @outbox.is_empty() }
 
 pub data TooFarBehind {}
 
-pub fn Session.take_output(edit self) -> Text fails TooFarBehind {
+pub fn Session.take_output(edit self) -> List<Frozen<Text>> fails TooFarBehind {
   claim fails == old @has_missed_notice
 
   if @has_missed_notice { fail TooFarBehind {} }
 
   @backlog = 0
-  var output = ""
-  while @outbox.pop_front() is some(line) { output.add(line.value) }
+  @latest_sizes = Table()
+  var lines = List<Frozen<Text>>()
+  while @outbox.pop_front() is some(line) { lines.push(line) }
 
-  output
+  lines
 }

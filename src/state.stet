@@ -300,7 +300,7 @@ pub fn output_for(id: RobotId) -> tasks.Notify { output_added.derive(id) }
 
 pub fn State.has_output(self, id: RobotId) -> Bool { @sessions.at(id).has_output() }
 
-pub fn State.take_output(edit self, id: RobotId) -> Text fails TooFarBehind {
+pub fn State.take_output(edit self, id: RobotId) -> List<Frozen<Text>> fails TooFarBehind {
   claim fails == ((old @sessions).get(id)?.has_missed_notice == true)
   claim every robot: RobotId { @is_unchanged_for(old self, robot) }
 

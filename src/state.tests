@@ -121,6 +121,10 @@ fn have_swap(mine: Path, theirs: Path, gap: Int) -> Bool {
   }))
 }
 
+fn State.take_text(edit self, id: RobotId) -> Text {
+  @take_output(id).map(line => line.value).join("")
+}
+
 // What a connected robot knows, by the id of the robot that it's about.
 data Client { last_heard: Int, notices: Map<RobotId, Text> = Map() }
 
@@ -183,7 +187,7 @@ fn World.run(edit self, event: Event) {
     }
   }
 
-  for each_id in @clients.keys() { @clients[each_id].hear(@state.take_output(each_id)) }
+  for each_id in @clients.keys() { @clients[each_id].hear(@state.take_text(each_id)) }
 }
 
 fn compare_with_model(gap: Small, tick_ms: Int, events: [Event]) {
@@ -226,7 +230,7 @@ test "an obstacle goes back exactly one gap from the last ping" {
   state.publish(edit tx, 2, Plan([step(0, 1, 0), step(0, 0, 9_000_000)]), 0, 0)
   state.ping(1, 1000 + gap + if is_within_gap { 0 } else { 1 })
   state.disconnect(edit tx, 1)
-  expect state.take_output(2) == if is_within_gap { "obstacle 1 0,0@0.. 1,0@1000..\n" } else { "" }
+  expect state.take_text(2) == if is_within_gap { "obstacle 1 0,0@0.. 1,0@1000..\n" } else { "" }
 }
 
 test "lost robots count toward the limit, and can always come back" {
@@ -258,7 +262,7 @@ test "a robot that lets over 4 MB of notices pile up is cut off, and one that ke
   for round in 1..=125 {
     state.publish(edit tx, 0, long_plan(1_800_000_000_000 + round), 0, 0)
     _ = state.take_output(0)
-    expect state.take_output(1).contains("conflict 0 ")
+    expect state.take_text(1).contains("conflict 0 ")
   }
 
   expect state.has_output(2)

@@ -17,6 +17,7 @@ const look_interval = 250ms
 
 // More than a socket holds, so only a robot that never stops sending gets this far.
 const max_unread = 32 << 20
+const piece_size = 64 << 10  // for one read or write
 
 pub fn options(timeout: Duration) -> listener.Options {
   listener.Options {
@@ -53,7 +54,7 @@ pub fn handle_connection(edit connection: listener.Connection, started_at: Time)
   greeting = connection.read_line(wire.max_line_size)
   robot = connect(greeting) catch refusal { return connection.send(wire.refusal_line(refusal)) }
   serve(edit connection, robot, started_at) catch session.TooFarBehind(_) {
-    send_in_time(edit connection, "bye too-far-behind\n")
+    send_in_time(edit connection, [], "bye too-far-behind\n")
   }
 }
 
@@ -111,7 +112,7 @@ fn next_line(edit connection: listener.Connection, id: RobotId) -> List<u8>? {
 fn unread_input(connection: listener.Connection) -> List<u8> {
   var input = copy connection.buffered()
   while input.size < max_unread and not net.read_would_block(connection.socket) {
-    if Net.read(connection.socket, edit input, 64 << 10) is not :ok(_) { break }
+    if Net.read(connection.socket, edit input, piece_size) is not :ok(_) { break }
   }
 
   input
@@ -139,15 +140,22 @@ fn may_have_line_waiting(connection: listener.Connection) -> Bool {
 // The reply comes last, so a robot that has read it knows of every conflict that its command made.
 fn send_notices(edit connection: listener.Connection, id: RobotId, reply: Str) {
   notices = shared_state.change(Shared, (broker, _) => broker.take_output(id))
-  send_in_time(edit connection, notices + reply)
+  send_in_time(edit connection, notices, reply)
 }
 
 // The listener only limits how long a robot reads nothing. One that reads a trickle would be
 // driving on old notices, with nobody told that it's lost. Without the flush, the listener could
 // hold the text back, and write it later with no limit.
-fn send_in_time(edit connection: listener.Connection, text: Str) {
+fn send_in_time(edit connection: listener.Connection, notices: [Frozen<Text>], reply: Str) {
   tasks.limit_waits(connection.idle_timeout, () => {
-    connection.send(text)
+    // Robots share an obstacle's line, so each only copies a piece of its notices at a time.
+    var piece = ""
+    for line in notices {
+      piece.add(line.value)
+      if piece.size >= piece_size { connection.send(replace(edit piece, "")) }
+    }
+
+    connection.send(piece + reply)
     connection.flush()
   })
 }
