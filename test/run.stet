@@ -115,6 +115,42 @@ fn run_longest_plans(port: net.Port) {
   if robots[0].lines.line().words().count() != 3 + 1000 { panic("a long stretch was cut short") }
 }
 
+// The quickest of five plans, against ten robots that drive the same way. Each plan has 1,000
+// steps, and goes round `cells` in the rows from `y` on.
+fn time_plan(port: net.Port, y: Int, cells: [(Int, Int)], ms_per_step: Int) -> Duration {
+  var robots =
+    List.filled_by(11, i => new_robot(port, 4000 + 20 * y + i, laps(y, cells, ms_per_step, i)))
+  times = List.filled_by(5, i => {
+    plan = "plan {laps(y, cells, ms_per_step, 20 + i)}"
+    catch_up(edit robots)
+    start = Clock.monotonic()
+    robots[0].ask(plan, "ok")
+    Clock.monotonic() - start
+  })
+
+  for edit robot in robots { robot.ask("leave", "ok") }
+
+  times.sorted()[0]
+}
+
+fn laps(y: Int, cells: [(Int, Int)], ms_per_step: Int, start: Int) -> Text {
+  List
+    .filled_by(1000, i => {
+      cell = cells[i % cells.size]
+      "{cell.0},{y + cell.1}@{start + ms_per_step * i}"
+    })
+    .join(" ")
+}
+
+// A plan that keeps coming back to a few cells mustn't hold the broker up for much longer than
+// others.
+fn run_laps(port: net.Port) {
+  straight = time_plan(port, 3000, List.filled_by(1000, x => (x, 0)), 1000)
+  shuttle = time_plan(port, 3002, [(0, 0), (1, 0)], 1000)
+  Console.print("a straight plan took {straight}, and a shuttle {shuttle}")
+  if shuttle > 10 * straight { panic("a plan that shuttles is slow") }
+}
+
 // An access point fails, and one robot is due 12 MB of obstacles at once.
 fn run_mass_loss(port: net.Port) {
   now = Clock.now().ms()
@@ -155,6 +191,7 @@ fn main() {
 
   run_warehouse(port)
   run_longest_plans(port)
+  run_laps(port)
   run_mass_loss(port)
 
   var robots = queue_for_aisle(port)
