@@ -115,40 +115,54 @@ fn run_longest_plans(port: net.Port) {
   if robots[0].lines.line().words().count() != 3 + 1000 { panic("a long stretch was cut short") }
 }
 
-// The quickest of five plans, against ten robots that drive the same way. Each plan has 1,000
-// steps, and goes round `cells` in the rows from `y` on.
-fn time_plan(port: net.Port, y: Int, cells: [(Int, Int)], ms_per_step: Int) -> Duration {
-  var robots =
-    List.filled_by(11, i => new_robot(port, 4000 + 20 * y + i, laps(y, cells, ms_per_step, i)))
+// The cells that a robot goes round and round.
+type Lap = List<(Int, Int)>
+
+fn laps(lap: Lap, ms_per_step: Int, start: Int) -> Text {
+  steps = List.filled_by(1000, i => {
+    (x, y) = lap[i % lap.size]
+    "{x},{3000 + y}@{start + ms_per_step * i}"
+  })
+
+  steps.join(" ")
+}
+
+// The least time that the first robot's plan takes, in five tries.
+fn time_plan(edit robots: [Robot], mine: Lap, theirs: Lap, ms_per_step: Int) -> Duration {
+  for edit robot in robots { robot.ask("plan {laps(theirs, ms_per_step, 0)}", "ok") }
+
   times = List.filled_by(5, i => {
-    plan = "plan {laps(y, cells, ms_per_step, 20 + i)}"
+    plan = "plan {laps(mine, ms_per_step, i + 1)}"
     catch_up(edit robots)
     start = Clock.monotonic()
     robots[0].ask(plan, "ok")
     Clock.monotonic() - start
   })
 
-  for edit robot in robots { robot.ask("leave", "ok") }
-
   times.sorted()[0]
 }
 
-fn laps(y: Int, cells: [(Int, Int)], ms_per_step: Int, start: Int) -> Text {
-  List
-    .filled_by(1000, i => {
-      cell = cells[i % cells.size]
-      "{cell.0},{y + cell.1}@{start + ms_per_step * i}"
-    })
-    .join(" ")
-}
-
-// A plan that keeps coming back to a few cells mustn't hold the broker up for much longer than
-// others.
+// Plans that keep coming back to a few cells mustn't hold the broker up much longer than others,
+// whether they meet head-on, in one direction or at just one cell, and however many of their steps
+// fall within the gap.
 fn run_laps(port: net.Port) {
-  straight = time_plan(port, 3000, List.filled_by(1000, x => (x, 0)), 1000)
-  shuttle = time_plan(port, 3002, [(0, 0), (1, 0)], 1000)
-  Console.print("a straight plan took {straight}, and a shuttle {shuttle}")
-  if shuttle > 10 * straight { panic("a plan that shuttles is slow") }
+  var robots = List.filled_by(5, i => new_robot(port, 4000 + i, "{i},3100@0"))
+  aisle = List.filled_by(1000, x => (x, 0))
+  straight = time_plan(edit robots, aisle, aisle, 1000)
+
+  shuttle: Lap = [(0, 0), (1, 0)]
+  next_shuttle: Lap = [(2, 0), (1, 0)]
+  square: Lap = [(0, 0), (1, 0), (1, 1), (0, 1)]
+  for mine in [shuttle, square] {
+    for theirs in [shuttle, next_shuttle, square, square.reversed()] {
+      for ms_per_step in [1, 1000] {
+        time = time_plan(edit robots, mine, theirs, ms_per_step)
+        if time > 10 * straight {
+          panic("{mine} against {theirs} took {time}, and a straight plan {straight}")
+        }
+      }
+    }
+  }
 }
 
 // An access point fails, and one robot is due 12 MB of obstacles at once.
