@@ -94,6 +94,23 @@ pub spec fn kind_due(mine: Route, theirs: Route, gap: Int) -> Kind {
   :following
 }
 
+pub proof fn kind_is_mutual(a: Route, b: Route, gap: Int) {
+  claim kind_due(a, b, gap) == kind_due(b, a, gap)
+
+  swap_is_mutual(a, b, gap)
+  swap_is_mutual(b, a, gap)
+}
+
+proof fn swap_is_mutual(mine: Route, theirs: Route, gap: Int) {
+  claim every i in 0..theirs.stays.size {
+    every j in 0..mine.stays.size {
+      if is_swap(theirs.stays, i, mine.stays, j, gap) {
+        is_swap(mine.stays, j - 1, theirs.stays, i + 1, gap) and swaps_at(theirs, mine, j - 1, gap)
+      }
+    }
+  }
+}
+
 // Returns none if the routes never come close. The stretch is a part of `theirs`: its stays that
 // are close to mine, with one more on each side to show where it comes from and where it goes.
 pub fn find(mine: Route, theirs: Route, gap: Gap) -> Conflict? {
@@ -111,13 +128,6 @@ pub fn find(mine: Route, theirs: Route, gap: Gap) -> Conflict? {
 
   claim if result is some(found) {
     every stay in found.stretch { is_relevant(stay, mine, theirs, gap) }
-  }
-
-  // No meeting is more severe than the conflict says.
-  claim every i in 0..theirs.stays.size {
-    every j in 0..mine.stays.size {
-      severity(meeting(theirs.stays, i, mine.stays, j, gap)) <= severity(result?.kind)
-    }
   }
 
   kinds = List.filled_by(theirs.stays.size, i => worst_meeting(mine, theirs, i, gap))
@@ -142,7 +152,7 @@ pub fn find(mine: Route, theirs: Route, gap: Gap) -> Conflict? {
 pub fn exists(mine: Route, theirs: Route, gap: Gap) -> Bool {
   claim result == come_close(mine, theirs, gap)
 
-  theirs.stays.any(stay => mine.visits_to(stay.cell).any(j => are_close(stay, mine.stays[j], gap)))
+  theirs.stays.any(stay => passes_within(mine, stay, gap))
 }
 
 fn is_in_stretch(kinds: [Kind?], i: Int) -> Bool {
@@ -163,32 +173,37 @@ fn worst_meeting(mine: Route, theirs: Route, i: Int, gap: Gap) -> Kind? {
   claim (result is not none) == is_near_route(theirs.stays[i], mine, gap)
   claim (result == :head_on) == swaps_at(mine, theirs, i, gap)
   claim if result != :head_on { (result == :same_cell) == shares_with(theirs.stays[i], mine) }
-  claim every j in 0..mine.stays.size {
-    severity(meeting(theirs.stays, i, mine.stays, j, gap)) <= severity(result)
+
+  stay = theirs.stays[i]
+  if not passes_within(mine, stay, gap) { return none }
+  if theirs.stays.get(i + 1) is some(next) and moves_against(mine, stay, next, gap) {
+    return :head_on
   }
 
-  visits = mine.visits_to(theirs.stays[i].cell)
-  var worst: Kind? = none
-  for done, j in visits {
-    invariant every k in visits[..done] {
-      severity(meeting(theirs.stays, i, mine.stays, k, gap)) <= severity(worst)
-    }
-
-    invariant if worst == :head_on { swaps_at(mine, theirs, i, gap) }
-    invariant if worst == :same_cell { shares_with(theirs.stays[i], mine) }
-
-    worst = more_severe(worst, meeting(theirs.stays, i, mine.stays, j, gap))
-  }
-
-  worst
+  // A margin of less than nothing is an overlap.
+  if passes_within(mine, stay, -1) { :same_cell } else { :following }
 }
 
-// How the stays `a[i]` and `b[j]` meet, if they do. A swap counts in the cell that `a` leaves.
-fn meeting(a: [Stay], i: Int, b: [Stay], j: Int, gap: Gap) -> Kind? {
-  if not are_close(a[i], b[j], gap) { return none }
-  if leaves_against(a, i, b, j, gap) { return :head_on }
-  if arrives_before_end(a[i], b[j]) and arrives_before_end(b[j], a[i]) { return :same_cell }
-  :following
+// Only the route's first visit that hasn't ended too soon can decide this.
+fn passes_within(route: Route, stay: Stay, margin: Int) -> Bool {
+  claim result == is_near_route(stay, route, margin)
+
+  visits = route.visits_to(stay.cell)
+  first = visits.partition_point(j => is_gone_before(route.stays[j], stay, margin))
+  visits.get(first) is some(j) and not is_gone_before(stay, route.stays[j], margin)
+}
+
+// Whether the route crosses the other way, within `gap` of the move from `stay` to `next`.
+fn moves_against(route: Route, stay: Stay, next: Stay, gap: Gap) -> Bool {
+  claim result == any j in 1..route.stays.size {
+    route.stays[j - 1].cell == next.cell
+      and route.stays[j].cell == stay.cell
+      and -gap <= next.from - route.stays[j].from <= gap
+  }
+
+  moves = route.moves_between(next.cell, stay.cell)
+  first = moves.partition_point(j => route.stays[j + 1].from + gap < next.from)
+  moves.get(first) is some(j) and route.stays[j + 1].from <= next.from + gap
 }
 
 // This is true of a swap even with a gap of 0, as one robot enters just as the other leaves.
@@ -198,19 +213,6 @@ pub fn are_close(a: Stay, b: Stay, gap: Gap) -> Bool {
   a.cell == b.cell and not is_gone_before(a, b, gap) and not is_gone_before(b, a, gap)
 }
 
-fn is_gone_before(first: Stay, second: Stay, gap: Gap) -> Bool {
-  first.until is some(until) and until + gap < second.from
-}
-
-fn arrives_before_end(arriving: Stay, other: Stay) -> Bool {
-  until = other.until else return true
-  arriving.from < until
-}
-
-// Whether `a` leaves its stay `i` for the cell that `b` comes from, at about the time that it does.
-fn leaves_against(a: [Stay], i: Int, b: [Stay], j: Int, gap: Gap) -> Bool {
-  i + 1 < a.size
-    and j > 0
-    and a[i + 1].cell == b[j - 1].cell
-    and (a[i + 1].from - b[j].from).abs() <= gap
+fn is_gone_before(first: Stay, second: Stay, margin: Int) -> Bool {
+  first.until is some(until) and until + margin < second.from
 }

@@ -1,4 +1,5 @@
 // Where a robot will be, and when.
+import ./positions { index_of, is_index_of, is_rising }
 
 const max_steps = 1000
 
@@ -83,13 +84,16 @@ pub fn Plan.new(steps: [Step]) -> Plan fails PlanError {
   Plan { steps: moves }
 }
 
-// `visits` has the positions in `stays` of each cell, so comparing two routes takes one pass.
+// `visits` has the positions in `stays` of each cell, and `departures` those of each cell and the
+// one after it. So comparing two routes takes one pass, however often they come back to a cell.
 pub type Route {
   pub readonly stays: List<Stay>,
   pub readonly is_obstacle: Bool = false,
   visits: Map<Cell, List<Int>>,
+  departures: Map<(Cell, Cell), List<Int>>,
 }
-  claim is_index_of(@visits, @stays)
+  claim is_index_of(@visits, cells_of(@stays))
+  claim is_index_of(@departures, moves_of(@stays))
   claim is_in_time_order(@stays)
 
   // A robot is always somewhere, and an obstacle never moves on.
@@ -103,40 +107,35 @@ pub spec fn is_in_time_order(stays: [Stay]) -> Bool {
   }
 }
 
-spec fn is_index_of(visits: Map<Cell, List<Int>>, stays: [Stay]) -> Bool {
-  (every i, stay in stays {
-    visits.get(stay.cell) is some(positions) and positions.has(i)
-  })
-    and every cell, positions in visits {
-      positions.size > 0 and every i in positions {
-        positions[0] <= i <= positions[positions.size - 1]
-          and 0 <= i < stays.size
-          and stays[i].cell == cell
-      }
-    }
-}
+fn cells_of(stays: [Stay]) -> List<Cell> { stays.map(stay => stay.cell) }
 
-fn index_visits(stays: [Stay]) -> Map<Cell, List<Int>> {
-  claim is_index_of(result, stays)
-
-  var visits = Map<Cell, List<Int>>()
-  for i, stay in stays {
-    invariant is_index_of(visits, stays[..i])
-
-    visits.get_or_insert(stay.cell, []).push(i)
-  }
-
-  visits
+fn moves_of(stays: [Stay]) -> List<(Cell, Cell)> {
+  List.filled_by(max(stays.size - 1, 0), i => (stays[i].cell, stays[i + 1].cell))
 }
 
 pub fn Route.visits_to(self, cell: Cell) -> [Int] {
+  claim is_rising(result)
   claim every i, stay in @stays {
     if stay.cell == cell { result.has(i) }
   }
 
-  claim every i in result { 0 <= i < @stays.size }
+  claim every i in result { 0 <= i < @stays.size and @stays[i].cell == cell }
 
   @visits.get(cell) else []
+}
+
+// The positions of the stays in `from` that are followed by one in `to`.
+pub fn Route.moves_between(self, from: Cell, to: Cell) -> [Int] {
+  claim is_rising(result)
+  claim every i in 0..@stays.size - 1 {
+    if @stays[i].cell == from and @stays[i + 1].cell == to { result.has(i) }
+  }
+
+  claim every i in result {
+    0 <= i < @stays.size - 1 and @stays[i].cell == from and @stays[i + 1].cell == to
+  }
+
+  @departures.get((from, to)) else []
 }
 
 // `span` is in the cell of `stay`, for all of its time.
@@ -158,10 +157,10 @@ pub fn Route.spans(self) -> List<Stay> {
 
   claim every span in result { @passes(span.cell) }
 
-  @visits.map((cell, positions) => Stay {
+  @visits.map((cell, found) => Stay {
     cell,
-    from: @stays[positions[0]].from,
-    until: @stays[positions[positions.size - 1]].until,
+    from: @stays[found[0]].from,
+    until: @stays[found[found.size - 1]].until,
   })
 }
 
@@ -180,11 +179,11 @@ pub fn Route.planned(plan: Plan, now: Time) -> Route {
     Stay { cell: step.cell, from, until: plan.steps.get(i + 1)?.at }
   })
 
-  Route { visits: index_visits(stays), stays }
+  Route { visits: index_of(cells_of(stays)), departures: index_of(moves_of(stays)), stays }
 }
 
 // The route of a robot that's in nobody's way.
-pub fn Route.off_floor() -> Route { Route { stays: [], visits: Map() } }
+pub fn Route.off_floor() -> Route { Route { stays: [], visits: Map(), departures: Map() } }
 
 // Where a lost robot might be, if it had kept to its route until `since`. It may have driven on
 // and stopped anywhere, so it holds each remaining cell from its planned arrival, with no end.
@@ -201,7 +200,12 @@ pub fn Route.obstacle_since(self, since: Int) -> Route {
   }
 
   stays = @stays.filter(stay => stay.lasts_until(since)).map(stay => Stay { ..stay, until: none })
-  Route { is_obstacle: true, visits: index_visits(stays), stays }
+  Route {
+    is_obstacle: true,
+    visits: index_of(cells_of(stays)),
+    departures: index_of(moves_of(stays)),
+    stays,
+  }
 }
 
 fn Stay.lasts_until(self, moment: Int) -> Bool {

@@ -102,6 +102,8 @@ pub proof fn conflicts_are_mutual(a: Route, b: Route, gap: Gap) {
       and notice.about(b, a, gap) is :conflict(theirs) {
     ours.kind == theirs.kind
   }
+
+  conflict.kind_is_mutual(a, b, gap)
 }
 
 // The plans trade cells at the same instant, so they never hold either of them together.

@@ -153,8 +153,9 @@ fn run_laps(port: net.Port) {
   shuttle: Lap = [(0, 0), (1, 0)]
   next_shuttle: Lap = [(2, 0), (1, 0)]
   square: Lap = [(0, 0), (1, 0), (1, 1), (0, 1)]
-  for mine in [shuttle, square] {
-    for theirs in [shuttle, next_shuttle, square, square.reversed()] {
+  shapes = [shuttle, square, next_shuttle, square.reversed()]
+  for mine in shapes[..2] {
+    for theirs in shapes {
       for ms_per_step in [1, 1000] {
         time = time_plan(edit robots, mine, theirs, ms_per_step)
         if time > 10 * straight {
