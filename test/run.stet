@@ -196,14 +196,54 @@ fn Robot.last_line(edit self) -> Text {
   line
 }
 
-fn main() {
-  program = Env.get("PROGRAM") else panic("PROGRAM isn't set")
-  port = settings.port("PORT") else panic("PORT isn't set")
-  command = exec.any_program(program, ["--listen", "127.0.0.1:{port}", "--timeout", "60s"])
-  :started(server) = exec.start(command, exec.Start { output: :pipe, error: :inherit })
-    else panic("the broker didn't start")
-  if Exec.stream(server, :output)?.next() is none { panic("the broker didn't start") }
+// Fills the broker's memory with plans, and then loses a robot.
+fn run_short_of_memory(port: net.Port) {
+  var neighbor = new_robot(port, 1, "0,0@0")
+  var robots: List<Robot> = [new_robot(port, 2, "0,0@0")]
+  loop {
+    id = 2 + robots.size
+    var robot = Robot { socket: net.connect("127.0.0.1", port) }
+    robot.ask("hello {id}", "welcome ")
+    robot.ask("plan {List.filled_by(1000, x => "{x},{id}@{x}").join(" ")}", "")
+    reply = robot.lines.line().utf8_lossy()
+    if reply == "error out-of-memory" { break }
+    if reply != "ok" { panic("unexpected reply: {reply}") }
+    robots.push(robot)
+  }
 
+  if robots.size < 50 { panic("a plan was refused while there was room for it") }
+  _ = robots.remove(0)
+  for _ in 0..100 {
+    neighbor.ask("ping", "pong")
+    if neighbor.known.get(2) == "obstacle" { break }
+    _ = tasks.sleep(100ms)
+  }
+
+  if neighbor.known.get(2) != "obstacle" { panic("the lost robot didn't become an obstacle") }
+
+  // It can come back, and robots that leave make room.
+  for edit robot in robots[..10] { robot.ask("leave", "ok") }
+
+  _ = new_robot(port, 2, "0,0@0")
+}
+
+fn start_broker(port: net.Port, memory: Setting) -> exec.Child {
+  program = Env.get("PROGRAM") else panic("PROGRAM isn't set")
+  command = exec.any_program(program, ["--listen", "127.0.0.1:{port}", "--timeout", "60s"])
+  limit = exec.EnvVar { name: "STET_MEMORY", value: memory }
+  start = exec.Start { output: :pipe, error: :inherit, settings: [limit] }
+  :started(server) = exec.start(command, start) else panic("the broker didn't start")
+  if Exec.stream(server, :output)?.next() is none { panic("the broker didn't start") }
+  server
+}
+
+fn main() {
+  port = settings.port("PORT") else panic("PORT isn't set")
+  small_server = start_broker(port + 1, "60M")
+  run_short_of_memory(port + 1)
+  _ = exec.stop(small_server, :term, 4s)
+
+  server = start_broker(port, "1G")
   run_warehouse(port)
   run_longest_plans(port)
   run_laps(port)
