@@ -12,7 +12,9 @@ disconnects is announced as an obstacle wherever it might be.
 | `--gap TIME` | `2s` | Robots conflict if one enters a cell this soon after the other leaves it, or sooner. |
 | `--timeout TIME` | `10s` | A robot is lost if it's silent for this long, or if its socket is full and a batch of notices takes this long to send. |
 
-There's no sign-in and nothing is saved, so run it on the robots' own network.
+There's no sign-in and nothing is saved, so run it on the robots' own network. The most robots with
+the longest plans take about 600 MB. Plans are refused once the broker is using 70% of its memory
+limit, which is `STET_MEMORY` or else its container's.
 
 ## An example
 In bash, with the broker running, two robots plan to swap cells, and then one is lost:
@@ -60,7 +62,7 @@ the same robot, and is only sent if it differs. A command's notices come before 
 
 A refused command gets `error REASON`, and changes nothing.
 - The connection stays open after `bad-step`, `no-steps`, `too-many-steps`, `time-not-rising`,
-  `cells-not-adjacent` and `already-greeted`.
+  `cells-not-adjacent`, `out-of-memory` and `already-greeted`.
 - It ends after `bad-command`, `id-in-use`, `too-many-robots`, or any other error on the first line,
   such as `hello-first`.
 

@@ -2,6 +2,7 @@
 import net
 import shared_state
 import tasks
+import server/config
 import server/listener
 import server/rate
 import ./route { Time }
@@ -70,9 +71,7 @@ fn serve(edit connection: listener.Connection, take robot: Connected, started_at
     send_notices(edit connection, id, reply) catch failure {
       // It can't be answered any more, but it's still following the last plan that it sent.
       if last_move(unread_input(connection)) is some(command) {
-        _ = run_command(id, command, caught_up_at) catch Refusal(_) {
-          panic("only a hello is refused")
-        }
+        _ = run_command(id, command, caught_up_at) catch Refusal(_) {}
       }
 
       fail failure
@@ -173,6 +172,9 @@ fn run_command(id: RobotId, command: Command, sent: Time) -> Text {
     :hello(_) => fail Refusal.already_greeted
     :plan(plan) => {
       wait_for_turn(id)
+
+      // Any nearer the limit, the change that announces a lost robot would panic.
+      if not config.has_memory_for_growth() { fail Refusal.out_of_memory }
       shared_state.change(Shared, (broker, tx) => broker.publish(edit tx, id, plan, sent, now()))
       "ok\n"
     }

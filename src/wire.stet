@@ -20,6 +20,7 @@ pub table Refusal    | reason: Str {
   too_many_steps     | "too-many-steps"
   time_not_rising    | "time-not-rising"
   cells_not_adjacent | "cells-not-adjacent"
+  out_of_memory      | "out-of-memory"
 }
 
 pub fn parse_command(line: [u8]) -> Command fails Refusal {
