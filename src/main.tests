@@ -349,18 +349,29 @@ test "a robot that stops reading holds nobody up, and is lost" {
   })
 }
 
-test "a robot that falls 4 MB behind is told so, and is lost" {
+test "a robot that falls 4 MB behind is told so, and is lost along its last plan" {
+  t = 1_800_000_000_000
+  (last_line, news) = each(
+    ("", "obstacle 1 999,0@{t + 9990}..\n"),
+    ("plan 999,0@0\n", "conflict 1 shared 999,0@0..\nobstacle 1 999,0@0..\n"),
+  )
   with_server(() => {
-    for id in ["1", "2"] { join(id) }
+    join("2")
+    slow = net.connect("127.0.0.1", 8090)
+    slow.add("hello 1\n")
+    wait(100ms)
+    slow.add(long_plan(t))
 
     // Each of these plans sends both robots a notice of 35 KB, and robot 1 reads none of them yet.
-    t = 1_800_000_000_000
-    _ = send("1", long_plan(t))
     for round in 0..130 { expect send("2", long_plan(t + round)).ends_with("ok\n") }
 
-    reply = write_bytes_until("1", "", 5s, _ => false)
-    expect reply.bytes().ends_with("..\nbye too-far-behind\n") and reply.is_closed()
-    expect receive("2").starts_with("obstacle 1 ")
+    slow.add(last_line)
+    wait(100ms)
+    var heard = List<u8>()
+    while Net.read(slow, edit heard, 1 << 16) is :ok(_) {}
+
+    expect heard.ends_with("..\nbye too-far-behind\n") and Net.read(slow, edit heard, 1) is :closed
+    expect receive("2") == news
   })
 }
 

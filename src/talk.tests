@@ -1,22 +1,26 @@
-// A real socket reports each bit of progress, so the listener's write timeout never ends a robot
-// that reads a trickle. The simulated one doesn't, so these tests turn that timeout off.
 import server/scenarios { wait, write_bytes }
 
 with scenarios
 
-fn main_without_write_timeout() -> u8 {
+fn main_with(settings: listener.Options) -> u8 {
   started_at = now()
   with Shared = state.new(500) {
     has_listened = listener.serve(
       "127.0.0.1",
       8090,
-      listener.Options { ..options(3s), write_timeout: forever },
+      settings,
       _ => {},
       connection => handle_connection(edit connection, started_at),
       send_goodbye,
     )
     if has_listened { 0 } else { 1 }
   }
+}
+
+// A real socket reports each bit of progress, so the listener's write timeout never ends a robot
+// that reads a trickle. The simulated one doesn't, so this turns that timeout off.
+fn main_without_write_timeout() -> u8 {
+  main_with(listener.Options { ..options(3s), write_timeout: forever })
 }
 
 fn send_as_neighbor(text: Str) -> Text { write_bytes("2", text, 200ms).bytes().utf8_lossy() }
@@ -51,4 +55,16 @@ test "a robot that reads a trickle is lost though it pings, and one that catches
   scenarios.run(main_without_write_timeout, () => {
     expect is_slow_reader_lost(half_sent, command, bytes_per_second) == is_lost
   })
+}
+
+test "a full broker turns a newcomer away, and keeps the robot that it has" {
+  scenarios.run(
+    () => main_with(listener.Options { ..options(60s), max_connections: 1 }),
+    () => {
+      expect send_as_neighbor("hello 2\n").starts_with("welcome ")
+      reply = write_bytes("1", "hello 1\n", 10s)
+      expect reply.bytes() == "bye full\n" and reply.is_closed()
+      expect send_as_neighbor("ping\n") == "pong\n"
+    },
+  )
 }
