@@ -196,35 +196,45 @@ fn Robot.last_line(edit self) -> Text {
   line
 }
 
-// Fills the broker's memory with plans, and then loses a robot.
+// Fills the broker's memory with plans, and then loses all of their robots at once. Their neighbor
+// isn't reading just then, so their obstacles have to fit too.
 fn run_short_of_memory(port: net.Port) {
-  var neighbor = new_robot(port, 1, "0,0@0")
-  var robots: List<Robot> = [new_robot(port, 2, "0,0@0")]
+  now = Clock.now().ms()
+  across = List.filled_by(1000, y => "500,{y}@{now + 2_000_000 + y}").join(" ")
+  var neighbor = new_robot(port, 1000, across)
+  var robots = List<Robot>()
   loop {
-    id = 2 + robots.size
+    id = robots.size
+    steps = List.filled_by(1000, x => "{x},{id + 1}@{now + 1000 * x}")
     var robot = Robot { socket: net.connect("127.0.0.1", port) }
     robot.ask("hello {id}", "welcome ")
-    robot.ask("plan {List.filled_by(1000, x => "{x},{id}@{x}").join(" ")}", "")
+    robot.ask("plan {steps.join(" ")}", "")
     reply = robot.lines.line().utf8_lossy()
     if reply == "error out-of-memory" { break }
     if reply != "ok" { panic("unexpected reply: {reply}") }
     robots.push(robot)
   }
 
-  if robots.size < 50 { panic("a plan was refused while there was room for it") }
-  _ = robots.remove(0)
+  count = robots.size
+  if count < 300 { panic("a plan was refused while there was room for it") }
+  robots.clear()
+  _ = tasks.sleep(2s)
   for _ in 0..100 {
     neighbor.ask("ping", "pong")
-    if neighbor.known.get(2) == "obstacle" { break }
+    if neighbor.known.size == count { break }
     _ = tasks.sleep(100ms)
   }
 
-  if neighbor.known.get(2) != "obstacle" { panic("the lost robot didn't become an obstacle") }
+  if neighbor.known.size != count { panic("a lost robot didn't become an obstacle") }
 
-  // It can come back, and robots that leave make room.
-  for edit robot in robots[..10] { robot.ask("leave", "ok") }
+  // They can come back, and those that leave make room.
+  for id in 0..10 {
+    var robot = Robot { socket: net.connect("127.0.0.1", port) }
+    robot.ask("hello {id}", "welcome ")
+    robot.ask("leave", "ok")
+  }
 
-  _ = new_robot(port, 2, "0,0@0")
+  _ = new_robot(port, 1001, "0,0@0")
 }
 
 fn start_broker(port: net.Port, memory: Setting) -> exec.Child {
@@ -239,7 +249,7 @@ fn start_broker(port: net.Port, memory: Setting) -> exec.Child {
 
 fn main() {
   port = settings.port("PORT") else panic("PORT isn't set")
-  small_server = start_broker(port + 1, "60M")
+  small_server = start_broker(port + 1, "150M")
   run_short_of_memory(port + 1)
   _ = exec.stop(small_server, :term, 4s)
 
