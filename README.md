@@ -12,9 +12,10 @@ disconnects is announced as an obstacle wherever it might be.
 | `--gap TIME` | `2s` | Robots conflict if one enters a cell this soon after the other leaves it, or sooner. |
 | `--timeout TIME` | `10s` | A robot is lost if it's silent for this long, or if its socket is full and a batch of notices takes this long to send. |
 
-There's no sign-in and nothing is saved, so run it on the robots' own network. The most robots with
-the longest plans take about 600 MB. Plans are refused once the broker is using 70% of its memory
-limit, which is `STET_MEMORY` or else its container's.
+There's no sign-in and nothing is saved, so run it on the robots' own network.
+
+Allow it 1 GB for 2,000 robots with the longest plans. Plans are refused as it nears 70% of its
+memory limit, which is `STET_MEMORY`, or else its container's or the machine's.
 
 ## An example
 In bash, with the broker running, two robots plan to swap cells, and then one is lost:

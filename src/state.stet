@@ -128,6 +128,8 @@ pub fn State.connect(edit self, id: RobotId, now: Time) fails Refusal {
   @sessions.put(id, joined)
 }
 
+pub fn State.connected_count(self) -> Int { @sessions.size() }
+
 // The robots that are connected or lost.
 fn State.robot_count(self) -> Int { @sessions.size() + @floor.count(id => not @sessions.has(id)) }
 

@@ -167,14 +167,19 @@ fn wait_for_turn(id: RobotId) {
   }
 }
 
+// Near the limit, the change that announces a lost robot would panic. So this keeps room for every
+// connected robot's obstacle, whose line is about as long as its plan's.
+fn has_memory_for_plan() -> Bool {
+  connected = shared_state.read(Shared, broker => broker.connected_count())
+  config.has_memory_for_growth(connected * wire.max_line_size)
+}
+
 fn run_command(id: RobotId, command: Command, sent: Time) -> Text {
   match command {
     :hello(_) => fail Refusal.already_greeted
     :plan(plan) => {
       wait_for_turn(id)
-
-      // Any nearer the limit, the change that announces a lost robot would panic.
-      if not config.has_memory_for_growth() { fail Refusal.out_of_memory }
+      if not has_memory_for_plan() { fail Refusal.out_of_memory }
       shared_state.change(Shared, (broker, tx) => broker.publish(edit tx, id, plan, sent, now()))
       "ok\n"
     }
