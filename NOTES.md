@@ -2,7 +2,19 @@
 
 ## Open questions
 - **Does a robot need to prove who it is?** The spec names no accounts, so anyone who can reach the
-  port can speak for a robot that isn't connected. The broker belongs on the robots' own network.
+  port can speak for a robot that isn't connected, or fill the floor with lost ones. The broker
+  belongs on the robots' own network.
+- **Does a robot follow a plan once it has sent it, or only after `ok`?** The broker takes it to be
+  at once. If robots wait, one that's lost just then is still on its old route, and its obstacle
+  would have to cover both.
+- **Is a robot lost if all of its plans are refused?** It isn't, since it's not silent. So its
+  neighbors go on trusting its last accepted plan, though it may have left it. The broker could
+  count only pings and accepted plans against the timeout.
+- **Should a robot confirm its notices?** It doesn't, so one that pings but has stopped reading is
+  only lost once its socket is full, which may take very long. Until then it's for the robot to
+  notice that it gets no `pong`.
+- **May the broker skip a plan when a newer one is waiting?** It doesn't, so if a robot keeps
+  sending over 20 a second, its neighbors hear of them later and later.
 - **Should obstacles outlive a restart of the broker?** The spec saves nothing, so they don't. Live
   robots publish again when they reconnect, but one that's still lost is forgotten.
 - **Does a lost robot stop, or drive on?** The spec doesn't say, so the broker allows for both, and
@@ -43,6 +55,6 @@
 - A line can have 32 KB.
 - After a burst of 50 plans, a robot's plans are slowed to 20 a second, even if it reconnects. Each
   is still run and answered.
-- If a robot is lost with lines unanswered, the last `plan` or `leave` among them takes effect first.
-- A robot is sent no more, and is disconnected, once 4 MB of its unsent notices have been replaced by
-  later ones. The latest about each robot doesn't count.
+- If a robot is lost with lines unanswered, its last `plan` or `leave` still takes effect.
+- A robot is sent no more, and is disconnected, once 4 MB of its unsent notices have been replaced
+  by later ones. The latest about each robot doesn't count.

@@ -95,21 +95,24 @@ are put in each robot's outbox. They don't rule out a panic, which would undo th
   So of two connected robots, each knows of the other or neither does.
 - While a robot stays connected, it's given a notice only when the one that it's due changes. That's
   a `clear` exactly when there was a conflict and now there's none.
-- Those two leave out a robot that has missed a notice. That only happens once its count of unsent
-  bytes has reached 4 MB, and it can then take no more from its outbox.
+- Those two leave out a robot that has missed a notice. That only happens once its count of
+  out-of-date bytes has reached 4 MB, and it can then take no more from its outbox.
 - A plan replaces that robot's route, `leave` removes it, and nothing changes another robot's.
 - A loss leaves an obstacle in every cell that the robot was to be in from one gap before it was
   last heard. A lost robot can always come back, and that doesn't change its obstacle.
 
 **Only tested**
 - Splitting a line into a command and its words, reading an id, and which error a refusal names.
-- Admitting a new robot, the limits on robots, lines and the pace of plans, and the defaults.
+- Admitting a new robot, the defaults, and the limits on robots, lines, memory and pace.
 - Everything about a connection: passing on its commands, deciding when a robot was last heard, and
   noticing that it's silent, slow or gone.
-- Delivery: counting an outbox's bytes, waking its robot's task, and sending its lines in order.
+- Delivery: that an outbox keeps each line just once, counting its bytes, waking its robot's task,
+  and sending its lines in order.
+- How long a plan or a shutdown takes.
 - That a robot which comes back is sent each notice just once.
 
 Random histories are compared, notice for notice, with a model that looks at every tick, with gaps
 from 0 to an hour. Other tests run the whole broker on a simulated network, and test/run.stet runs
-the built one with 500 robots. In that run, one core handles about 1,300 plans of 200 steps a
-second. Nothing tests `bye full`.
+the built one with 500 robots. In that run, one core handles about 1,000 plans of 200 steps a
+second. Losing many robots at once is slower if they share an aisle: 500 hold the broker up for a
+second with 200 steps each, and for 9 seconds with 1,000.
