@@ -96,19 +96,6 @@ pub spec fn kind_due(mine: Route, theirs: Route, gap: Int) -> Kind {
 
 pub proof fn kind_is_mutual(a: Route, b: Route, gap: Int) {
   claim kind_due(a, b, gap) == kind_due(b, a, gap)
-
-  swap_is_mutual(a, b, gap)
-  swap_is_mutual(b, a, gap)
-}
-
-proof fn swap_is_mutual(mine: Route, theirs: Route, gap: Int) {
-  claim every i in 0..theirs.stays.size {
-    every j in 0..mine.stays.size {
-      if is_swap(theirs.stays, i, mine.stays, j, gap) {
-        is_swap(mine.stays, j - 1, theirs.stays, i + 1, gap) and swaps_at(theirs, mine, j - 1, gap)
-      }
-    }
-  }
 }
 
 // Returns none if the routes never come close. The stretch is a part of `theirs`: its stays that
