@@ -127,10 +127,17 @@ fn laps(lap: Lap, ms_per_step: Int, start: Int) -> Text {
   steps.join(" ")
 }
 
-// The least time that the first robot's plan takes, in five tries.
-fn time_plan(edit robots: [Robot], mine: Lap, theirs: Lap, ms_per_step: Int) -> Duration {
-  for edit robot in robots { robot.ask("plan {laps(theirs, ms_per_step, 0)}", "ok") }
-
+// The least time that a plan takes in five tries, with four neighbors. The robots are new each
+// time, so that their plans aren't slowed.
+fn time_plan(
+  port: net.Port,
+  edit next_id: Int,
+  mine: Lap,
+  theirs: Lap,
+  ms_per_step: Int,
+) -> Duration {
+  var robots = List.filled_by(5, i => new_robot(port, next_id + i, laps(theirs, ms_per_step, 0)))
+  next_id += robots.size
   times = List.filled_by(5, i => {
     plan = "plan {laps(mine, ms_per_step, i + 1)}"
     catch_up(edit robots)
@@ -139,6 +146,8 @@ fn time_plan(edit robots: [Robot], mine: Lap, theirs: Lap, ms_per_step: Int) -> 
     Clock.monotonic() - start
   })
 
+  for edit robot in robots { robot.ask("leave", "ok") }
+
   times.sorted()[0]
 }
 
@@ -146,9 +155,9 @@ fn time_plan(edit robots: [Robot], mine: Lap, theirs: Lap, ms_per_step: Int) -> 
 // whether they meet head-on, in one direction or at just one cell, and however many of their steps
 // fall within the gap.
 fn run_laps(port: net.Port) {
-  var robots = List.filled_by(5, i => new_robot(port, 4000 + i, "{i},3100@0"))
+  var next_id = 4000
   aisle = List.filled_by(1000, x => (x, 0))
-  straight = time_plan(edit robots, aisle, aisle, 1000)
+  straight = time_plan(port, edit next_id, aisle, aisle, 1000)
 
   shuttle: Lap = [(0, 0), (1, 0)]
   next_shuttle: Lap = [(2, 0), (1, 0)]
@@ -157,7 +166,7 @@ fn run_laps(port: net.Port) {
   for mine in shapes[..2] {
     for theirs in shapes {
       for ms_per_step in [1, 1000] {
-        time = time_plan(edit robots, mine, theirs, ms_per_step)
+        time = time_plan(port, edit next_id, mine, theirs, ms_per_step)
         if time > 10 * straight {
           panic("{mine} against {theirs} took {time}, and a straight plan {straight}")
         }
