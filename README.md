@@ -12,8 +12,6 @@ disconnects is announced as an obstacle wherever it might be.
 | `--gap TIME` | `2s` | Robots conflict if one enters a cell this soon after the other leaves it, or sooner. |
 | `--timeout TIME` | `10s` | A robot is lost if it's silent for this long, or if its socket is full and a batch of notices takes this long to send. |
 
-There's no sign-in and nothing is saved, so run it on the robots' own network.
-
 Allow it 1 GB for 2,000 robots with the longest plans. Plans are refused as it nears 70% of its
 memory limit, which is `STET_MEMORY`, or else its container's or the machine's.
 
@@ -69,6 +67,23 @@ A refused command gets `error REASON`, and changes nothing.
 
 An obstacle stays until its robot connects again and sends `plan` or `leave`. To clear one that was
 carried away, send `hello ID` and `leave` for it.
+
+## Limits
+- There's no sign-in. Anyone who can reach the port can speak for a robot that isn't connected, or
+  fill the floor with lost ones, so run the broker on the robots' own network.
+- Nothing is saved. After a restart, live robots publish again, but one that's still lost is
+  forgotten.
+- A robot is taken to follow a `plan` as soon as it has sent it, without waiting for `ok`.
+- A robot whose `plan` is refused has to stop and send a valid one. It isn't lost, since it isn't
+  silent, and until then its neighbors go on trusting its last accepted plan.
+- Notices aren't confirmed. A robot that pings but has stopped reading is only lost once its socket
+  is full, which may take very long. It's for the robot to notice that it gets no `pong`.
+- No plan is skipped for a newer one. If a robot keeps sending over 20 a second, its neighbors hear
+  of them later and later.
+- A lost robot may have stopped or driven on, so all that was left of its plan is blocked.
+- A `ping` doesn't say when it was sent. If the network holds one up for longer than the gap, and
+  the robot stops meanwhile, its obstacle can begin too far along its route.
+- Neighboring cells aren't close. A robot is taken to fit in one cell, and never to move diagonally.
 
 ## What's proved, and what's tested
 The proofs hold for any gap and any number of robots. They run from a plan's words to the lines that
