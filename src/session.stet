@@ -86,6 +86,7 @@ pub data TooFarBehind {}
 
 pub fn Session.take_output(edit self) -> List<Frozen<Text>> fails TooFarBehind {
   claim fails == old @has_missed_notice
+  claim if succeeds { @backlog == 0 and @latest_sizes.is_empty() }
 
   if @has_missed_notice { fail TooFarBehind {} }
 

@@ -37,3 +37,18 @@ test "a robot is never cut off by a notice about each of its neighbors, however 
 
   expect not session.has_missed_notice
 }
+
+// Each round leaves 3 MB out of date, so the robot is only cut off if an earlier round still
+// counts.
+test "notices that a robot has been sent no longer count against it" {
+  message = Message(1, long_notice(false))
+  count = (3 << 20) / message.line.value.size
+  var session = Session(0)
+  for _ in 0..3 {
+    session.tell(message)
+    expect session.backlog == 0
+    for _ in 0..count { session.tell(message) }
+
+    expect session.take_output().size == 1 + count
+  }
+}
