@@ -1,6 +1,6 @@
 // Finds the few robots that a route has to be compared with, out of all those on the floor.
 import shared_state { Table, Visitor }
-import ./conflict { Gap }
+import ./conflict { Margin }
 import ./route { Cell, Route, Stay, covers }
 import ./wire { RobotId }
 
@@ -92,7 +92,7 @@ pub fn CellIndex.remove(edit self, robot: RobotId, route: Route) {
 }
 
 // Has every robot that conflicts with `route`, and may have some that don't.
-pub fn CellIndex.robots_near(self, route: Route, gap: Gap) -> Set<RobotId> {
+pub fn CellIndex.robots_near(self, route: Route, gap: Margin) -> Set<RobotId> {
   claim every robot: RobotId {
     every stay: Stay {
       if @has_stay(robot, stay) and conflict.is_near_route(stay, route, gap) { result.has(robot) }

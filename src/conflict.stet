@@ -4,6 +4,9 @@ import ./route { Route, Stay }
 // The margin between two robots in one cell, in milliseconds. They conflict unless there's more.
 pub type Gap = Int where 0 <= it <= 3_600_000
 
+// The gap, and any time by which one of the robots might run late.
+pub type Margin = Int where 0 <= it <= 7_200_000
+
 // How two robots meet. If they meet in several ways, the most severe one names the conflict.
 pub table Kind | severity: Int | label: Str {
   following    | 1             | "following"
@@ -194,7 +197,7 @@ fn moves_against(route: Route, stay: Stay, next: Stay, gap: Gap) -> Bool {
 }
 
 // This is true of a swap even with a gap of 0, as one robot enters just as the other leaves.
-pub fn are_close(a: Stay, b: Stay, gap: Gap) -> Bool {
+pub fn are_close(a: Stay, b: Stay, gap: Margin) -> Bool {
   claim result == near(a, b, gap)
 
   a.cell == b.cell and not is_gone_before(a, b, gap) and not is_gone_before(b, a, gap)

@@ -1,7 +1,7 @@
 // The route of each robot that's on the floor, whether it's connected or lost.
 import shared_state { Table, Visitor }
 import ./cell_index { CellIndex }
-import ./conflict { Gap, come_close }
+import ./conflict { Margin, come_close }
 import ./notice { Notice }
 import ./route { Cell, Route }
 import ./wire { RobotId }
@@ -66,7 +66,7 @@ pub fn Floor.count(self, matches: fn(RobotId) -> Bool) -> Int {
 pub fn Floor.route_of(self, id: RobotId) -> Frozen<Route> { route_in(@routes, id) }
 
 // Has every robot that conflicts with `route`, and may have some that don't.
-pub fn Floor.robots_near(self, route: Route, gap: Gap) -> Set<RobotId> {
+pub fn Floor.robots_near(self, route: Route, gap: Margin) -> Set<RobotId> {
   claim every id: RobotId {
     if come_close(route, @route_of(id).value, gap) { result.has(id) }
   }

@@ -5,6 +5,10 @@ const max_steps = 1000
 
 // Milliseconds since 1970, up to the year 2286.
 pub type Time = Int where 0 <= it < 10_000_000_000_000
+pub const last_time: Time = 9_999_999_999_999
+
+// How late a booking may run, in milliseconds.
+pub type Wait = Int where 0 <= it <= 3_600_000
 
 pub data Cell { x: u16, y: u16 }
 
