@@ -5,7 +5,7 @@ import ./route { Route, Stay }
 pub type Gap = Int where 0 <= it <= 3_600_000
 
 // The gap, and any time by which one of the robots might run late.
-pub type Margin = Int where 0 <= it <= 7_200_000
+pub type Margin = Int where 0 <= it <= 3_600_000 + route.last_time
 
 // How two robots meet. If they meet in several ways, the most severe one names the conflict.
 pub table Kind | severity: Int | label: Str {

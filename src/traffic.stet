@@ -1,15 +1,15 @@
 // When other robots and obstacles take the cells of a route.
 import ./conflict { Gap }
 import ./floor { Floor }
-import ./route { Cell, Route, Stay, Wait, last_time }
+import ./route { Cell, Route, Stay, Time, last_time }
 import ./timeline { Period, Timeline }
 import ./wire { RobotId }
 
-// Has all that robot `me` could meet on `route`, if it ran up to `wait` late. Each period takes in
+// Has all that robot `me` could meet on `route`, if it ran at most this late. Each period takes in
 // the gap on both sides.
-pub fn along(floor: Floor, me: RobotId, route: Route, wait: Wait, gap: Gap) -> Map<Cell, Timeline> {
+pub fn along(floor: Floor, me: RobotId, route: Route, late: Time, gap: Gap) -> Map<Cell, Timeline> {
   var taken = Map.of(route.stays, stay => (stay.cell, List<Period>()))
-  for other in floor.robots_near(route, gap + wait) {
+  for other in floor.robots_near(route, gap + late) {
     if other == me { continue }
     theirs = floor.route_of(other)
     for stay in theirs.value.stays {
