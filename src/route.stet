@@ -186,6 +186,12 @@ pub fn Route.planned(plan: Plan, now: Time) -> Route {
   Route { visits: index_of(cells_of(stays)), departures: index_of(moves_of(stays)), stays }
 }
 
+// Whether the robot has made its last move, which was into `cell`.
+pub fn Route.is_parked_in(self, cell: Cell, now: Time) -> Bool {
+  last = @stays.last() else return false
+  not @is_obstacle and last.cell == cell and last.from <= now
+}
+
 // The route of a robot that's in nobody's way.
 pub fn Route.off_floor() -> Route { Route { stays: [], visits: Map(), departures: Map() } }
 

@@ -3,10 +3,11 @@
 // notices in the same change, so one is never told without the other.
 import shared_state { SharedState, Table, Tx, Visitor }
 import tasks
+import ./booking { Answer }
 import ./conflict { Gap }
 import ./floor { Floor }
 import ./notice { Notice }
-import ./route { Plan, Route, Stay, Time }
+import ./route { Plan, Route, Stay, Time, Wait }
 import ./session { Message, Session, TooFarBehind }
 import ./wire { Refusal, RobotId }
 
@@ -146,6 +147,26 @@ pub fn State.publish(edit self, edit tx: Tx, id: RobotId, plan: Plan, sent: Time
 
   @ping(id, sent)
   @replace_route(edit tx, id, Route.planned(plan, now))
+}
+
+// The search and the new route are one change, so nobody can take the timetable in between.
+pub fn State.book(
+  edit self,
+  edit tx: Tx,
+  id: RobotId,
+  plan: Plan,
+  wait: Wait,
+  sent: Time,
+  now: Time,
+) -> Answer fails Refusal {
+  mine = @floor.route_of(id)
+  if not mine.value.stays.is_empty() and not mine.value.is_parked_in(plan.steps[0].cell, now) {
+    fail Refusal.not_parked
+  }
+
+  answer = booking.earliest(@floor, id, plan, wait, now, @gap)
+  if answer is :booked(timetable) { @publish(edit tx, id, timetable, sent, now) }
+  answer
 }
 
 pub fn State.leave(edit self, edit tx: Tx, id: RobotId) {

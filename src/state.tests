@@ -10,7 +10,11 @@ type Move = north | south | east | west | wait
 // It begins up to 2 ticks before or after it's sent, on a floor of 3 by 3 cells.
 data Trip { x: Small, y: Small, early: Small, late: Small, moves: [(Move, Small); 5], size: Small }
 
-type Action = publish(Trip) | ping | leave | disconnect
+// With `from_last_cell`, the trip begins where the robot's path ends, so that it's often parked
+// there.
+data Booking { trip: Trip, wait: Small, from_last_cell: Bool }
+
+type Action = publish(Trip) | book(Booking) | ping | leave | disconnect
 data Event { robot: Robot, action: Action, delay: Small }
 
 fn Trip.steps(self, now: Time) -> List<Step> {
@@ -169,6 +173,7 @@ fn World.run(edit self, event: Event) {
       @paths[id] = Path { steps: trip.steps(@now), sent: @now }
       @clients[id].last_heard = @now
     }
+    :book(request) => @book(id, request)
     :ping => {
       @state.ping(id, now_ms)
       @clients[id].last_heard = @now
@@ -188,6 +193,36 @@ fn World.run(edit self, event: Event) {
   }
 
   for each_id in @clients.keys() { @clients[each_id].hear(@state.take_text(each_id)) }
+}
+
+// booking.tests checks which timetable is chosen. This checks who may book, and what that changes.
+fn World.book(edit self, id: RobotId, request: Booking) {
+  var trip = request.trip, may_book = true, tx = Tx.for_test()
+  if @paths.get(id) is some(path) {
+    last = path.arrivals().last() else panic("a path has a cell")
+    if request.from_last_cell { trip = Trip { ..trip, x: last.cell.x, y: last.cell.y } }
+    may_book = path.lost_since is none and last.at <= @now and trip.steps(@now)[0].cell == last.cell
+  }
+
+  // A robot that waits moves 1 ms after the gap, which is between two ticks if they're longer.
+  wait = if @tick_ms == 1 { 5 * request.wait } else { 0 }
+  plan = Plan(trip.steps(@now).map(tick => Step { ..tick, at: tick.at * @tick_ms }))
+  now_ms = @now * @tick_ms
+  answer = @state.book(edit tx, id, plan, wait, now_ms, now_ms) catch refusal {
+    expect refusal is :not_parked and not may_book
+    return
+  }
+
+  expect may_book
+  :booked(timetable) = answer else return
+  steps = timetable.steps.map(booked => Step { ..booked, at: booked.at / @tick_ms })
+  mine = Path { steps, sent: @now }
+  for other, theirs in @paths {
+    expect other == id or expected_notice(mine, theirs, @gap, @tick_ms) is none
+  }
+
+  @paths[id] = mine
+  @clients[id].last_heard = @now
 }
 
 fn compare_with_model(gap: Small, tick_ms: Int, events: [Event]) {
@@ -231,6 +266,15 @@ test "an obstacle goes back exactly one gap from the last ping" {
   state.ping(1, 1000 + gap + if is_within_gap { 0 } else { 1 })
   state.disconnect(edit tx, 1)
   expect state.take_text(2) == if is_within_gap { "obstacle 1 0,0@0.. 1,0@1000..\n" } else { "" }
+}
+
+test "a robot isn't parked at the start of a round trip, and is from the moment that it's back" {
+  var state = State { gap: 0 }, tx = Tx.for_test()
+  state.connect(1, 0)
+  state.publish(edit tx, 1, Plan([step(0, 0, 0), step(1, 0, 1000), step(0, 0, 2000)]), 0, 0)
+  stay_put = Plan([step(0, 0, 0)])
+  expect state.book(edit tx, 1, stay_put, 0, 0, each(500, 1999)) fails :not_parked
+  expect state.book(edit tx, 1, stay_put, 0, 0, 2000) is :booked(_)
 }
 
 test "lost robots count toward the limit, and can always come back" {

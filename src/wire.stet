@@ -21,6 +21,7 @@ pub table Refusal    | reason: Str {
   time_not_rising    | "time-not-rising"
   cells_not_adjacent | "cells-not-adjacent"
   out_of_memory      | "out-of-memory"
+  not_parked         | "not-parked"
 }
 
 pub fn parse_command(line: [u8]) -> Command fails Refusal {
