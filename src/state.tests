@@ -277,6 +277,17 @@ test "a robot isn't parked at the start of a round trip, and is from the moment 
   expect state.book(edit tx, 1, stay_put, 0, 0, 2000) is :booked(_)
 }
 
+test "a booking whose times have passed makes its first move just at the broker's clock" {
+  var state = State { gap: 2000 }, tx = Tx.for_test()
+  state.connect(1, 50_000)
+  state.publish(edit tx, 1, Plan([step(0, 0, 40_000)]), 50_000, 50_000)
+  plan = Plan([step(0, 0, 40_000), step(1, 0, 41_000), step(2, 0, 42_000)])
+  expect state.book(edit tx, 1, plan, each(1000, 8999), 50_000, 50_000)
+    is :blocked(Cell { x: 1, y: 0 })
+  expect state.book(edit tx, 1, plan, each(9000, 60_000), 50_000, 50_000) is :booked(timetable)
+    and timetable.steps == [step(0, 0, 40_000), step(1, 0, 50_000), step(2, 0, 51_000)]
+}
+
 test "lost robots count toward the limit, and can always come back" {
   var state = State { gap: 0 }, tx = Tx.for_test()
   for id in 0..2000 { state.connect(u32(id), 0) }

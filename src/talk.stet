@@ -117,7 +117,8 @@ fn unread_input(connection: listener.Connection) -> List<u8> {
   input
 }
 
-// The last `plan` or `leave` in whole lines, up to any line that would end the connection.
+// The last `plan` or `leave` in whole lines, up to any line that would end the connection. A `book`
+// isn't one, since a robot doesn't follow it without the reply.
 fn last_move(input: [u8]) -> Command? {
   var last: Command? = none
   for line in input[..try input.find_last('\n')].split('\n') {
@@ -174,14 +175,25 @@ fn has_memory_for_plan() -> Bool {
   config.has_memory_for_growth(connected * wire.max_line_size)
 }
 
+// A booking counts as a plan, even if it turns out to be blocked.
+fn admit_plan(id: RobotId) {
+  wait_for_turn(id)
+  if not has_memory_for_plan() { fail Refusal.out_of_memory }
+}
+
 fn run_command(id: RobotId, command: Command, sent: Time) -> Text {
   match command {
     :hello(_) => fail Refusal.already_greeted
     :plan(plan) => {
-      wait_for_turn(id)
-      if not has_memory_for_plan() { fail Refusal.out_of_memory }
+      admit_plan(id)
       shared_state.change(Shared, (broker, tx) => broker.publish(edit tx, id, plan, sent, now()))
       "ok\n"
+    }
+    :book(wait, plan) => {
+      admit_plan(id)
+      wire.answer_line(shared_state.change(Shared, (broker, tx) => {
+        broker.book(edit tx, id, plan, wait, sent, now())
+      }))
     }
     :leave => {
       shared_state.change(Shared, (broker, tx) => broker.leave(edit tx, id))

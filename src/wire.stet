@@ -1,12 +1,13 @@
 // The protocol's text: the lines that robots send, and the lines that they're sent.
+import ./booking { Answer }
 import ./conflict { Kind }
 import ./notice { Notice }
-import ./route { Cell, Plan, Stay, Step, Time }
+import ./route { Cell, Plan, Stay, Step, Time, Wait }
 
 pub const max_line_size = 32 << 10
 
 pub type RobotId = u32
-pub type Command = hello(RobotId) | plan(Plan) | leave | ping
+pub type Command = hello(RobotId) | plan(Plan) | book(Wait, Plan) | leave | ping
 
 // Why a command had no effect.
 pub table Refusal    | reason: Str {
@@ -15,6 +16,7 @@ pub table Refusal    | reason: Str {
   already_greeted    | "already-greeted"
   id_in_use          | "id-in-use"
   too_many_robots    | "too-many-robots"
+  bad_wait           | "bad-wait"
   bad_step           | "bad-step"
   no_steps           | "no-steps"
   too_many_steps     | "too-many-steps"
@@ -30,6 +32,10 @@ pub fn parse_command(line: [u8]) -> Command fails Refusal {
   match words {
     ["hello", id] => :hello(parse_id(id) else fail Refusal.bad_command)
     ["plan", ..] => :plan(parse_plan(words[1..]))
+    ["book", ..] => {
+      wait = parse_wait(words.get(1) else "") else fail Refusal.bad_wait
+      :book(wait, parse_plan(words[2..]))
+    }
     ["leave"] => :leave
     ["ping"] => :ping
     else => fail Refusal.bad_command
@@ -37,6 +43,8 @@ pub fn parse_command(line: [u8]) -> Command fails Refusal {
 }
 
 fn parse_id(text: Str) -> RobotId? { u32.of(try text.parse_digits(10)) }
+
+fn parse_wait(text: Str) -> Wait? { Wait.of(try text.parse_digits(10)) }
 
 spec fn spells(words: [Str], steps: [Step]) -> Bool {
   words.size == steps.size and every i, step in steps { words[i] == step_text(step.cell, step.at) }
@@ -76,6 +84,21 @@ fn parse_step(word: Str) -> Step? {
 fn parse_coordinate(text: Str) -> u16? { u16.of(try text.parse_digits(10)) }
 
 pub fn refusal_line(refusal: Refusal) -> Text { "error {refusal.reason}\n" }
+
+pub fn answer_line(answer: Answer) -> Text {
+  match answer {
+    :booked(timetable) => booked_line(timetable.steps)
+    :blocked(cell) => "blocked {cell.x},{cell.y}\n"
+  }
+}
+
+fn booked_line(steps: [Step]) -> Text {
+  var line = "booked"
+  for step in steps { line.add(" {step.cell.x},{step.cell.y}@{step.at}") }
+
+  line.push('\n')
+  line
+}
 
 spec fn kind_word(kind: Kind) -> [u8] {
   match kind {

@@ -34,3 +34,14 @@ test "extra spaces and leading zeros don't change a plan" {
   expect parse_command(" plan  007,08@09\t7,9@010 ") is :plan(plan)
     and plan.steps == [step(7, 8, 9), step(7, 9, 10)]
 }
+
+test "a booking's line gives its wait" (wait: Wait) {
+  expect parse_command("book {wait} 7,8@9") is :book(parsed, plan)
+    and parsed == wait
+    and plan.steps == [step(7, 8, 9)]
+}
+
+test "a booking's wait is checked before its steps" {
+  wait = each("", "+1", "-0", "1.5", "1s", "3600001", "99999999999999999999999")
+  expect parse_command("book {wait} nonsense") fails :bad_wait
+}
