@@ -487,12 +487,13 @@ test "a robot that's lost before its last plan is answered blocks that plan, not
 }
 
 type Column = Int where 1 <= it <= 3
-type Line = park(Column) | leave | ping | refused_plan | nonsense
+type Line = park(Column) | refused_booking | leave | ping | refused_plan | nonsense
 type Ending = closes | closes_while_slowed | stops_reading
 
 fn Line.text(self) -> Text {
   match self {
     :park(x) => "plan {x},9@0\n"
+    :refused_booking => "book soon 1,9@0\n"
     :leave => "leave\n"
     :ping => "ping\n"
     :refused_plan => "plan 1,9@0 3,9@1\n"
@@ -527,7 +528,7 @@ test "however a connection ends, the robot is where its last whole command put i
       match line {
         :park(x) => column = x
         :leave => column = none
-        :ping | :refused_plan => {}
+        :ping | :refused_plan | :refused_booking => {}
         :nonsense => break
       }
     }
@@ -724,5 +725,85 @@ test "a booking makes no move in the past, and its obstacle has the cell where i
     wait(20s)
     drop_connection("1")
     expect send("2", "plan 2,0@0\n") == "obstacle 1 0,0@{t}.. 1,0@{now}.. 2,0@{now + 1000}..\nok\n"
+  })
+}
+
+test "robots that book one crossing at once each get a turn of their own" {
+  with_three_robots(t => {
+    trips = ["4,5@+0 5,5@+1000 6,5@+2000", "5,4@+0 5,5@+1000 5,6@+2000"]
+    expect ask(t, "3", "plan 9,9@+0") == "ok"
+    lines = trips.map(trip => "book 60000 {trip}") + ["book 60000 9,9@+0 9,8@+1000"]
+    replies = simulate(only: [], () => tasks.map_index(3, i => ask(t, "{i + 1}", lines[i])))
+    expect replies[..2].map(reply => reply.words().get(2) else "").sorted()
+      == ["5,5@+1000", "5,5@+4001"]
+    expect replies[2] == "booked 9,9@+0 9,8@+1000"
+    for id in ["1", "2", "3"] { expect receive(id) == "" }
+  })
+}
+
+test "of several robots that book one parking place at once, one gets it" {
+  with_three_robots(t => {
+    starts = ["4,5", "5,4", "6,5"]
+    replies = simulate(only: [], () => tasks.map_index(3, i => {
+      ask(t, "{i + 1}", "book 60000 {starts[i]}@+0 5,5@+1000")
+    }))
+
+    expect replies.count(reply => reply.starts_with("booked ")) == 1
+    expect replies.count(reply => reply == "blocked 5,5") == 2
+    for id in ["1", "2", "3"] { expect receive(id) == "" }
+  })
+}
+
+test "bookings, blocked or not, share the pace of plans" {
+  with_server(() => {
+    for id in ["1", "2"] { join(id) }
+
+    _ = send("2", "plan 1,0@0\n")
+    since = checkpoint()
+    lines = "plan 0,0@0\nbook 0 0,0@0\nbook 0 0,0@0 1,0@1\n".repeat(40)
+    replies = "ok\nbooked 0,0@0\nblocked 1,0\n".repeat(40)
+    expect write_bytes_until("1", lines, 10s, so_far => so_far.bytes() == replies).bytes()
+      == replies
+    expect 3500 <= checkpoint().at - since.at <= 3700
+  })
+}
+
+test "a robot that's lost without its booking's reply is an obstacle where it was parked" {
+  ending = each(Ending.all)
+  with_server(flags: ["--timeout", "3s"], () => {
+    t = join_at("2")
+    robot = net.connect("127.0.0.1", 8090)
+    robot.add("hello 1\n")
+    match ending {
+      :closes => {}
+      :closes_while_slowed => robot.add("plan 0,0@0\n".repeat(60))
+      :stops_reading => {
+        robot.add(long_plan(0))
+        for start in 0..5 { _ = send("2", long_plan(start)) }
+      }
+    }
+
+    robot.add("plan 1,9@0\nbook 60000 1,9@0 2,9@{t - 9000} 3,9@{t - 8000}\n")
+    if ending is not :stops_reading { Net.close(robot) }
+    wait(4s)
+
+    // The broker had given up on the connection before it came to the booking, so that's dropped.
+    join("3")
+    expect send("3", "plan 1,9@0\n") == "obstacle 1 1,9@0..\nok\n"
+  })
+}
+
+test "a booking that's accepted but never read leaves an obstacle from its first cell" {
+  with_server(flags: ["--timeout", "30s"], () => {
+    t = Clock.now().ms()
+    robot = net.connect("127.0.0.1", 8090)
+    robot.add("hello 1\nplan 0,0@0\n")
+    wait(5s)
+    robot.add("book 60000 0,0@0 1,0@{t} 2,0@{t + 1000}\n")
+    wait(31s)
+
+    join("2")
+    heard = send("2", "plan 0,0@0\n")
+    expect heard.starts_with("obstacle 1 0,0@0.. 1,0@") and heard.contains(" 2,0@")
   })
 }
