@@ -17,21 +17,24 @@ pub fn earliest(floor: Floor, me: RobotId, plan: Plan, wait: Wait, now: Time, ga
   late = max(wait, now - (steps.get(1)?.at else now))
   timelines = traffic.along(floor, me, Route.planned(plan, now), late, gap)
   var times: List<Int> = steps.map(step => Int(step.at))
-  var i = 0, furthest = 0
+  var i = 0, furthest = 0, was_put_off = false
   while i < steps.size {
     furthest = max(furthest, i)
     if times[i] > min(steps[i].at + wait, last_time) { return :blocked(steps[furthest].cell) }
 
     leaves = departure(steps, times, i, now)
     free_from = timelines[steps[i].cell].free_from(leaves)
-    if free_from <= arrival(times, i, now) {
+    if arrival(times, i, now) < free_from {
+      if i == 0 { return :blocked(steps[furthest].cell) }
+      times[i] = free_from
+      was_put_off = true
+    } else if was_put_off {
+      // Going back any sooner would retrace the route for every opening that's too short here.
+      i -= 1
+      was_put_off = false
+    } else {
       if i + 1 < steps.size { times[i + 1] = leaves }
       i += 1
-    } else if i == 0 {
-      return :blocked(steps[furthest].cell)
-    } else {
-      times[i] = free_from
-      i -= 1
     }
   }
 
