@@ -189,6 +189,69 @@ fn run_mass_loss(port: net.Port) {
   while robot.known.size < robot_count { robot.ask("ping", "pong") }
 }
 
+// Robots that are docked along one aisle all book a round trip to one of ten packing stations.
+fn run_bookings(port: net.Port) {
+  var robots = List.filled_by(300, id => new_robot(port, id, "{id},0@0"))
+  start = Clock.now().ms()
+  tasks.each(edit robots, (id, robot) => {
+    station = 30 * (id * 7 % 10)
+    out = List.filled_by((station - id).abs() + 1, i => "{id + i * (station - id).sign()},1")
+    cells = ["{id},0"] + out + List.filled(100, "{station},2") + out.reversed() + ["{id},0"]
+    steps = List.filled_by(cells.size, i => "{cells[i]}@{start + 10 * i}")
+    robot.ask("book 3600000 {steps.join(" ")}", "booked ")
+  })
+
+  catch_up(edit robots)
+  if robots.any(robot => robot.notice_count > 0) { panic("two bookings conflict") }
+  for edit robot in robots { robot.ask("leave", "ok") }
+}
+
+// The least time that a command takes in five tries, from off the floor.
+fn Robot.time(edit self, command: Str, reply: Str) -> Duration {
+  times = List.filled_by(5, _ => {
+    start = Clock.monotonic()
+    @ask(command, reply)
+    taken = Clock.monotonic() - start
+    @ask("leave", "ok")
+    taken
+  })
+
+  times.sorted()[0]
+}
+
+// Robots drive down one aisle for most of an hour. A booking fits between any two of them, unless
+// it stops near the end, when it has to let them all go first.
+fn run_booking_in_traffic(port: net.Port) {
+  start = Clock.now().ms() + 600_000
+  var robots = List.filled_by(robot_count, i => {
+    at = start + 7000 * i
+    aisle = List.filled_by(998, x => "{i + 1 + x},1000@{at + 10 * (i + 1 + x)}").join(" ")
+    new_robot(port, 1000 + i, "{i + 1},999@{at} {aisle} {i + 998},1001@{at + 10 * (i + 999)}")
+  })
+
+  var robot = new_robot(port, 2000, "0,0@0")
+  for stop in [0, 5000] {
+    steps = List.filled_by(1000, x => {
+      at = start + 2100 + 10 * x + if x > 990 { stop } else { 0 }
+      if x < 999 { "{x},1000@{at}" } else { "998,999@{at}" }
+    })
+
+    as_plan = robot.time("plan {steps.join(" ")}", "ok")
+    as_booking = robot.time("book 3600000 {steps.join(" ")}", "booked ")
+    Console.print("in traffic, a booking took {as_booking} and a plan {as_plan}")
+    if as_booking > 10 * as_plan { panic("a booking took much longer than a plan") }
+  }
+
+  for edit other in robots { other.ask("leave", "ok") }
+}
+
+// The longest booking, with the widest numbers, comes back whole.
+fn run_longest_booking(port: net.Port) {
+  steps = List.filled_by(1000, i => "{64_536 + i},65535@{9_999_999_999_000 + i}").join(" ")
+  var robot = new_robot(port, 4_294_967_295, "64536,65535@0")
+  robot.ask("book 3600000 {steps}", "booked {steps}")
+}
+
 // Robots that take turns on one long aisle. None is close to another, but its obstacle would be.
 fn queue_for_aisle(port: net.Port) -> List<Robot> {
   List.filled_by(robot_count, i => {
@@ -219,7 +282,11 @@ fn run_short_of_memory(port: net.Port) {
     robot.ask("hello {id}", "welcome ")
     robot.ask("plan {steps.join(" ")}", "")
     reply = robot.lines.line().utf8_lossy()
-    if reply == "error out-of-memory" { break }
+    if reply == "error out-of-memory" {
+      robot.ask("book 0 {steps.join(" ")}", "error out-of-memory")
+      break
+    }
+
     if reply != "ok" { panic("unexpected reply: {reply}") }
     robots.push(robot)
   }
@@ -261,6 +328,12 @@ fn main() {
   small_server = start_broker(port + 1, "150M")
   run_short_of_memory(port + 1)
   _ = exec.stop(small_server, :term, 4s)
+
+  booking_server = start_broker(port + 2, "1G")
+  run_bookings(port + 2)
+  run_booking_in_traffic(port + 2)
+  run_longest_booking(port + 2)
+  _ = exec.stop(booking_server, :term, 4s)
 
   server = start_broker(port, "1G")
   run_warehouse(port)
