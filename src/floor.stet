@@ -39,6 +39,15 @@ pub spec fn Floor.come_close(self, a: RobotId, b: RobotId, gap: Int) -> Bool {
   conflict.come_close(@route_of(a).value, @route_of(b).value, gap)
 }
 
+// No other robot or obstacle is in `cell` within the gap of any moment from `from` to `until`.
+pub spec fn Floor.is_open(self, me: RobotId, cell: Cell, from: Int, until: Int, gap: Int) -> Bool {
+  every other: RobotId {
+    other == me or every stay in @route_of(other).value.stays {
+      stay.cell != cell or until + gap < stay.from or (stay.until is some(end) and end + gap < from)
+    }
+  }
+}
+
 // The notice that robot `me` should hold about `other`.
 pub spec fn Floor.due(self, me: RobotId, other: RobotId, gap: Int) -> Notice {
   if me == other { :clear } else { notice.due(@route_of(other).value, @route_of(me).value, gap) }

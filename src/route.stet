@@ -88,6 +88,16 @@ pub fn Plan.new(steps: [Step]) -> Plan fails PlanError {
   Plan { steps: moves }
 }
 
+// The same moves at other times.
+pub fn Plan.retimed(self, times: [Int]) -> Plan {
+  proved require times.size == @steps.size and every time in times { 0 <= time <= last_time }
+  proved require every i in 1..times.size { times[i - 1] < times[i] }
+  claim result.steps.size == @steps.size
+  claim every i, step in result.steps { step.cell == @steps[i].cell and step.at == times[i] }
+
+  Plan { steps: List.filled_by(@steps.size, i => Step { cell: @steps[i].cell, at: times[i] }) }
+}
+
 // `visits` has the positions in `stays` of each cell, and `departures` those of each cell and the
 // one after it. So comparing two routes takes one pass, however often they come back to a cell.
 pub type Route {

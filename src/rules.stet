@@ -1,4 +1,5 @@
 // The rules in NOTES.md, for any two routes and then for the whole floor. Nothing here runs.
+import ./booking { Answer, Request }
 import ./conflict { Gap }
 import ./notice
 import ./route { Cell, Plan, Route, Stay, Step, Time }
@@ -165,4 +166,41 @@ pub proof fn robots_know_of_each_other(broker: State, a: RobotId, b: RobotId) {
   claim if broker.holds(a, b) is some(ours) and broker.holds(b, a) is some(theirs) {
     (ours is :clear) == (theirs is :clear)
   }
+}
+
+// `other` is a timetable for the request, in the words of README.md.
+spec fn is_timetable(other: Plan, request: Request) -> Bool {
+  (asked, steps) = (request.plan.steps, other.steps)
+  steps.size == asked.size
+    and steps[0].at == asked[0].at
+    and (every i, step in steps { step.cell == asked[i].cell })
+    and (every i, step in steps { step.at <= asked[i].at + request.wait })
+    and (every i in 1..steps.size { steps[i].at >= request.now })
+    and every i in 1..steps.size {
+      steps[i].at - steps[i - 1].at >= asked[i].at - asked[i - 1].at
+    }
+}
+
+spec fn meets_nobody(route: Route, request: Request) -> Bool {
+  every id: RobotId {
+    id == request.me
+      or not conflict.come_close(route, request.floor.route_of(id).value, request.gap)
+  }
+}
+
+// What I'm booked on is a timetable for my steps, and no robot or obstacle conflicts with it.
+pub proof fn a_booking_is_a_clear_timetable(request: Request, mine: Plan) {
+  require request.is_due(:booked(mine))
+
+  claim is_timetable(mine, request) and meets_nobody(Route.planned(mine, request.now), request)
+}
+
+// If any timetable is clear, I'm not blocked, and I enter no cell later than that one does.
+pub proof fn nobody_waits_needlessly(request: Request, answer: Answer, other: Plan) {
+  require request.is_due(answer), is_timetable(other, request)
+  require meets_nobody(Route.planned(other, request.now), request)
+
+  claim answer is :booked(mine) and every i, step in mine.steps { step.at <= other.steps[i].at }
+
+  prove request.gets_through(booking.times_of(other), other.steps.size)
 }

@@ -149,6 +149,15 @@ pub fn State.publish(edit self, edit tx: Tx, id: RobotId, plan: Plan, sent: Time
   @replace_route(edit tx, id, Route.planned(plan, now))
 }
 
+// It's off the floor, or it isn't lost and has begun a stay with no end where the steps begin.
+spec fn State.may_book(self, id: RobotId, plan: Plan, now: Time) -> Bool {
+  route = @floor.route_of(id).value
+  route.stays.is_empty()
+    or (not route.is_obstacle and any stay in route.stays {
+      stay.cell == plan.steps[0].cell and stay.from <= now and stay.until is none
+    })
+}
+
 // The search and the new route are one change, so nobody can take the timetable in between.
 pub fn State.book(
   edit self,
@@ -159,6 +168,33 @@ pub fn State.book(
   sent: Time,
   now: Time,
 ) -> Answer fails Refusal {
+  claim succeeds == (old self).may_book(id, plan, now)
+  claim @changes_only(old self, id)
+  claim if fails { identical(self, old self) }
+  claim if succeeds {
+    booking.Request { floor: old @floor, me: id, plan, wait, now, gap: @gap }.is_due(result)
+  }
+
+  claim if succeeds {
+    match result {
+      :booked(timetable) =>
+        @floor.has_route(id, Route.planned(timetable, now)) and @last_heard(id) == sent
+      :blocked(_) => identical(self, old self)
+    }
+  }
+
+  // The new route is close to nobody, so the only notice that anyone is due about it is `clear`.
+  claim if succeeds and result is :booked(_) {
+    every other: RobotId { other == id or not @floor.come_close(id, other, @gap) }
+  }
+
+  // If the robot is lost before it has read the reply, its obstacle has the cell where it stands.
+  claim if succeeds and result is :booked(_) and sent <= now {
+    any stay in @floor.route_of(id).value.obstacle_since(sent - @gap).stays {
+      stay.cell == plan.steps[0].cell and stay.from <= now
+    }
+  }
+
   mine = @floor.route_of(id)
   if not mine.value.stays.is_empty() and not mine.value.is_parked_in(plan.steps[0].cell, now) {
     fail Refusal.not_parked

@@ -85,7 +85,17 @@ fn parse_coordinate(text: Str) -> u16? { u16.of(try text.parse_digits(10)) }
 
 pub fn refusal_line(refusal: Refusal) -> Text { "error {refusal.reason}\n" }
 
+spec fn steps_text(steps: [Step]) -> [u8] {
+  last = steps.last() else return []
+  steps_text(steps[..steps.size - 1]) + " " + step_text(last.cell, last.at)
+}
+
 pub fn answer_line(answer: Answer) -> Text {
+  claim result == match answer {
+    :booked(timetable) => "booked" + steps_text(timetable.steps) + "\n"
+    :blocked(cell) => "blocked " + signed_decimal(cell.x) + "," + signed_decimal(cell.y) + "\n"
+  }
+
   match answer {
     :booked(timetable) => booked_line(timetable.steps)
     :blocked(cell) => "blocked {cell.x},{cell.y}\n"
@@ -93,6 +103,8 @@ pub fn answer_line(answer: Answer) -> Text {
 }
 
 fn booked_line(steps: [Step]) -> Text {
+  claim result == "booked" + steps_text(steps) + "\n"
+
   var line = "booked"
   for step in steps { line.add(" {step.cell.x},{step.cell.y}@{step.at}") }
 
