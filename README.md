@@ -2,7 +2,8 @@
 
 Warehouse robots publish their timed paths over TCP. Each is sent only the routes that come close
 to its own in both place and time: a shared cell, a head-on swap or close following. A robot that
-disconnects is announced as an obstacle wherever it might be.
+disconnects is announced as an obstacle wherever it might be. A robot can also book its steps, and
+is told where to wait so that it meets nobody.
 
     stet build
     tmp/main --listen 127.0.0.1:7400
@@ -12,8 +13,8 @@ disconnects is announced as an obstacle wherever it might be.
 | `--gap TIME` | `2s` | Robots conflict if one enters a cell this soon after the other leaves it, or sooner. |
 | `--timeout TIME` | `10s` | A robot is lost if it's silent for this long, or if its socket is full and a batch of notices takes this long to send. |
 
-Allow it 1 GB for 2,000 robots with the longest plans. Plans are refused as it nears 70% of its
-memory limit, which is `STET_MEMORY`, or else its container's or the machine's.
+Allow it 1 GB for 2,000 robots with the longest plans. Plans and bookings are refused as it nears
+70% of its memory limit, which is `STET_MEMORY`, or else its container's or the machine's.
 
 ## An example
 In bash, with the broker running, two robots plan to swap cells, and then one is lost:
@@ -41,6 +42,7 @@ their clocks in step. An id is a 32-bit number, and a coordinate is from 0 to 65
 |-|-|-|
 | `hello ID` | `welcome TIME` | Comes first. |
 | `plan X,Y@TIME …` | `ok` | Replaces its plan, and so its subscription. A step says when it enters a cell. |
+| `book WAIT X,Y@TIME …` | `booked X,Y@TIME …` or `blocked X,Y` | Replaces its plan with the earliest clear timetable for those steps, if there is one. |
 | `ping` | `pong` | It's alive and keeping to its plan. If it isn't keeping to it, it sends a new one. |
 | `leave` | `ok` | It's off the floor, and in nobody's way. |
 
@@ -60,13 +62,39 @@ the same robot, and is only sent if it differs. A command's notices come before 
 `ok` a robot knows all of its plan's conflicts. On a new connection it starts with none.
 
 A refused command gets `error REASON`, and changes nothing.
-- The connection stays open after `bad-step`, `no-steps`, `too-many-steps`, `time-not-rising`,
-  `cells-not-adjacent`, `out-of-memory` and `already-greeted`.
+- The connection stays open after `bad-wait`, `bad-step`, `no-steps`, `too-many-steps`,
+  `time-not-rising`, `cells-not-adjacent`, `out-of-memory`, `not-parked` and `already-greeted`.
 - It ends after `bad-command`, `id-in-use`, `too-many-robots`, or any other error on the first line,
   such as `hello-first`.
 
 An obstacle stays until its robot connects again and sends `plan` or `leave`. To clear one that was
 carried away, send `hello ID` and `leave` for it.
+
+## Booking
+The steps of a `book` are as for `plan`. WAIT is how late the robot may run, from 0 to 3600000 ms.
+A timetable for those steps is a valid plan that:
+- has the same cells in the same order, without the steps that only repeat a cell;
+- keeps the first step's time, and makes no move before the broker's clock;
+- stays in each cell at least as long as the steps did;
+- enters no cell more than WAIT later than the steps did.
+
+It's clear if it conflicts with no other robot and no obstacle. The robot is booked on the clear one
+that enters every cell earliest. That's then a plan like any other, which a later `plan` may cross.
+Here another robot is in 5,1 from 1000 to 2000, and the broker's clock reads 0:
+
+    book 2001 3,1@0 4,1@1000 5,1@2000 6,1@3000
+    booked 3,1@0 4,1@1000 5,1@4001 6,1@5001
+
+If none is clear, nothing changes and nobody else hears of it. `blocked` names the first cell that
+the robot can't both reach and stay in for as long as it must, by any timetable that's clear up to
+there.
+
+A robot may book if it's off the floor, or if by the broker's clock it's in its plan's last cell and
+the steps begin there. Any other gets `not-parked`, as does one that's still an obstacle. WAIT is
+checked first, then the steps, and then that.
+
+A booking isn't followed on sending. The robot stays where it is, and sends nothing more, until it
+has read the reply. If it was on the floor and is lost meanwhile, its obstacle includes that cell.
 
 ## Limits
 - There's no sign-in. Anyone who can reach the port can speak for a robot that isn't connected, or
@@ -84,6 +112,8 @@ carried away, send `hello ID` and `leave` for it.
 - A `ping` doesn't say when it was sent. If the network holds one up for longer than the gap, and
   the robot stops meanwhile, its obstacle can begin too far along its route.
 - Neighboring cells aren't close. A robot is taken to fit in one cell, and never to move diagonally.
+- If hundreds of long routes share their cells, memory can run out a little before plans are
+  refused. A plan or a booking then ends its connection, with no reply.
 
 ## What's proved, and what's tested
 The proofs hold for any gap and any number of robots. They run from a plan's words to the lines that
@@ -104,7 +134,18 @@ are put in each robot's outbox. They don't rule out a panic, which would undo th
   later is due an obstacle that covers it.
 - A notice's line has its id, its kind and all of its stays, as the protocol spells them.
 
-**The whole floor** (src/state.stet, src/floor.stet), after any plans, leaves, losses and returns
+**Bookings** (src/booking.stet, src/state.stet, src/rules.stet)
+- A robot gets an answer exactly when it's parked or off the floor, and the search always ends.
+- What it's booked on is a timetable for its steps, and becomes its route. At that moment it
+  conflicts with no robot and no obstacle.
+- If any timetable is clear, the robot isn't blocked, and enters no cell later than that one does.
+- `blocked` names a cell that some timetable is clear up to, and none is clear through.
+- A booking changes no other robot's route. One that's blocked or refused changes no route or outbox.
+- If the robot is lost before it's heard again, its obstacle has the booking's first cell, so long
+  as the broker's clock hasn't gone back.
+- The reply has all of the timetable's steps, or the blocked cell, as the protocol spells them.
+
+**The whole floor** (src/state.stet, src/floor.stet), after any commands, losses and returns
 - The index has all of every route, so it never hides a robot that comes close.
 - The last notice that a connected robot was given about each other one is the one that it's due.
   So of two connected robots, each knows of the other or neither does.
@@ -117,17 +158,23 @@ are put in each robot's outbox. They don't rule out a panic, which would undo th
   last heard. A lost robot can always come back, and that doesn't change its obstacle.
 
 **Only tested**
-- Splitting a line into a command and its words, reading an id, and which error a refusal names.
+- Splitting a line into a command and its words, reading an id or a WAIT, and which error a refusal names.
 - Admitting a new robot, the defaults, and the limits on robots, lines, memory and pace.
 - Everything about a connection: passing on its commands, deciding when a robot was last heard, and
   noticing that it's silent, slow or gone.
 - Delivery: that an outbox keeps each line just once, counting its bytes, waking its robot's task,
   and sending its lines in order.
-- How long a plan or a shutdown takes.
+- That a booking which the broker never came to isn't run when its robot is lost.
+- How long a plan, a booking or a shutdown takes.
 - That a robot which comes back is sent each notice just once.
 
 Random histories are compared, notice for notice, with a model that looks at every tick, with gaps
-from 0 to an hour. Other tests run the whole broker on a simulated network, and test/run.stet runs
-the built one with 500 robots. In that run, one core handles about 1,000 plans of 200 steps a
-second. Losing many robots at once is slower if they share an aisle: 500 hold the broker up for a
-second with 200 steps each, and for 9 seconds with 1,000.
+from 0 to an hour. Bookings are compared with a model that tries every timetable. Other tests run
+the whole broker on a simulated network, and test/run.stet runs the built one with 500 robots. In
+that run, one core handles about 1,000 plans of 200 steps a second. Losing many robots at once is
+slower if they share an aisle: 500 hold the broker up for a second with 200 steps each, and for 9
+seconds with 1,000.
+
+Among 500 robots spread over a warehouse, a booking of 1,000 steps takes about 5 ms, and a plan 11.
+If all 500 are to drive down its aisle within its WAIT, it takes 30 ms, or up to 90 if it almost
+fits between each two of them. With 2,000 robots in that aisle, the slowest that was found took 0.4 s.
