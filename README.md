@@ -140,7 +140,7 @@ are put in each robot's outbox. They don't rule out a panic, which would undo th
   conflicts with no robot and no obstacle.
 - If any timetable is clear, the robot isn't blocked, and enters no cell later than that one does.
 - `blocked` names a cell that some timetable is clear up to, and none is clear through.
-- A booking changes no other robot's route. One that's blocked or refused changes no route or outbox.
+- A booking changes no other robot's route. One that's blocked or refused changes nothing.
 - If the robot is lost before it's heard again, its obstacle has the booking's first cell, so long
   as the broker's clock hasn't gone back.
 - The reply has all of the timetable's steps, or the blocked cell, as the protocol spells them.
@@ -158,7 +158,8 @@ are put in each robot's outbox. They don't rule out a panic, which would undo th
   last heard. A lost robot can always come back, and that doesn't change its obstacle.
 
 **Only tested**
-- Splitting a line into a command and its words, reading an id or a WAIT, and which error a refusal names.
+- Splitting a line into a command and its words, reading an id or a WAIT, and which error a refusal
+  names.
 - Admitting a new robot, the defaults, and the limits on robots, lines, memory and pace.
 - Everything about a connection: passing on its commands, deciding when a robot was last heard, and
   noticing that it's silent, slow or gone.
@@ -177,4 +178,5 @@ seconds with 1,000.
 
 Among 500 robots spread over a warehouse, a booking of 1,000 steps takes about 5 ms, and a plan 11.
 If all 500 are to drive down its aisle within its WAIT, it takes 30 ms, or up to 90 if it almost
-fits between each two of them. With 2,000 robots in that aisle, the slowest that was found took 0.4 s.
+fits between each two of them. With 2,000 robots in that aisle, the slowest that was found took
+0.4 s, where a plan took 0.05.
