@@ -176,7 +176,7 @@ that run, one core handles about 1,000 plans of 200 steps a second. Losing many 
 slower if they share an aisle: 500 hold the broker up for a second with 200 steps each, and for 9
 seconds with 1,000.
 
-Among 500 robots spread over a warehouse, a booking of 1,000 steps takes about 5 ms, and a plan 11.
-If all 500 are to drive down its aisle within its WAIT, it takes 30 ms, or up to 90 if it almost
-fits between each two of them. With 2,000 robots in that aisle, the slowest that was found took
-0.4 s, where a plan took 0.05.
+Among 500 robots spread over a warehouse, a booking of 1,000 steps is searched in about 5 ms, and a
+plan takes 10 or more. If all 500 are to drive down its aisle within its WAIT, it takes about 35 ms,
+or 100 if it almost fits between each two of them. With 2,000 robots in that aisle, the slowest that
+was found took 0.4 s, where a plan took 0.05.
