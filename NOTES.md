@@ -15,6 +15,8 @@ None. The earlier ones are settled, and README.md states them as the broker's li
    others are booking at once.
 8. I'm never made to wait, or told that I'm blocked, when a clear timetable would do better.
 9. A booking never changes another robot's route.
+10. Once I've resumed, nothing that happens to my old connection makes me lost or ends my new one.
+11. A `hello` never takes over a connected robot.
 
 ## Other rules
 - A conflict is between two robots, however many times they meet. It's named for the worst meeting:
@@ -23,20 +25,29 @@ None. The earlier ones are settled, and README.md states them as the broker's li
 - Time alone never withdraws a conflict or an obstacle. Only a change to one of the routes does.
 - An obstacle begins at the cell where the robot was to be one gap before its last `ping`,
   accepted plan or accepted booking. It holds each cell from the planned arrival there, with no end.
+  A `resume` isn't one of those, since it doesn't say that the robot kept to its plan.
 - Each of those counts from when the broker last saw no line waiting from that robot. It looks four
-  times a second, unless it's held up. A line that comes right behind the `hello` counts from the
-  broker's start. All that can only lengthen an obstacle.
+  times a second, unless it's held up. A plan or a booking that comes right behind the greeting
+  counts from the broker's start, and a `ping` there doesn't count. All that can only lengthen an
+  obstacle.
 - An obstacle is sent only to robots whose routes come close to it. A lost robot can't be told of
   them, so it's told when it comes back, before its `welcome`.
 - An obstacle doesn't shrink if its robot comes back, pings and is lost again without a new plan.
 - A robot with no plan is told nothing, and leaves no obstacle.
-- An id that's connected can't be taken over. After a dead link, a robot may get `id-in-use` until
-  the timeout has passed.
+- Only `resume` takes over an id that's connected. After a dead link, `hello` may get `id-in-use`
+  until the timeout has passed.
+- A robot that resumes is sent all of its conflicts and obstacles again, before its `welcome`.
+- If the old connection has lines unanswered, its last `plan` or `leave` takes effect before the
+  `welcome`, as it would at a loss. The `welcome` waits a second at most for that.
+- An old connection whose socket is full gets 100 ms to finish what it's being sent. After that it's
+  reset, with no `bye replaced`.
+- Connections that resume one id at once are each welcomed in turn, and the last one stays. One
+  that's still in line when a later one has waited its second only gets `bye replaced`.
 - Once the broker is shutting down, it announces no more obstacles.
 - There's room for 2,000 robots, counting lost ones, and a lost one can always come back.
 - A line can have 32 KB.
 - After a burst of 50, a robot's plans and bookings are slowed to 20 a second between them, even if
-  it reconnects. Each is still run and answered.
+  it reconnects or resumes. Each is still run and answered, unless its connection ends first.
 - A booking takes its turn, and is checked for memory, before the broker looks at whether the robot
   is parked. So `not-parked` uses up a turn, and `out-of-memory` comes before it.
 - A robot is parked once its plan's last move is due. Being in that cell earlier, as at the start of
