@@ -1,5 +1,6 @@
 // A connected robot, and the notices that are on their way to it.
 import shared_state { Queue, Table, Visitor }
+import ./links { Links }
 import ./notice { Notice }
 import ./route { Time }
 import ./wire { RobotId }
@@ -17,6 +18,7 @@ pub fn Message.new(subject: RobotId, take update: Notice) -> Message {
 spec data Told { notices: List<Notice> }
 
 pub type Session {
+  pub links: Links,      // The outbox is for the current one.
   pub last_heard: Time,  // when it last showed that it was keeping to its plan
   outbox: Queue<Frozen<Text>> = Queue(),
   latest_sizes: Table<RobotId, Int> = Table(),  // of the outbox's last line about each robot
@@ -47,7 +49,7 @@ pub spec fn Session.was_also_told(self, was: Session, message: Message) -> Bool 
   }
 }
 
-pub fn Session.new(now: Time) -> Session { Session { last_heard: now } }
+pub fn Session.new(take links: Links, last_heard: Time) -> Session { Session { links, last_heard } }
 
 pub fn Session.visit_tables(edit self, edit visitor: Visitor) {
   @outbox.visit(edit visitor)

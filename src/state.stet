@@ -6,6 +6,7 @@ import tasks
 import ./booking { Answer }
 import ./conflict { Gap }
 import ./floor { Floor }
+import ./links { Link, Links, Replaced }
 import ./notice { Notice }
 import ./route { Plan, Route, Stay, Time, Wait }
 import ./session { Message, Session, TooFarBehind }
@@ -24,6 +25,7 @@ pub type State {
   pub readonly gap: Gap,
   sessions: Sessions = Table(),
   pub readonly floor: Floor = Floor(),
+  link_count: Int = 0,
 }
   // Each connected robot holds just the notices that it's due, unless it's about to be cut off.
   claim every me: RobotId {
@@ -100,7 +102,7 @@ pub fn new(gap: Gap) -> SharedState<State> { shared_state.new(State { gap }, Sta
 
 // A lost robot that comes back stays an obstacle until it sends a plan, and is told about every
 // robot that knows of it.
-pub fn State.connect(edit self, id: RobotId, now: Time) fails Refusal {
+pub fn State.connect(edit self, id: RobotId, now: Time) -> ignorable Link fails Refusal {
   claim identical(@floor, old @floor) and @changes_only(old self, id)
   claim if succeeds { (old self).last_heard(id) is none and @last_heard(id) == now }
   claim if fails { identical(self, old self) }
@@ -113,7 +115,53 @@ pub fn State.connect(edit self, id: RobotId, now: Time) fails Refusal {
   if @sessions.has(id) { fail Refusal.id_in_use }
   if not @floor.has(id) and @robot_count() >= max_robots { fail Refusal.too_many_robots }
 
-  var joined = Session(now)
+  @link_count += 1
+  @start_session(id, Links(@link_count), now)
+  Link { robot: id, number: @link_count }
+}
+
+// Puts a new link in line, and asks the ones ahead of it to finish. From now on, their end doesn't
+// make the robot lost.
+pub fn State.resume(edit self, edit tx: Tx, id: RobotId, now: Time) -> Link fails Refusal {
+  if not @sessions.has(id) { return @connect(id, now) }
+
+  @link_count += 1
+  @sessions.at_to_edit(id).links.add(@link_count)
+  tx.wake_all(output_for(id))
+  Link { robot: id, number: @link_count }
+}
+
+// Lets a link that's in line speak for its robot. That doesn't show that the robot has kept to its
+// plan, so it was last heard when it was before.
+pub fn State.take_over(edit self, edit tx: Tx, link: Link) fails Replaced {
+  if @speaks(link) { return }
+
+  was = @sessions.get(link.robot) else fail Replaced {}
+  @start_session(link.robot, was.links.taken_over_by(link.number), was.last_heard)
+  tx.wake_all(output_for(link.robot))
+}
+
+// A robot is lost when its last link ends.
+pub fn State.hang_up(edit self, edit tx: Tx, link: Link) {
+  edit mine = @sessions.get_to_edit(link.robot) else return
+  mine.links.remove(link.number)
+  if mine.links.is_empty() { @disconnect(edit tx, link.robot) }
+  tx.wake_all(output_for(link.robot))
+}
+
+fn State.speaks(self, link: Link) -> Bool {
+  @sessions.get(link.robot)?.links.speaks(link.number) else false
+}
+
+// The robot that a link's commands are for.
+pub fn State.robot_on(self, link: Link) -> RobotId fails Replaced {
+  if not @speaks(link) { fail Replaced {} }
+  link.robot
+}
+
+// On a new link a robot holds no notices, so it's sent all that it's due.
+fn State.start_session(edit self, id: RobotId, take line: Links, last_heard: Time) {
+  var joined = Session(line, last_heard)
   mine = @floor.route_of(id)
   others = @floor.robots_near(mine.value, @gap).keys().sorted()
   for i, other in others {
@@ -214,7 +262,7 @@ pub fn State.leave(edit self, edit tx: Tx, id: RobotId) {
 
 // The robot may have stopped long before its connection ended, so the obstacle goes back to when it
 // was last heard, and by the gap more in case it was running late.
-pub fn State.disconnect(edit self, edit tx: Tx, id: RobotId) {
+fn State.disconnect(edit self, edit tx: Tx, id: RobotId) {
   claim @last_heard(id) is none and @changes_only(old self, id)
   claim match (old self).last_heard(id) {
     some(heard) =>

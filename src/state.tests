@@ -14,7 +14,19 @@ data Trip { x: Small, y: Small, early: Small, late: Small, moves: [(Move, Small)
 // there.
 data Booking { trip: Trip, wait: Small, from_last_cell: Bool }
 
-type Action = publish(Trip) | book(Booking) | ping | leave | disconnect
+// `end_old_link` picks any link that the robot has had before.
+type Action =
+  | publish(Trip)
+  | book(Booking)
+  | ping
+  | leave
+  | disconnect
+  | resume(Handover)
+  | end_old_link(u8)
+
+// What becomes of the old link between the `resume` and its `welcome`.
+type Handover = old_link_ends | old_link_stays | another_resumes
+
 data Event { robot: Robot, action: Action, delay: Small }
 
 fn Trip.steps(self, now: Time) -> List<Step> {
@@ -130,7 +142,7 @@ fn State.take_text(edit self, id: RobotId) -> Text {
 }
 
 // What a connected robot knows, by the id of the robot that it's about.
-data Client { last_heard: Int, notices: Map<RobotId, Text> = Map() }
+data Client { link: Link, last_heard: Int, notices: Map<RobotId, Text> = Map() }
 
 // Each line has to be news: no notice is repeated, and none is withdrawn that wasn't held.
 fn Client.hear(edit self, output: Str) {
@@ -153,6 +165,7 @@ data World {
   now: Int = 10,
   paths: Map<RobotId, Path> = Map(),
   clients: Map<RobotId, Client> = Map(),
+  old_links: List<Link> = [],
 }
 
 // A robot connects first if it has to.
@@ -162,8 +175,13 @@ fn World.run(edit self, event: Event) {
   @now += event.delay
   now_ms = @now * @tick_ms
   if not @clients.has(id) {
-    @state.connect(id, now_ms)
-    @clients[id] = Client { last_heard: @now }
+    link = if event.action is :resume(_) {
+      @state.resume(edit tx, id, now_ms)
+    } else {
+      @state.connect(id, now_ms)
+    }
+
+    @clients[id] = Client { link, last_heard: @now }
   }
 
   match event.action {
@@ -183,16 +201,47 @@ fn World.run(edit self, event: Event) {
       @paths.swap_remove(id)
     }
     :disconnect => {
-      @state.disconnect(edit tx, id)
+      @state.hang_up(edit tx, @clients[id].link)
+      @old_links.push(@clients[id].link)
       if edit @paths.get(id) is some(path) and path.lost_since is none {
         path.lost_since = @clients[id].last_heard - @gap
       }
 
       @clients.swap_remove(id)
     }
+    :resume(handover) => @resume(id, handover)
+    :end_old_link(pick) => {
+      mine = @old_links.filter(link => link.robot == id)
+      if not mine.is_empty() { @state.hang_up(edit tx, mine[Int(pick) % mine.size]) }
+    }
   }
 
-  for each_id in @clients.keys() { @clients[each_id].hear(@state.take_text(each_id)) }
+  for link in @old_links {
+    expect @state.robot_on(link) fails Replaced {}
+    expect @state.take_over(edit tx, link) fails Replaced {}
+  }
+
+  for each_id in @clients.keys() {
+    expect @state.robot_on(@clients[each_id].link) == each_id
+    expect @state.connect(each_id, now_ms) fails :id_in_use
+    @clients[each_id].hear(@state.take_text(each_id))
+  }
+}
+
+// The robot keeps its path and when it was last heard, and starts its new link with no notices.
+fn World.resume(edit self, id: RobotId, handover: Handover) {
+  var tx = Tx.for_test()
+  now_ms = @now * @tick_ms
+  Client { link: old_link, last_heard, .. } = @clients[id]
+  @old_links.push(old_link)
+  if handover is :another_resumes { @old_links.push(@state.resume(edit tx, id, now_ms)) }
+
+  link = @state.resume(edit tx, id, now_ms)
+  if handover is :old_link_ends { @state.hang_up(edit tx, old_link) }
+  expect @state.connect(id, now_ms) fails :id_in_use
+
+  @state.take_over(edit tx, link)
+  @clients[id] = Client { link, last_heard }
 }
 
 // booking.tests checks which timetable is chosen. This checks who may book, and what that changes.
@@ -322,4 +371,21 @@ test "a robot that lets over 4 MB of notices pile up is cut off, and one that ke
 
   expect state.has_output(2)
   expect state.take_output(2) fails TooFarBehind {}
+}
+
+test "a robot that has missed a notice starts afresh when it resumes" {
+  var state = State { gap: 1000 }, tx = Tx.for_test()
+  for id in [0, 1] { state.connect(u32(id), 0) }
+
+  state.publish(edit tx, 1, long_plan(1_800_000_000_000), 0, 0)
+  for round in 0..125 {
+    state.publish(edit tx, 0, long_plan(1_800_000_000_000 + round), 0, 0)
+  }
+
+  expect state.take_output(1) fails TooFarBehind {}
+  link = state.resume(edit tx, 1, 0)
+  state.take_over(edit tx, link)
+  expect state.take_text(1).lines() is [line]
+    and line.starts_with("conflict 0 ")
+    and line.ends_with(" 999,0@1800000010114..")
 }

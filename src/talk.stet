@@ -5,6 +5,7 @@ import tasks
 import server/config
 import server/listener
 import server/rate
+import ./links { Link }
 import ./route { Time }
 import ./session
 import ./state { Shared }
@@ -36,18 +37,17 @@ pub fn now() -> Time {
 }
 
 // However the connection ends, even in a panic, this is dropped, and that runs the cleanup.
-unique type Connected { id: RobotId } cleanup disconnect(id)
+unique type Connected { link: Link } cleanup hang_up(link)
 
-fn disconnect(id: RobotId) {
+fn hang_up(link: Link) {
   // At a shutdown every robot is going, and their obstacles could take a minute to work out.
   if listener.is_draining() { return }
-  shared_state.change(Shared, (broker, tx) => broker.disconnect(edit tx, id))
+  shared_state.change(Shared, (broker, tx) => broker.hang_up(edit tx, link))
 }
 
 fn connect(line: [u8]) -> Connected fails Refusal {
   :hello(id) = wire.parse_command(line) else fail Refusal.hello_first
-  shared_state.change(Shared, (broker, _) => broker.connect(id, now()))
-  Connected { id }
+  Connected { link: shared_state.change(Shared, (broker, _) => broker.connect(id, now())) }
 }
 
 pub fn handle_connection(edit connection: listener.Connection, started_at: Time) {
@@ -61,7 +61,7 @@ pub fn handle_connection(edit connection: listener.Connection, started_at: Time)
 
 // The robot is lost as soon as this ends.
 fn serve(edit connection: listener.Connection, take robot: Connected, started_at: Time) {
-  id = robot.id
+  id = robot.link.robot
 
   // When the broker last saw that no line was waiting, so the next one may be as old as this.
   // Dating it later would leave the cells where its robot was then out of an obstacle.

@@ -1,0 +1,33 @@
+// Which connection speaks for a robot, and which are in line to take its place.
+import ./wire { RobotId }
+
+// One connection. Each gets a higher number than any before it, whichever robot it's for.
+pub data Link { robot: RobotId, number: Int }
+
+// A later connection has taken this one's place.
+pub data Replaced {}
+
+pub type Links {
+  pub readonly current: Int,
+  is_open: Bool = true,     // whether `current` is
+  waiting: List<Int> = [],  // those that have sent `resume` since, oldest first
+}
+
+pub fn Links.new(first: Int) -> Links { Links { current: first } }
+
+pub fn Links.speaks(self, number: Int) -> Bool { @is_open and @current == number }
+
+pub fn Links.is_empty(self) -> Bool { not @is_open and @waiting.is_empty() }
+
+pub fn Links.add(edit self, number: Int) { @waiting.push(number) }
+
+pub fn Links.remove(edit self, number: Int) {
+  if @current == number { @is_open = false }
+  @waiting.retain(other => other != number)
+}
+
+// Makes a waiting link the current one, and drops any that are still ahead of it.
+pub fn Links.taken_over_by(self, number: Int) -> Links fails Replaced {
+  if not @waiting.has(number) { fail Replaced {} }
+  Links { current: number, waiting: @waiting.filter(other => other > number) }
+}
