@@ -19,6 +19,12 @@ pub fn Links.speaks(self, number: Int) -> Bool { @is_open and @current == number
 
 pub fn Links.is_empty(self) -> Bool { not @is_open and @waiting.is_empty() }
 
+pub fn Links.has_waiting(self) -> Bool { not @waiting.is_empty() }
+
+pub fn Links.has_earlier(self, number: Int) -> Bool {
+  (@is_open and @current < number) or @waiting.any(other => other < number)
+}
+
 pub fn Links.add(edit self, number: Int) { @waiting.push(number) }
 
 pub fn Links.remove(edit self, number: Int) {

@@ -807,3 +807,131 @@ test "a booking that's accepted but never read leaves an obstacle from its first
     expect heard.starts_with("obstacle 1 0,0@0.. 1,0@") and heard.contains(" 2,0@")
   })
 }
+
+// Resumes robot 1, which has no conflicts, on the named connection.
+fn resume_on(connection: Str) { expect is_welcome(send(connection, "resume 1\n")) }
+
+fn is_welcome(heard: Str) -> Bool { heard.lines() is [line] and line.starts_with("welcome ") }
+
+test "a robot that resumes keeps its plan, and its old connection is closed" {
+  with_three_robots(t => {
+    expect ask(t, "1", "plan 0,0@+0 1,0@+1000") == "ok"
+    resume_on("B")
+    expect_last_words("1", "", "bye replaced\n")
+    heard = ask(t, "2", "plan 1,0@+0 0,0@+1000")
+    expect heard.starts_with("conflict 1 swap ") and heard.ends_with("..\nok")
+    expect receive("B").starts_with("conflict 2 swap ")
+  })
+}
+
+test "a robot that resumes isn't lost when its dead link times out" {
+  with_server(flags: ["--timeout", "1s"], () => {
+    t = Clock.now().ms() + 3_600_000
+    join("1")
+    expect ask(t, "1", "plan 3,3@+0") == "ok"
+    resume_on("B")
+    for _ in 0..15 {
+      wait(100ms)
+      expect send("B", "ping\n") == "pong\n"
+    }
+
+    join("2")
+    expect ask(t, "2", "plan 3,3@+0").lines() is [conflict, "ok"]
+      and conflict.starts_with("conflict 1 shared ")
+  })
+}
+
+test "a robot that resumes is still parked" {
+  with_three_robots(t => {
+    expect ask(t, "1", "plan 0,0@+0") == "ok"
+    resume_on("B")
+    expect ask(t, "B", "book 0 0,0@+0 1,0@+1000") == "booked 0,0@+0 1,0@+1000"
+  })
+}
+
+test "a robot can resume twice over, and its old connections can't speak for it" {
+  with_three_robots(t => {
+    expect ask(t, "1", "plan 0,0@+0") == "ok"
+    for connection in ["B", "C"] { resume_on(connection) }
+
+    expect_last_words("1", "", "bye replaced\n")
+    expect_last_words("B", "leave\n", "bye replaced\n")
+    expect ask(t, "2", "book 0 0,0@+0") == "blocked 0,0"
+    expect send("C", "ping\n") == "pong\n"
+  })
+}
+
+test "hello doesn't take over a robot, whether or not it has resumed" {
+  with_server(() => {
+    join("1")
+    expect_last_words("B", "hello 1\n", "error id-in-use\n")
+    expect send("1", "ping\n") == "pong\n"
+
+    resume_on("C")
+    expect_last_words("D", "hello 1\n", "error id-in-use\n")
+    expect send("C", "ping\n") == "pong\n"
+  })
+}
+
+test "resume does what hello does if the robot isn't connected" {
+  with_three_robots(t => {
+    expect is_welcome(send("B", "resume 7\n"))
+    expect ask(t, "1", "plan 2,0@+0") == "ok"
+    drop_connection("1")
+    resume_on("C")
+    expect ask(t, "C", "book 0 2,0@+0") == "error not-parked"
+  })
+}
+
+test "resume needs an id, and can only come first" {
+  with_server(() => {
+    join("1")
+    for line in ["resume", "resume x", "resume 4294967296", "resume 1 1"] {
+      expect_last_words(line, "{line}\n", "error bad-command\n")
+    }
+
+    join("2")
+    expect send("2", "resume 1\nresume 2\n") == "error already-greeted\n".repeat(2)
+    for id in ["1", "2"] { expect send(id, "ping\n") == "pong\n" }
+  })
+}
+
+test "a robot that resumes is told its conflicts and obstacles again, and nobody else hears of it" {
+  with_server(() => {
+    for id in ["1", "2", "3"] { join(id) }
+
+    _ = send("2", "plan 4,0@0\n")
+    _ = send("3", "plan 0,0@0\n")
+    drop_connection("3")
+    notices = "conflict 2 shared 4,0@0..\nobstacle 3 0,0@0..\n"
+    expect send("1", east) == "{notices}ok\n"
+    _ = receive("2")
+
+    expect send("B", "resume 1\n").strip_prefix(notices) is some(rest) and is_welcome(rest)
+    drop_connection("1")
+    wait(20s)
+    expect receive("2") == ""
+    expect send("B", "leave\n") == "clear 2\nclear 3\nok\n"
+  })
+}
+
+test "of several connections that resume one id at once, just one is left" {
+  was_connected = each(true, false)
+  with_server(() => {
+    join("2")
+    _ = send("2", "plan 4,0@0\n")
+    if was_connected { join("1") }
+
+    heard = simulate(only: [], () => tasks.map_index(3, i => {
+      send("twin-{i}", "resume 1\n") + receive("twin-{i}")
+    }))
+
+    for i, text in heard {
+      expect is_welcome(text.trim_suffix("bye replaced\n"))
+      if is_welcome(text) { expect send("twin-{i}", "ping\n") == "pong\n" }
+    }
+
+    expect heard.count(text => is_welcome(text)) == 1
+    expect receive("2") == ""
+  })
+}

@@ -153,6 +153,15 @@ fn State.speaks(self, link: Link) -> Bool {
   @sessions.get(link.robot)?.links.speaks(link.number) else false
 }
 
+pub fn State.is_in_line_behind_another(self, link: Link) -> Bool {
+  @sessions.get(link.robot)?.links.has_earlier(link.number) else false
+}
+
+// Whether a link that has been welcomed now has to make way.
+pub fn State.is_replaced(self, link: Link) -> Bool {
+  not @speaks(link) or @sessions.at(link.robot).links.has_waiting()
+}
+
 // The robot that a link's commands are for.
 pub fn State.robot_on(self, link: Link) -> RobotId fails Replaced {
   if not @speaks(link) { fail Replaced {} }
@@ -402,7 +411,7 @@ proof fn only_neighbors_get_news(
   }
 }
 
-// What a robot's task waits on for `has_output`.
+// What a robot's tasks wait on, for `has_output` or a change to its links.
 pub fn output_for(id: RobotId) -> tasks.Notify { output_added.derive(id) }
 
 pub fn State.has_output(self, id: RobotId) -> Bool { @sessions.at(id).has_output() }

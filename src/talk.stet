@@ -5,7 +5,7 @@ import tasks
 import server/config
 import server/listener
 import server/rate
-import ./links { Link }
+import ./links { Link, Replaced }
 import ./route { Time }
 import ./session
 import ./state { Shared }
@@ -16,6 +16,9 @@ const plan_pace = rate.Rate { name: "plans", n: 20, per: 1s, burst: 50 }
 
 // How often the broker notes that a quiet robot has sent nothing yet.
 const look_interval = 250ms
+
+// An old link makes way well within this, unless its task has failed to or many are in line.
+const max_handover = 1s
 
 // More than a socket holds, so only a robot that never stops sending gets this far.
 const max_unread = 32 << 20
@@ -41,37 +44,60 @@ unique type Connected { link: Link } cleanup hang_up(link)
 
 fn hang_up(link: Link) {
   // At a shutdown every robot is going, and their obstacles could take a minute to work out.
-  if listener.is_draining() { return }
+  if listener.is_draining() and not is_replaced(link) { return }
   shared_state.change(Shared, (broker, tx) => broker.hang_up(edit tx, link))
 }
 
+fn is_replaced(link: Link) -> Bool {
+  shared_state.read(Shared, broker => broker.is_replaced(link))
+}
+
 fn connect(line: [u8]) -> Connected fails Refusal {
-  :hello(id) = wire.parse_command(line) else fail Refusal.hello_first
-  Connected { link: shared_state.change(Shared, (broker, _) => broker.connect(id, now())) }
+  link = match wire.parse_command(line) {
+    :hello(id) => shared_state.change(Shared, (broker, _) => broker.connect(id, now()))
+    :resume(id) => shared_state.change(Shared, (broker, tx) => broker.resume(edit tx, id, now()))
+    else => fail Refusal.hello_first
+  }
+
+  Connected { link }
+}
+
+// The old link goes first, since the robot may be following a plan that's still unread there.
+fn take_over(link: Link) {
+  _ = state.output_for(link.robot).wait_until(max_handover, () => {
+    not shared_state.read(Shared, broker => broker.is_in_line_behind_another(link))
+  })
+
+  shared_state.change(Shared, (broker, tx) => broker.take_over(edit tx, link))
 }
 
 pub fn handle_connection(edit connection: listener.Connection, started_at: Time) {
   connection.mark_idle()
   greeting = connection.read_line(wire.max_line_size)
   robot = connect(greeting) catch refusal { return connection.send(wire.refusal_line(refusal)) }
-  serve(edit connection, robot, started_at) catch session.TooFarBehind(_) {
-    send_in_time(edit connection, [], "bye too-far-behind\n")
+  serve(edit connection, robot, started_at) catch failure {
+    match failure {
+      session.TooFarBehind(_) => send_in_time(edit connection, [], "bye too-far-behind\n")
+      Replaced(_) => send_in_time(edit connection, [], "bye replaced\n")
+      listener.EndReason(reason) => fail reason
+    }
   }
 }
 
-// The robot is lost as soon as this ends.
+// The robot is lost as soon as this ends, unless it has another link.
 fn serve(edit connection: listener.Connection, take robot: Connected, started_at: Time) {
-  id = robot.link.robot
+  link = robot.link
+  take_over(link)
 
   // When the broker last saw that no line was waiting, so the next one may be as old as this.
   // Dating it later would leave the cells where its robot was then out of an obstacle.
   var caught_up_at = started_at
   var reply = "welcome {now()}\n"
   loop {
-    send_notices(edit connection, id, reply) catch failure {
+    send_notices(edit connection, link, reply) catch failure {
       // It can't be answered any more, but it's still following the last plan that it sent.
       if last_move(unread_input(connection)) is some(command) {
-        _ = run_command(id, command, caught_up_at) catch Refusal(_) {}
+        _ = run_command(link, command, caught_up_at) catch Refusal(_) {}
       }
 
       fail failure
@@ -80,12 +106,12 @@ fn serve(edit connection: listener.Connection, take robot: Connected, started_at
     connection.mark_idle()
     looked_at = now()
     if not may_have_line_waiting(connection) { caught_up_at = looked_at }
-    line = next_line(edit connection, id) else {
+    line = next_line(edit connection, link) else {
       reply = ""
       continue
     }
 
-    reply = run_command(id, wire.parse_command(line), caught_up_at) catch Refusal(refusal) {
+    reply = run_command(link, wire.parse_command(line), caught_up_at) catch Refusal(refusal) {
       // The client may be speaking some other protocol.
       if refusal is :bad_command { return connection.send(wire.refusal_line(refusal)) }
       wire.refusal_line(refusal)
@@ -93,13 +119,14 @@ fn serve(edit connection: listener.Connection, take robot: Connected, started_at
   }
 }
 
-// Returns none if there are notices to send first, or it's time to look again.
-fn next_line(edit connection: listener.Connection, id: RobotId) -> List<u8>? {
+// Returns none if there are notices to send first, the link is replaced or it's time to look again.
+fn next_line(edit connection: listener.Connection, link: Link) -> List<u8>? {
+  id = link.robot
   look_again_at = Clock.monotonic() + look_interval
   tasks.cancel_when(
     () => connection.read_line_or(wire.max_line_size, state.output_for(id), () => {
       Clock.monotonic() >= look_again_at
-        or shared_state.read(Shared, broker => broker.has_output(id))
+        or shared_state.read(Shared, broker => broker.is_replaced(link) or broker.has_output(id))
     }),
     () => {
       while tasks.sleep(look_interval) is :woke { state.output_for(id).wake_all() }
@@ -138,9 +165,10 @@ fn may_have_line_waiting(connection: listener.Connection) -> Bool {
 }
 
 // The reply comes last, so a robot that has read it knows of every conflict that its command made.
-fn send_notices(edit connection: listener.Connection, id: RobotId, reply: Str) {
-  notices = shared_state.change(Shared, (broker, _) => broker.take_output(id))
+fn send_notices(edit connection: listener.Connection, link: Link, reply: Str) {
+  notices = shared_state.change(Shared, (broker, _) => broker.take_output(broker.robot_on(link)))
   send_in_time(edit connection, notices, reply)
+  if is_replaced(link) { fail Replaced {} }
 }
 
 // The listener only limits how long a robot reads nothing. One that reads a trickle would be
@@ -181,26 +209,29 @@ fn admit_plan(id: RobotId) {
   if not has_memory_for_plan() { fail Refusal.out_of_memory }
 }
 
-fn run_command(id: RobotId, command: Command, sent: Time) -> Text {
+fn run_command(link: Link, command: Command, sent: Time) -> Text {
   match command {
-    :hello(_) => fail Refusal.already_greeted
+    :hello(_) | :resume(_) => fail Refusal.already_greeted
     :plan(plan) => {
-      admit_plan(id)
-      shared_state.change(Shared, (broker, tx) => broker.publish(edit tx, id, plan, sent, now()))
+      admit_plan(link.robot)
+      shared_state.change(Shared, (broker, tx) => {
+        broker.publish(edit tx, broker.robot_on(link), plan, sent, now())
+      })
+
       "ok\n"
     }
     :book(wait, plan) => {
-      admit_plan(id)
+      admit_plan(link.robot)
       wire.answer_line(shared_state.change(Shared, (broker, tx) => {
-        broker.book(edit tx, id, plan, wait, sent, now())
+        broker.book(edit tx, broker.robot_on(link), plan, wait, sent, now())
       }))
     }
     :leave => {
-      shared_state.change(Shared, (broker, tx) => broker.leave(edit tx, id))
+      shared_state.change(Shared, (broker, tx) => broker.leave(edit tx, broker.robot_on(link)))
       "ok\n"
     }
     :ping => {
-      shared_state.change(Shared, (broker, _) => broker.ping(id, sent))
+      shared_state.change(Shared, (broker, _) => broker.ping(broker.robot_on(link), sent))
       "pong\n"
     }
   }

@@ -7,7 +7,7 @@ import ./route { Cell, Plan, Stay, Step, Time, Wait }
 pub const max_line_size = 32 << 10
 
 pub type RobotId = u32
-pub type Command = hello(RobotId) | plan(Plan) | book(Wait, Plan) | leave | ping
+pub type Command = hello(RobotId) | resume(RobotId) | plan(Plan) | book(Wait, Plan) | leave | ping
 
 // Why a command had no effect.
 pub table Refusal    | reason: Str {
@@ -31,6 +31,7 @@ pub fn parse_command(line: [u8]) -> Command fails Refusal {
   words = text.words().list()
   match words {
     ["hello", id] => :hello(parse_id(id) else fail Refusal.bad_command)
+    ["resume", id] => :resume(parse_id(id) else fail Refusal.bad_command)
     ["plan", ..] => :plan(parse_plan(words[1..]))
     ["book", ..] => {
       wait = parse_wait(words.get(1) else "") else fail Refusal.bad_wait

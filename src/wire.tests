@@ -28,6 +28,7 @@ test "a plan's line gives the plan of its steps, anywhere on the grid" (
 
 test "a greeting gives its id" (id: RobotId) {
   expect parse_command("hello {id}") is :hello(greeted) and greeted == id
+  expect parse_command("resume {id}") is :resume(resumed) and resumed == id
 }
 
 test "extra spaces and leading zeros don't change a plan" {
