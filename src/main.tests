@@ -501,6 +501,21 @@ fn Line.text(self) -> Text {
   }
 }
 
+// Where a robot in column 1 is once it has sent these lines.
+fn column_after(lines: [Line]) -> Int? {
+  var column: Int? = 1
+  for line in lines {
+    match line {
+      :park(x) => column = x
+      :leave => column = none
+      :ping | :refused_plan | :refused_booking => {}
+      :nonsense => break
+    }
+  }
+
+  column
+}
+
 test "however a connection ends, the robot is where its last whole command put it" (
   lines: [Line; 4],
   ending: Ending,
@@ -523,19 +538,9 @@ test "however a connection ends, the robot is where its last whole command put i
     if ending is not :stops_reading { Net.close(robot) }
     wait(4s)
 
-    var column: Int? = 1
-    for line in lines {
-      match line {
-        :park(x) => column = x
-        :leave => column = none
-        :ping | :refused_plan | :refused_booking => {}
-        :nonsense => break
-      }
-    }
-
     join("3")
     expect send("3", "plan 0,9@0 1,9@1 2,9@2 3,9@3 4,9@4\n")
-      == if column is some(x) { "obstacle 1 {x},9@0..\nok\n" } else { "ok\n" }
+      == if column_after(lines) is some(x) { "obstacle 1 {x},9@0..\nok\n" } else { "ok\n" }
   })
 }
 
@@ -933,5 +938,137 @@ test "of several connections that resume one id at once, just one is left" {
 
     expect heard.count(text => is_welcome(text)) == 1
     expect receive("2") == ""
+  })
+}
+
+type Holdup = nothing | slowed | stopped_reading
+
+// Connects robots 1 and 2, and leaves robot 1's next lines waiting for that reason.
+fn held_up_link(holdup: Holdup) -> net.Conn {
+  join("2")
+  robot = net.connect("127.0.0.1", 8090)
+  robot.add("hello 1\n")
+  match holdup {
+    :nothing => {}
+    :slowed => robot.add("plan 0,0@0\n".repeat(200))
+    :stopped_reading => {
+      robot.add(long_plan(0))
+      for start in 0..5 { _ = send("2", long_plan(start)) }
+    }
+  }
+
+  wait(100ms)
+  robot
+}
+
+// Resumes robot 1, and returns as soon as it's welcomed.
+fn new_link() -> net.Conn {
+  socket = net.connect("127.0.0.1", 8090)
+  socket.add("resume 1\n")
+  var heard = List<u8>()
+  while not heard.contains("welcome ") { expect Net.read(socket, edit heard, 1 << 16) is :ok(_) }
+
+  socket
+}
+
+test "a welcome doesn't wait for an old link that's held up, which is then closed" {
+  holdup = each(Holdup.all)
+  with_server(() => {
+    old_link = held_up_link(holdup)
+    start = Clock.monotonic()
+    robot = new_link()
+    expect Clock.monotonic() - start < 250ms
+
+    var heard = List<u8>()
+    while Net.read(old_link, edit heard, 1 << 16) is :ok(_) {}
+
+    expect Clock.monotonic() - start < 500ms
+    expect heard.ends_with("\nbye replaced\n") == (holdup is not :stopped_reading)
+    robot.add("ping\n")
+    read_through_pong(robot)
+    expect not receive("2").contains("obstacle")
+  })
+}
+
+type Fate = closes | is_reset | times_out
+
+test "a robot that resumes is where its old link put it before the welcome, and not after" (
+  before: [Line; 3],
+  after: [Line; 3],
+  holdup: Holdup,
+  fate: Fate,
+) {
+  with_server(flags: ["--timeout", "3s"], () => {
+    old_link = held_up_link(holdup)
+    moves = before.filter(line => line is not :nonsense)
+    old_link.add("plan 1,9@0\n{moves.map(line => line.text()).join("")}plan 4,9@0")
+    wait(50ms)
+    robot = new_link()
+
+    // This also finishes the line that was cut short.
+    _ = Net.write(old_link, "\n{after.map(line => line.text()).join("")}")
+    match fate {
+      :closes => Net.shutdown(old_link)
+      :is_reset => net.reset(old_link)
+      :times_out => {}
+    }
+
+    for _ in 0..12 {
+      wait(1s)
+      robot.add("ping\n")
+      read_through_pong(robot)
+    }
+
+    join("3")
+    expect send("3", "plan 0,9@0 1,9@1 2,9@2 3,9@3 4,9@4\n")
+      == if column_after(moves) is some(x) { "conflict 1 shared {x},9@0..\nok\n" } else { "ok\n" }
+  })
+}
+
+test "a plan that was held up on the old link doesn't replace one from the new link" {
+  holdup = each(Holdup.all)
+  with_server(() => {
+    old_link = held_up_link(holdup)
+    old_link.add("plan 1,9@0\n")
+    expect write_bytes("B", "resume 1\nplan 2,9@0\n", 1s).bytes().contains("welcome ")
+    wait(20s)
+
+    join("3")
+    expect send("3", "plan 1,9@0 2,9@1\n") == "conflict 1 shared 2,9@0..\nok\n"
+  })
+}
+
+test "a robot's pace of plans carries on when it resumes" {
+  with_server(() => {
+    join("1")
+    since = checkpoint()
+    oks = "ok\n".repeat(50)
+    for round in 0..4 {
+      resume_on("link-{round}")
+      lines = "plan 0,0@0\n".repeat(50)
+      expect write_bytes_until("link-{round}", lines, 10s, so_far => so_far.bytes() == oks).bytes()
+        == oks
+    }
+
+    expect checkpoint().at - since.at >= 150 * 50
+  })
+}
+
+test "a shutdown doesn't wait for a robot that's resuming" {
+  holdup = each(Holdup.all)
+  with_server(() => {
+    old_link = held_up_link(holdup)
+    robot = net.connect("127.0.0.1", 8090)
+    robot.add("resume 1\n")
+    wait(20ms)
+    since = checkpoint()
+    send_sigterm()
+    var heard = List<u8>()
+    while Net.read(robot, edit heard, 1 << 16) is :ok(_) {}
+
+    expect heard.ends_with("\nbye shutting-down\n")
+    expect checkpoint().at - since.at < 500
+    Net.close(old_link)
+    expect since.exit_codes() == [0]
   })
 }

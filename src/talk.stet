@@ -20,6 +20,9 @@ const look_interval = 250ms
 // An old link makes way well within this, unless its task has failed to or many are in line.
 const max_handover = 1s
 
+// How long a link that's being replaced has to finish a write.
+const last_write = 100ms
+
 // More than a socket holds, so only a robot that never stops sending gets this far.
 const max_unread = 32 << 20
 const piece_size = 64 << 10  // for one read or write
@@ -167,7 +170,15 @@ fn may_have_line_waiting(connection: listener.Connection) -> Bool {
 // The reply comes last, so a robot that has read it knows of every conflict that its command made.
 fn send_notices(edit connection: listener.Connection, link: Link, reply: Str) {
   notices = shared_state.change(Shared, (broker, _) => broker.take_output(broker.robot_on(link)))
-  send_in_time(edit connection, notices, reply)
+  tasks.cancel_when(
+    () => send_in_time(edit connection, notices, reply),
+    () => {
+      if state.output_for(link.robot).wait_until(forever, () => is_replaced(link)) {
+        _ = tasks.sleep(last_write)
+      }
+    },
+  )
+
   if is_replaced(link) { fail Replaced {} }
 }
 

@@ -2,9 +2,15 @@ import server/scenarios { wait, write_bytes }
 
 with scenarios
 
-fn main_with(settings: listener.Options) -> u8 {
+fn main_with(settings: listener.Options, connected: [u32] = []) -> u8 {
   started_at = now()
   with Shared = state.new(500) {
+    for id in connected {
+      _ = shared_state.change(Shared, (broker, _) => broker.connect(id, started_at)) catch _ {
+        return 1
+      }
+    }
+
     has_listened = listener.serve(
       "127.0.0.1",
       8090,
@@ -67,4 +73,17 @@ test "a full broker turns a newcomer away, and keeps the robot that it has" {
       expect send_as_neighbor("ping\n") == "pong\n"
     },
   )
+}
+
+// Robot 1's first link has no task, so it never makes way.
+fn main_with_stuck_link() -> u8 { main_with(options(60s), connected: [1]) }
+
+test "a link that never makes way only holds a welcome up for a second" {
+  scenarios.run(main_with_stuck_link, () => {
+    expect write_bytes("A", "hello 1\n", 1s).bytes() == "error id-in-use\n"
+    start = Clock.monotonic()
+    expect write_bytes("B", "resume 1\n", 10s).bytes().starts_with("welcome ")
+    expect Clock.monotonic() - start < 1200ms
+    expect write_bytes("B", "ping\n", 1s).bytes() == "pong\n"
+  })
 }
