@@ -1072,3 +1072,39 @@ test "a shutdown doesn't wait for a robot that's resuming" {
     expect since.exit_codes() == [0]
   })
 }
+
+// The old link's last ping is in cell 1,0, and the robot was to be in 2,0 when it resumes.
+test "a robot that's lost after it resumes is an obstacle from its last ping on either link" {
+  (greeting, later, x) =
+    each(("resume 1\n", "", 1), ("resume 1\nping\n", "", 1), ("resume 1\n", "ping\n", 2))
+  with_server(() => {
+    t = join_at("1")
+    expect send("1", slowly_east(t)) == "ok\n"
+    wait(12s)
+    expect send("1", "ping\n") == "pong\n"
+    wait(10s)
+    expect send("B", greeting).starts_with("welcome ")
+    _ = send("B", later)
+    drop_connection("B")
+
+    join("2")
+    expect send("2", "plan 3,0@{t + 90_000}\n").starts_with("obstacle 1 {x},0@{t + 10_000 * x}.. ")
+  })
+}
+
+test "a robot that missed its booking's reply and resumes still leaves an obstacle where it was" {
+  with_server(() => {
+    t = Clock.now().ms()
+    old_link = net.connect("127.0.0.1", 8090)
+    old_link.add("hello 1\nplan 0,0@0\n")
+    wait(5s)
+    old_link.add("book 60000 0,0@0 1,0@{t} 2,0@{t + 1000}\n")
+    wait(20s)
+    resume_on("B")
+    drop_connection("B")
+
+    join("2")
+    heard = send("2", "plan 0,0@0\n")
+    expect heard.starts_with("obstacle 1 0,0@0.. 1,0@") and heard.contains(" 2,0@")
+  })
+}

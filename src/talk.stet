@@ -94,13 +94,13 @@ fn serve(edit connection: listener.Connection, take robot: Connected, started_at
 
   // When the broker last saw that no line was waiting, so the next one may be as old as this.
   // Dating it later would leave the cells where its robot was then out of an obstacle.
-  var caught_up_at = started_at
+  var caught_up_at: Time? = none
   var reply = "welcome {now()}\n"
   loop {
     send_notices(edit connection, link, reply) catch failure {
       // It can't be answered any more, but it's still following the last plan that it sent.
       if last_move(unread_input(connection)) is some(command) {
-        _ = run_command(link, command, caught_up_at) catch Refusal(_) {}
+        _ = run_command(link, command, caught_up_at, started_at) catch Refusal(_) {}
       }
 
       fail failure
@@ -114,7 +114,12 @@ fn serve(edit connection: listener.Connection, take robot: Connected, started_at
       continue
     }
 
-    reply = run_command(link, wire.parse_command(line), caught_up_at) catch Refusal(refusal) {
+    reply = run_command(
+      link,
+      wire.parse_command(line),
+      caught_up_at,
+      started_at,
+    ) catch Refusal(refusal) {
       // The client may be speaking some other protocol.
       if refusal is :bad_command { return connection.send(wire.refusal_line(refusal)) }
       wire.refusal_line(refusal)
@@ -220,7 +225,8 @@ fn admit_plan(id: RobotId) {
   if not has_memory_for_plan() { fail Refusal.out_of_memory }
 }
 
-fn run_command(link: Link, command: Command, sent: Time) -> Text {
+fn run_command(link: Link, command: Command, caught_up_at: Time?, started_at: Time) -> Text {
+  sent = caught_up_at else started_at
   match command {
     :hello(_) | :resume(_) => fail Refusal.already_greeted
     :plan(plan) => {
@@ -242,7 +248,11 @@ fn run_command(link: Link, command: Command, sent: Time) -> Text {
       "ok\n"
     }
     :ping => {
-      shared_state.change(Shared, (broker, _) => broker.ping(broker.robot_on(link), sent))
+      // One that came right behind `resume` can't be dated, and would undo the old link's last.
+      if caught_up_at is not none {
+        shared_state.change(Shared, (broker, _) => broker.ping(broker.robot_on(link), sent))
+      }
+
       "pong\n"
     }
   }
