@@ -313,6 +313,66 @@ fn run_short_of_memory(port: net.Port) {
   _ = new_robot(port, 1001, "0,0@0")
 }
 
+// Returns the robot on a new link, and leaves the old one open.
+fn resumed(port: net.Port, id: Int) -> Robot {
+  var robot = Robot { socket: net.connect("127.0.0.1", port) }
+  robot.ask("resume {id}", "welcome ")
+  robot
+}
+
+// All the robots on a full floor roam at once. Each has the longest plan, and one conflict.
+fn run_full_floor(port: net.Port) {
+  var old_links = List.filled_by(2000, id => {
+    steps = List.filled_by(1000, x => "{x},{id / 2}@{9_999_999_999_000 + x}")
+    new_robot(port, id, steps.join(" "))
+  })
+
+  var newcomer = Robot { socket: net.connect("127.0.0.1", port) }
+  newcomer.ask("resume 5000", "error too-many-robots")
+
+  start = Clock.monotonic()
+  var robots = tasks.map_index(2000, max_tasks: 500, id => resumed(port, id))
+  Console.print("2000 robots resumed in {Clock.monotonic() - start}")
+  for edit old_link in old_links {
+    if old_link.last_line() != "bye replaced" {
+      panic("an old link wasn't told that it's replaced")
+    }
+  }
+
+  old_links.clear()
+  catch_up(edit robots)
+  for id, robot in robots {
+    if robot.notice_count != 1 or robot.known.get(id ^ 1) != "conflict" {
+      panic("robot {id} should have heard of its one conflict, and nothing else")
+    }
+  }
+}
+
+// A robot stops reading while it's sent 15 MB, and its last plan waits unread behind that.
+fn run_resume_past_full_socket(port: net.Port) {
+  aisle = List.filled_by(1000, x => (x, 0))
+  var old_link = new_robot(port, 0, laps(aisle, 10, 9_000_000_000_000))
+  var others = List.filled_by(10, i => new_robot(port, 1 + i, "0,0@0"))
+  for edit other in others {
+    for round in 0..40 {
+      other.ask("plan {laps(aisle, 10, 9_000_000_000_000 + round)}", "ok")
+    }
+
+    other.ask("plan 0,0@0", "ok")
+  }
+
+  old_link.socket.add("plan 0,0@0\n")
+  start = Clock.monotonic()
+  var robot = resumed(port, 0)
+  if Clock.monotonic() - start > 5s { panic("a welcome waited for a full socket") }
+  if robot.known.size != others.size { panic("the old link's last plan was dropped") }
+
+  catch_up(edit others)
+  if others.any(other => other.known.get(0) != "conflict") { panic("a resumed robot was lost") }
+  robot.ask("leave", "ok")
+  for edit other in others { other.ask("leave", "ok") }
+}
+
 fn start_broker(port: net.Port, memory: Setting) -> exec.Child {
   program = Env.get("PROGRAM") else panic("PROGRAM isn't set")
   command = exec.any_program(program, ["--listen", "127.0.0.1:{port}", "--timeout", "60s"])
@@ -335,7 +395,12 @@ fn main() {
   run_longest_booking(port + 2)
   _ = exec.stop(booking_server, :term, 4s)
 
+  floor_server = start_broker(port + 3, "1G")
+  run_full_floor(port + 3)
+  _ = exec.stop(floor_server, :term, 4s)
+
   server = start_broker(port, "1G")
+  run_resume_past_full_socket(port)
   run_warehouse(port)
   run_longest_plans(port)
   run_laps(port)
