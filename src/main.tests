@@ -1108,3 +1108,47 @@ test "a robot that missed its booking's reply and resumes still leaves an obstac
     expect heard.starts_with("obstacle 1 0,0@0.. 1,0@") and heard.contains(" 2,0@")
   })
 }
+
+test "a broker that stalls during a resume still takes the old link's last plan" {
+  holdup = each(Holdup.all)
+  with_server(() => {
+    old_link = held_up_link(holdup)
+    old_link.add("plan 1,9@0\n")
+    robot = net.connect("127.0.0.1", 8090)
+    robot.add("resume 1\n")
+    wait(each(10ms, 30ms, 60ms))
+    scenarios.main_host().pause(5s)
+    wait(7s)
+    Net.close(robot)
+
+    join("3")
+    expect send("3", "plan 1,9@0\n") == "obstacle 1 1,9@0..\nok\n"
+  })
+}
+
+// The plans take longer than a welcome waits, so most of these links are passed over.
+test "links that were passed over are closed, and use up none of the robot's pace" {
+  with_server(() => {
+    join("1")
+    crowd = tasks.map_index(150, _ => {
+      socket = net.connect("127.0.0.1", 8090)
+      socket.add("resume 1\nplan 0,0@0\n")
+      socket
+    })
+
+    wait(50ms)
+    robot = new_link()
+    start = Clock.monotonic()
+    robot.add("{"plan 1,9@0\n".repeat(10)}ping\n")
+    read_through_pong(robot)
+    expect Clock.monotonic() - start < 600ms
+    for socket in crowd {
+      var heard = List<u8>()
+      while Net.read(socket, edit heard, 1 << 16) is :ok(_) {}
+
+      expect heard.ends_with("bye replaced\n")
+    }
+
+    expect Clock.monotonic() - start < 2s
+  })
+}

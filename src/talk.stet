@@ -205,8 +205,11 @@ fn send_in_time(edit connection: listener.Connection, notices: [Frozen<Text>], r
 }
 
 // A plan that comes too soon is delayed. If it were refused, others would be left with an old one.
-fn wait_for_turn(id: RobotId) {
-  while not rate.spend(plan_pace, "{id}", 1) {
+fn wait_for_turn(link: Link) {
+  loop {
+    // A link that has been passed over mustn't use up the new one's turns.
+    id = shared_state.read(Shared, broker => broker.robot_on(link))
+    if rate.spend(plan_pace, "{id}", 1) { return }
     delay = Duration.from_ms(rate.remaining(plan_pace, "{id}").wait_ms)
     if tasks.sleep(delay) is not :woke { fail listener.EndReason.draining }
   }
@@ -220,8 +223,8 @@ fn has_memory_for_plan() -> Bool {
 }
 
 // A booking counts as a plan, even if it turns out to be blocked.
-fn admit_plan(id: RobotId) {
-  wait_for_turn(id)
+fn admit_plan(link: Link) {
+  wait_for_turn(link)
   if not has_memory_for_plan() { fail Refusal.out_of_memory }
 }
 
@@ -230,7 +233,7 @@ fn run_command(link: Link, command: Command, caught_up_at: Time?, started_at: Ti
   match command {
     :hello(_) | :resume(_) => fail Refusal.already_greeted
     :plan(plan) => {
-      admit_plan(link.robot)
+      admit_plan(link)
       shared_state.change(Shared, (broker, tx) => {
         broker.publish(edit tx, broker.robot_on(link), plan, sent, now())
       })
@@ -238,7 +241,7 @@ fn run_command(link: Link, command: Command, caught_up_at: Time?, started_at: Ti
       "ok\n"
     }
     :book(wait, plan) => {
-      admit_plan(link.robot)
+      admit_plan(link)
       wire.answer_line(shared_state.change(Shared, (broker, tx) => {
         broker.book(edit tx, broker.robot_on(link), plan, wait, sent, now())
       }))
