@@ -12,6 +12,19 @@ pub type Links {
   is_open: Bool = true,     // whether `current` is
   waiting: List<Int> = [],  // those that have sent `resume` since, oldest first
 }
+  claim every number in @waiting { @current < number }
+
+pub spec fn Links.has(self, number: Int) -> Bool { @speaks(number) or @waiting.has(number) }
+
+pub spec fn Links.oldest(self) -> Int {
+  claim @is_empty() or @has(result)
+
+  if @is_open { @current } else { @waiting.first() else @current }
+}
+
+pub spec fn Links.are_up_to(self, last: Int) -> Bool {
+  @current <= last and every number in @waiting { number <= last }
+}
 
 pub fn Links.new(first: Int) -> Links { Links { current: first } }
 
@@ -25,7 +38,11 @@ pub fn Links.has_earlier(self, number: Int) -> Bool {
   (@is_open and @current < number) or @waiting.any(other => other < number)
 }
 
-pub fn Links.add(edit self, number: Int) { @waiting.push(number) }
+pub fn Links.add(edit self, number: Int) {
+  proved require @current < number
+
+  @waiting.push(number)
+}
 
 pub fn Links.remove(edit self, number: Int) {
   if @current == number { @is_open = false }

@@ -61,6 +61,7 @@ pub fn Session.visit_tables(edit self, edit visitor: Visitor) {
 pub fn Session.answer(edit self, message: Message) {
   claim @outbox.get(old @outbox.size()) == message.line
   claim @was_also_told(old self, message)
+  claim identical(@links, old @links)
   claim @last_heard == old @last_heard and @has_missed_notice == old @has_missed_notice
 
   @backlog += (@latest_sizes.get(message.subject) else 0)
@@ -77,7 +78,7 @@ pub fn Session.answer(edit self, message: Message) {
 pub fn Session.tell(edit self, message: Message) {
   claim @has_missed_notice == (old @has_missed_notice or old @backlog >= 4 << 20)
   claim @has_missed_notice or @was_also_told(old self, message)
-  claim @last_heard == old @last_heard
+  claim @last_heard == old @last_heard and identical(@links, old @links)
 
   if @backlog >= max_backlog { @has_missed_notice = true } else { @answer(message) }
 }

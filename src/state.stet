@@ -52,6 +52,27 @@ pub type State {
     }
   }
 
+  // No link's number is used twice, so an old connection is never taken for a new one.
+  claim every id: RobotId {
+    if @sessions.get(id) is some(mine) { mine.links.are_up_to(@link_count) }
+  }
+
+  // A link that has ended or been passed over never comes back.
+  claim every method {
+    @link_count >= old @link_count and every link: Link {
+      if @has_link(link) { (old self).has_link(link) or link.number > old @link_count }
+    }
+  }
+
+  // Only a link that was already in line takes over a connected robot.
+  claim every method {
+    every id: RobotId {
+      if (old self).links_of(id) is some(was) and @links_of(id) is some(now) {
+        now.current == was.current or was.has(now.current)
+      }
+    }
+  }
+
 // What `me` has to be sent about `other`, when the floor goes from `before` to `after`.
 spec fn news(before: Floor, after: Floor, me: RobotId, other: RobotId, gap: Int) -> [Notice] {
   claim result.has(:clear)
@@ -61,7 +82,7 @@ spec fn news(before: Floor, after: Floor, me: RobotId, other: RobotId, gap: Int)
   if due == before.due(me, other, gap) { [] } else { [due] }
 }
 
-// If `me` stays connected and keeps up, these are all the notices that it's sent about `other`.
+// If `me` stays on one link and keeps up, these are all the notices that it's sent about `other`.
 spec fn is_sent(
   before: Sessions,
   after: Sessions,
@@ -69,13 +90,27 @@ spec fn is_sent(
   other: RobotId,
   notices: [Notice],
 ) -> Bool {
-  if before.get(me) is some(was) and after.get(me) is some(now) and not now.has_missed_notice {
+  if before.get(me) is some(was)
+      and after.get(me) is some(now)
+      and now.links.current == was.links.current
+      and not now.has_missed_notice {
     not was.has_missed_notice and now.told_about(other) == was.told_about(other) + notices
   }
 }
 
 // This is none unless the robot is connected.
 spec fn State.last_heard(self, id: RobotId) -> Time? { @sessions.get(id)?.last_heard }
+
+spec fn State.links_of(self, id: RobotId) -> Links? { @sessions.get(id)?.links }
+
+// The link speaks for its robot, or is in line to.
+spec fn State.has_link(self, link: Link) -> Bool {
+  @links_of(link.robot) is some(mine) and mine.has(link.number)
+}
+
+spec fn State.has_same_links(self, was: State, id: RobotId) -> Bool {
+  identical(@links_of(id), was.links_of(id))
+}
 
 // What `me` knows of `other`. This is none unless it's connected and has missed no notice.
 pub spec fn State.holds(self, me: RobotId, other: RobotId) -> Notice? {
@@ -84,7 +119,9 @@ pub spec fn State.holds(self, me: RobotId, other: RobotId) -> Notice? {
 }
 
 spec fn State.is_unchanged_for(self, was: State, id: RobotId) -> Bool {
-  @floor.agrees_on(was.floor, id) and @last_heard(id) == was.last_heard(id)
+  @floor.agrees_on(was.floor, id)
+    and @last_heard(id) == was.last_heard(id)
+    and @has_same_links(was, id)
 }
 
 spec fn State.changes_only(self, was: State, id: RobotId) -> Bool {
@@ -106,6 +143,10 @@ pub fn State.connect(edit self, id: RobotId, now: Time) -> ignorable Link fails 
   claim identical(@floor, old @floor) and @changes_only(old self, id)
   claim if succeeds { (old self).last_heard(id) is none and @last_heard(id) == now }
   claim if fails { identical(self, old self) }
+  claim if succeeds { result.robot == id and @speaks(result) }
+
+  // It never takes over a connected robot.
+  claim if (old self).last_heard(id) is not none { fails :id_in_use }
 
   // A lost robot can always come back.
   claim if not @floor.route_of(id).value.stays.is_empty() and (old self).last_heard(id) is none {
@@ -116,13 +157,27 @@ pub fn State.connect(edit self, id: RobotId, now: Time) -> ignorable Link fails 
   if not @floor.has(id) and @robot_count() >= max_robots { fail Refusal.too_many_robots }
 
   @link_count += 1
-  @start_session(id, Links(@link_count), now)
+  joined = @new_session(id, Links(@link_count), now)
+  @sessions.put(id, joined)
   Link { robot: id, number: @link_count }
 }
 
 // Puts a new link in line, and asks the ones ahead of it to finish. From now on, their end doesn't
 // make the robot lost.
 pub fn State.resume(edit self, edit tx: Tx, id: RobotId, now: Time) -> Link fails Refusal {
+  claim identical(@floor, old @floor) and @changes_only(old self, id)
+  claim if fails { identical(self, old self) }
+  claim if succeeds { result.robot == id and @has_link(result) }
+  claim if succeeds { @last_heard(id) == ((old self).last_heard(id) else now) }
+  claim every link: Link {
+    if (old self).has_link(link) { @has_link(link) }
+  }
+
+  // A robot that's connected or lost can always resume, however full the floor is.
+  claim if (old self).last_heard(id) is not none or not @floor.route_of(id).value.stays.is_empty() {
+    succeeds
+  }
+
   if not @sessions.has(id) { return @connect(id, now) }
 
   @link_count += 1
@@ -134,17 +189,65 @@ pub fn State.resume(edit self, edit tx: Tx, id: RobotId, now: Time) -> Link fail
 // Lets a link that's in line speak for its robot. That doesn't show that the robot has kept to its
 // plan, so it was last heard when it was before.
 pub fn State.take_over(edit self, edit tx: Tx, link: Link) fails Replaced {
+  claim succeeds == (old self).has_link(link)
+  claim if fails { identical(self, old self) } else { @speaks(link) }
+  claim identical(@floor, old @floor) and @changes_only(old self, link.robot)
+  claim @last_heard(link.robot) == (old self).last_heard(link.robot)
+
+  // It's given all that it's due, even if the old link had missed a notice.
+  claim if succeeds and not (old self).speaks(link) {
+    every other: RobotId {
+      @holds(link.robot, other) == @floor.due(link.robot, other, @gap)
+    }
+  }
+
+  // The robot's earlier links are gone, and its later ones are still in line.
+  claim if succeeds {
+    every other: Link {
+      if other.robot == link.robot {
+        @has_link(other) == ((old self).has_link(other) and other.number >= link.number)
+      }
+    }
+  }
+
   if @speaks(link) { return }
 
   was = @sessions.get(link.robot) else fail Replaced {}
-  @start_session(link.robot, was.links.taken_over_by(link.number), was.last_heard)
+  joined = @new_session(link.robot, was.links.taken_over_by(link.number), was.last_heard)
+  @sessions.put(link.robot, joined)
   tx.wake_all(output_for(link.robot))
 }
 
 // A robot is lost when its last link ends.
 pub fn State.hang_up(edit self, edit tx: Tx, link: Link) {
+  claim not @has_link(link) and @changes_only(old self, link.robot)
+  claim if (old self).last_heard(link.robot) is none { identical(self, old self) }
+
+  // While the robot has another link, it isn't lost and that link is as it was.
+  claim every other: Link {
+    if other.robot == link.robot and other != link and (old self).has_link(other) {
+      @has_link(other)
+        and @speaks(other) == (old self).speaks(other)
+        and identical(@floor, old @floor)
+        and @last_heard(link.robot) == (old self).last_heard(link.robot)
+    }
+  }
+
+  // Otherwise it's an obstacle from a gap before it was last heard, on any link.
+  claim if (old self).last_heard(link.robot) is some(heard) and every other: Link {
+    other.robot != link.robot or other == link or not (old self).has_link(other)
+  } {
+    @last_heard(link.robot) is none
+      and @floor.has_route(
+        link.robot,
+        (old @floor).route_of(link.robot).value.obstacle_since(heard - @gap),
+      )
+  }
+
   edit mine = @sessions.get_to_edit(link.robot) else return
   mine.links.remove(link.number)
+  spec left = Link { ..link, number: mine.links.oldest() }
+  prove mine.links.is_empty() or (left != link and (old self).has_link(left))
   if mine.links.is_empty() { @disconnect(edit tx, link.robot) }
   tx.wake_all(output_for(link.robot))
 }
@@ -164,12 +267,19 @@ pub fn State.is_replaced(self, link: Link) -> Bool {
 
 // The robot that a link's commands are for.
 pub fn State.robot_on(self, link: Link) -> RobotId fails Replaced {
+  claim succeeds == @speaks(link)
+  claim if succeeds { result == link.robot and @has_link(link) }
+
   if not @speaks(link) { fail Replaced {} }
   link.robot
 }
 
 // On a new link a robot holds no notices, so it's sent all that it's due.
-fn State.start_session(edit self, id: RobotId, take line: Links, last_heard: Time) {
+fn State.new_session(self, id: RobotId, line: Links, last_heard: Time) -> Session {
+  claim identical(result.links, line) and result.last_heard == last_heard
+  claim not result.has_missed_notice
+  claim every other: RobotId { result.holds(other) == @floor.due(id, other, @gap) }
+
   var joined = Session(line, last_heard)
   mine = @floor.route_of(id)
   others = @floor.robots_near(mine.value, @gap).keys().sorted()
@@ -183,7 +293,7 @@ fn State.start_session(edit self, id: RobotId, take line: Links, last_heard: Tim
     if known is not :clear { joined.answer(Message(other, known)) }
   }
 
-  @sessions.put(id, joined)
+  joined
 }
 
 pub fn State.connected_count(self) -> Int { @sessions.size() }
@@ -193,14 +303,14 @@ fn State.robot_count(self) -> Int { @sessions.size() + @floor.count(id => not @s
 
 pub fn State.ping(edit self, id: RobotId, sent: Time) {
   claim @last_heard(id) == sent and identical(@floor, old @floor)
-  claim @changes_only(old self, id)
+  claim @changes_only(old self, id) and @has_same_links(old self, id)
 
   @sessions.at_to_edit(id).last_heard = sent
 }
 
 pub fn State.publish(edit self, edit tx: Tx, id: RobotId, plan: Plan, sent: Time, now: Time) {
   claim @floor.has_route(id, Route.planned(plan, now)) and @last_heard(id) == sent
-  claim @changes_only(old self, id)
+  claim @changes_only(old self, id) and @has_same_links(old self, id)
 
   @ping(id, sent)
   @replace_route(edit tx, id, Route.planned(plan, now))
@@ -226,7 +336,7 @@ pub fn State.book(
   now: Time,
 ) -> Answer fails Refusal {
   claim succeeds == (old self).may_book(id, plan, now)
-  claim @changes_only(old self, id)
+  claim @changes_only(old self, id) and @has_same_links(old self, id)
   claim if fails { identical(self, old self) }
   claim if succeeds {
     booking.Request { floor: old @floor, me: id, plan, wait, now, gap: @gap }.is_due(result)
@@ -264,7 +374,7 @@ pub fn State.book(
 
 pub fn State.leave(edit self, edit tx: Tx, id: RobotId) {
   claim @floor.route_of(id).value.stays.is_empty() and @last_heard(id) == (old self).last_heard(id)
-  claim @changes_only(old self, id)
+  claim @changes_only(old self, id) and @has_same_links(old self, id)
 
   @replace_route(edit tx, id, Route.off_floor())
 }
@@ -300,6 +410,7 @@ fn State.replace_route(edit self, edit tx: Tx, id: RobotId, take route: Route) {
   claim @floor.has_route(id, old route)
   claim every other: RobotId { other == id or @floor.agrees_on(old @floor, other) }
   claim every robot: RobotId { @last_heard(robot) == (old self).last_heard(robot) }
+  claim every robot: RobotId { @has_same_links(old self, robot) }
 
   before = @floor.route_of(id)
   @floor.set_route(id, route)
@@ -384,6 +495,7 @@ spec fn is_undisturbed(
   now = after.get(me) else return false
   if me != id and not done.has(me) { return identical(now, was) }
   now.last_heard == was.last_heard
+    and identical(now.links, was.links)
     and (now.has_missed_notice == was.has_missed_notice or (me != id and was.backlog >= 4 << 20))
 }
 

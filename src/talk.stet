@@ -8,7 +8,7 @@ import server/rate
 import ./links { Link, Replaced }
 import ./route { Time }
 import ./session
-import ./state { Shared }
+import ./state { Shared, State }
 import ./wire { Command, Refusal, RobotId }
 
 // Each plan is copied to its neighbors, so one robot that replanned nonstop could swamp them.
@@ -229,6 +229,12 @@ fn admit_plan(link: Link) {
 }
 
 fn run_command(link: Link, command: Command, caught_up_at: Time?, started_at: Time) -> Text {
+  // A command only takes effect while its link speaks for the robot.
+  claim before State.publish(id: robot) { last State.robot_on(link: link) returned robot }
+  claim before State.book(id: robot) { last State.robot_on(link: link) returned robot }
+  claim before State.leave(id: robot) { last State.robot_on(link: link) returned robot }
+  claim before State.ping(id: robot) { last State.robot_on(link: link) returned robot }
+
   sent = caught_up_at else started_at
   match command {
     :hello(_) | :resume(_) => fail Refusal.already_greeted
