@@ -3,7 +3,8 @@
 Warehouse robots publish their timed paths over TCP. Each is sent only the routes that come close
 to its own in both place and time: a shared cell, a head-on swap or close following. A robot that
 disconnects is announced as an obstacle wherever it might be. A robot can also book its steps, and
-is told where to wait so that it meets nobody.
+is told where to wait so that it meets nobody. One that roams can resume on a new connection without
+being lost.
 
     stet build
     tmp/main --listen 127.0.0.1:7400
@@ -40,7 +41,8 @@ their clocks in step. An id is a 32-bit number, and a coordinate is from 0 to 65
 
 | A robot sends | Reply | Meaning |
 |-|-|-|
-| `hello ID` | `welcome TIME` | Comes first. |
+| `hello ID` | `welcome TIME` | Comes first. It's refused if that id is connected. |
+| `resume ID` | `welcome TIME` | Comes first in place of `hello`, and takes over if that id is connected. |
 | `plan X,Y@TIME …` | `ok` | Replaces its plan, and so its subscription. A step says when it enters a cell. |
 | `book WAIT X,Y@TIME …` | `booked X,Y@TIME …` or `blocked X,Y` | Replaces its plan with the earliest clear timetable for those steps, if there is one. |
 | `ping` | `pong` | It's alive and keeping to its plan. If it isn't keeping to it, it sends a new one. |
@@ -55,7 +57,7 @@ before, and holds the last one until it sends another plan.
 | `conflict ID KIND STAY …` | The stretch of that robot's route that's close to this one's, with a step more on each side. KIND is `swap`, `shared` or `following`. |
 | `obstacle ID STAY …` | That robot is lost, and these are all the cells where it might be. |
 | `clear ID` | There's no longer a conflict with that robot or its obstacle. |
-| `bye REASON` | The connection is ending: `silent`, `too-far-behind`, `line-too-long`, `full` or `shutting-down`. |
+| `bye REASON` | The connection is ending: `replaced`, `silent`, `too-far-behind`, `line-too-long`, `full` or `shutting-down`. |
 
 A stay is `X,Y@FROM..UNTIL`, with no UNTIL if it has no end. A notice replaces the last one about
 the same robot, and is only sent if it differs. A command's notices come before its reply, so at
@@ -69,6 +71,18 @@ A refused command gets `error REASON`, and changes nothing.
 
 An obstacle stays until its robot connects again and sends `plan` or `leave`. To clear one that was
 carried away, send `hello ID` and `leave` for it.
+
+## Resuming
+A robot whose link may have died sends `resume ID` on a new one. If that id is connected, the new
+connection takes the old one's place, even on a full floor. The robot keeps its plan and its pace,
+and the other robots see no change. If it isn't connected, `resume` does just what `hello` does.
+
+The robot is sent its conflicts and obstacles again before the `welcome`. A reply that it missed
+isn't sent again, so if it missed one, its next command is a `plan` or `leave`.
+
+The old connection is sent `bye replaced` if it can take it, and is closed. The last `plan` or
+`leave` that was waiting there takes effect before the `welcome`, and nothing that reaches it later
+does. The `welcome` usually comes at once, or after about 100 ms if the old socket is full.
 
 ## Booking
 The steps of a `book` are as for `plan`. WAIT is how late the robot may run, from 0 to 3600000 ms.
@@ -97,8 +111,11 @@ A booking isn't followed on sending. The robot stays where it is, and sends noth
 has read the reply. If it was on the floor and is lost meanwhile, its obstacle includes that cell.
 
 ## Limits
-- There's no sign-in. Anyone who can reach the port can speak for a robot that isn't connected, or
-  fill the floor with lost ones, so run the broker on the robots' own network.
+- There's no sign-in. Anyone who can reach the port can resume as any robot, cutting off its
+  connection, or fill the floor with lost ones. So run the broker on the robots' own network.
+- An old connection keeps its socket for a few seconds after it's replaced. A full floor that roams
+  at once needs room for 4,000 connections, which takes the 1 GB and a limit of 5,400 open files.
+  With less, a `resume` may get `bye full`, and can be tried again.
 - Nothing is saved. After a restart, live robots publish again, but one that's still lost is
   forgotten.
 - A robot is taken to follow a `plan` as soon as it has sent it, without waiting for `ok`.
@@ -145,17 +162,26 @@ are put in each robot's outbox. They don't rule out a panic, which would undo th
   as the broker's clock hasn't gone back.
 - The reply has all of the timetable's steps, or the blocked cell, as the protocol spells them.
 
-**The whole floor** (src/state.stet, src/floor.stet), after any commands, losses and returns
+**The whole floor** (src/state.stet, src/floor.stet), after any commands, resumes and losses
 - The index has all of every route, so it never hides a robot that comes close.
 - The last notice that a connected robot was given about each other one is the one that it's due.
   So of two connected robots, each knows of the other or neither does.
-- While a robot stays connected, it's given a notice only when the one that it's due changes. That's
-  a `clear` exactly when there was a conflict and now there's none.
+- While a robot stays on one link, it's given a notice only when the one that it's due changes.
+  That's a `clear` exactly when there was a conflict and now there's none.
 - Those two leave out a robot that has missed a notice. That only happens once its count of
   out-of-date bytes has reached 4 MB, and it can then take no more from its outbox.
 - A plan replaces that robot's route, `leave` removes it, and nothing changes another robot's.
 - A loss leaves an obstacle in every cell that the robot was to be in from one gap before it was
   last heard. A lost robot can always come back, and that doesn't change its obstacle.
+
+**Resuming** (src/links.stet, src/state.stet, src/talk.stet)
+- A robot that's connected or lost can always resume. That changes no route, doesn't change when a
+  connected robot was last heard, and gives the new link every notice that it's due.
+- When a link ends and the robot has another, the robot isn't lost and the other link is as it was.
+  When its last link ends, it's lost.
+- Once a new link has taken over, the earlier ones never speak for the robot again. A command is
+  only run for the link that speaks for it.
+- Connecting as `hello` does is refused, and changes nothing, if the robot is connected.
 
 **Only tested**
 - Splitting a line into a command and its words, reading an id or a WAIT, and which error a refusal
@@ -165,9 +191,11 @@ are put in each robot's outbox. They don't rule out a panic, which would undo th
   noticing that it's silent, slow or gone.
 - Delivery: that an outbox keeps each line just once, counting its bytes, waking its robot's task,
   and sending its lines in order.
+- The handover: that `hello` and `resume` each start the right change, that the old link's last plan
+  is run first, that the `welcome` follows the takeover, and closing the old connection.
 - That a booking which the broker never came to isn't run when its robot is lost.
-- How long a plan, a booking or a shutdown takes.
-- That a robot which comes back is sent each notice just once.
+- How long a plan, a booking, a resume or a shutdown takes.
+- That a robot which comes back or resumes is sent each notice just once.
 
 Random histories are compared, notice for notice, with a model that looks at every tick, with gaps
 from 0 to an hour. Bookings are compared with a model that tries every timetable. Other tests run
@@ -180,3 +208,5 @@ Among 500 robots spread over a warehouse, a booking of 1,000 steps is searched i
 plan takes 10 or more. If all 500 are to drive down its aisle within its WAIT, it takes about 35 ms,
 or 100 if it almost fits between each two of them. With 2,000 robots in that aisle, the slowest that
 was found took 0.4 s, where a plan took 0.05.
+
+A full floor of 2,000 robots, with 1,000 steps and one conflict each, all resume in about 3 seconds.
