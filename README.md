@@ -82,7 +82,8 @@ isn't sent again, so if it missed one, its next command is a `plan` or `leave`.
 
 The old connection is sent `bye replaced` if it can take it, and is closed. The last `plan` or
 `leave` that was waiting there takes effect before the `welcome`, and nothing that reaches it later
-does. The `welcome` usually comes at once, or after about 100 ms if the old socket is full.
+does. The `welcome` usually comes at once, or after about 100 ms if the old socket is full. If the
+old connection hasn't made way in a second, what's waiting there is dropped.
 
 ## Booking
 The steps of a `book` are as for `plan`. WAIT is how late the robot may run, from 0 to 3600000 ms.
