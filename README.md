@@ -135,11 +135,13 @@ has read the reply. If it was on the floor and is lost meanwhile, its obstacle i
 
 ## What's proved, and what's tested
 The proofs hold for any gap and any number of robots. They run from a plan's words to the lines that
-are put in each robot's outbox. They don't rule out a panic, which would undo that one change.
+are put in each robot's outbox. They don't cover how soon the broker gets to a line, or whether it
+has room for the connection and memory for the command. Nor do they rule out a panic, which would
+undo that one change and end its connection.
 
 **Plans** (src/wire.stet, src/route.stet)
-- Steps that are written as `X,Y@TIME`, with no leading zeros, are accepted exactly when they make a
-  valid plan. The plan is those steps without the waits.
+- Steps that are written as `X,Y@TIME`, with numbers in range and no leading zeros, are accepted
+  exactly when they make a valid plan. The plan is those steps without the waits.
 - Wherever the steps put a robot at some moment, so does its route.
 
 **The notice about another robot** (src/notice.stet, src/rules.stet)
@@ -153,7 +155,8 @@ are put in each robot's outbox. They don't rule out a panic, which would undo th
 - A notice's line has its id, its kind and all of its stays, as the protocol spells them.
 
 **Bookings** (src/booking.stet, src/state.stet, src/rules.stet)
-- A robot gets an answer exactly when it's parked or off the floor, and the search always ends.
+- A robot is booked or blocked exactly when it's off the floor or parked where its steps begin. The
+  search always ends.
 - What it's booked on is a timetable for its steps, and becomes its route. At that moment it
   conflicts with no robot and no obstacle.
 - If any timetable is clear, the robot isn't blocked, and enters no cell later than that one does.
@@ -167,33 +170,40 @@ are put in each robot's outbox. They don't rule out a panic, which would undo th
 - The index has all of every route, so it never hides a robot that comes close.
 - The last notice that a connected robot was given about each other one is the one that it's due.
   So of two connected robots, each knows of the other or neither does.
-- While a robot stays on one link, it's given a notice only when the one that it's due changes.
+- While a robot stays on one connection, it's given a notice only when the one it's due changes.
   That's a `clear` exactly when there was a conflict and now there's none.
 - Those two leave out a robot that has missed a notice. That only happens once its count of
   out-of-date bytes has reached 4 MB, and it can then take no more from its outbox.
 - A plan replaces that robot's route, `leave` removes it, and nothing changes another robot's.
 - A loss leaves an obstacle in every cell that the robot was to be in from one gap before it was
-  last heard. A lost robot can always come back, and that doesn't change its obstacle.
+  last heard. A lost robot can come back even to a full floor, and that doesn't change its obstacle.
 
 **Resuming** (src/links.stet, src/state.stet, src/talk.stet)
-- A robot that's connected or lost can always resume. That changes no route, doesn't change when a
-  connected robot was last heard, and gives the new link every notice that it's due.
-- When a link ends and the robot has another, the robot isn't lost and the other link is as it was.
-  When its last link ends, it's lost.
-- Once a new link has taken over, the earlier ones never speak for the robot again. A command is
-  only run for the link that speaks for it.
-- Connecting as `hello` does is refused, and changes nothing, if the robot is connected.
+- A robot that's connected or lost can resume even on a full floor.
+- Taking over changes no route, nor when the robot was last heard. The new connection is given every
+  notice that the robot is due.
+- If one of a robot's connections ends while it has another, the robot isn't lost and keeps the
+  other. When its last one ends, it's lost.
+- Once a connection has taken over, the earlier ones never speak for the robot again.
+- Before a command changes anything, the broker has checked that its connection speaks for the robot.
+- A `hello` for a connected robot is refused, and changes nothing.
+
+In those rules, a connection only counts from when the broker reads its `hello` or `resume`. So a
+robot can be lost while its `resume` waits to be read, and a `resume` that arrives late on an older
+connection takes over from a newer one.
 
 **Only tested**
-- Splitting a line into a command and its words, reading an id or a WAIT, and which error a refusal
-  names.
+- Splitting a line into a command and its words, reading an id or a WAIT, refusing a step that's
+  malformed or out of range, and which error a refusal names.
 - Admitting a new robot, the defaults, and the limits on robots, lines, memory and pace.
 - Everything about a connection: passing on its commands, deciding when a robot was last heard, and
   noticing that it's silent, slow or gone.
 - Delivery: that an outbox keeps each line just once, counting its bytes, waking its robot's task,
   and sending its lines in order.
-- The handover: that `hello` and `resume` each start the right change, that the old link's last plan
-  is run first, that the `welcome` follows the takeover, and closing the old connection.
+- That `hello` is never handled as `resume`, or the other way around.
+- The handover: that the old connection's last plan is run first, that the `welcome` follows the
+  takeover, and closing the old connection.
+- That a command has no effect if its connection is replaced while it waits for its turn.
 - That a booking which the broker never came to isn't run when its robot is lost.
 - How long a plan, a booking, a resume or a shutdown takes.
 - That a robot which comes back or resumes is sent each notice just once.
