@@ -1152,3 +1152,39 @@ test "links that were passed over are closed, and use up none of the robot's pac
     expect Clock.monotonic() - start < 2s
   })
 }
+
+// The word that ends the reply to `resume`.
+fn word_in(heard: Str) -> Text {
+  line = heard.lines().last() else panic("no reply")
+  ["welcome", time, word] = line.words().list() else panic("not a welcome with a word")
+  expect time.to_int() is not none
+  word
+}
+
+fn resume_word(connection: Str) -> Text { word_in(send(connection, "resume 1\n")) }
+
+test "a robot that resumes is told when it has no plan, and then that its plan was kept" {
+  with_server(flags: [], () => {
+    t = Clock.now().ms() + 3_600_000
+    for connection in ["A", "B"] { expect resume_word(connection) == "none" }
+
+    expect ask(t, "B", "plan 3,3@+0") == "ok"
+    expect resume_word("C") == "kept"
+    expect send("D", "hello 2\n").words().list() is ["welcome", _]
+  })
+}
+
+test "a robot that resumes is told that it's lost, until it sends a plan" {
+  with_server(flags: [], () => {
+    t = join_at("1") + 3_600_000
+    expect ask(t, "1", "plan 3,3@+0") == "ok"
+    drop_connection("1")
+    expect resume_word("B") == "lost"
+    expect send("B", "ping\n") == "pong\n"
+    expect resume_word("C") == "lost"
+    expect ask(t, "C", "plan 3,3@+0") == "ok"
+    expect resume_word("D") == "kept"
+    expect send("D", "leave\n") == "ok\n"
+    expect resume_word("E") == "none"
+  })
+}
