@@ -965,10 +965,15 @@ fn held_up_link(holdup: Holdup) -> net.Conn {
 fn new_link() -> net.Conn {
   socket = net.connect("127.0.0.1", 8090)
   socket.add("resume 1\n")
+  _ = read_through_welcome(socket)
+  socket
+}
+
+fn read_through_welcome(socket: net.Conn) -> Text {
   var heard = List<u8>()
   while not heard.contains("welcome ") { expect Net.read(socket, edit heard, 1 << 16) is :ok(_) }
 
-  socket
+  heard.utf8_lossy()
 }
 
 test "a welcome doesn't wait for an old link that's held up, which is then closed" {
@@ -1186,5 +1191,43 @@ test "a robot that resumes is told that it's lost, until it sends a plan" {
     expect resume_word("D") == "kept"
     expect send("D", "leave\n") == "ok\n"
     expect resume_word("E") == "none"
+  })
+}
+
+type Break = roams | closes | times_out | broker_restarts
+
+test "whatever came before, a welcome's word is what a neighbor then finds on the floor" (
+  holdup: Holdup,
+  rounds: [([Line; 2], Break); 3],
+) {
+  with_server(flags: ["--timeout", "3s"], () => {
+    var robot = held_up_link(holdup), old_links = List<net.Conn>()
+    robot.add("plan 1,9@0\n")
+    for (lines, interruption) in rounds {
+      robot.add(lines.map(line => line.text()).join(""))
+      wait(50ms)
+      match interruption {
+        :roams => {}
+        :closes => Net.close(robot)
+        :times_out => wait(12s)
+        :broker_restarts => {
+          scenarios.kill()
+          scenarios.start([])
+        }
+      }
+
+      old_links.push(replace(edit robot, net.connect("127.0.0.1", 8090)))
+      robot.add("resume 1\n")
+      expected = match word_in(read_through_welcome(robot)) {
+        "kept" => "conflict 1 "
+        "lost" => "obstacle 1 "
+        "none" => "ok\n"
+        else => panic("an unknown word")
+      }
+
+      join("3")
+      expect send("3", "plan 0,9@0 1,9@1 2,9@2 3,9@3\nleave\n").starts_with(expected)
+      drop_connection("3")
+    }
   })
 }
