@@ -17,6 +17,7 @@ None. The earlier ones are settled, and README.md states them as the broker's li
 9. A booking never changes another robot's route.
 10. Once I've resumed, nothing that happens to my old connection makes me lost or ends my new one.
 11. A `hello` never takes over a connected robot.
+12. I'm told `kept` exactly when my plan stands.
 
 ## Other rules
 - A conflict is between two robots, however many times they meet. It's named for the worst meeting:

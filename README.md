@@ -42,7 +42,7 @@ their clocks in step. An id is a 32-bit number, and a coordinate is from 0 to 65
 | A robot sends | Reply | Meaning |
 |-|-|-|
 | `hello ID` | `welcome TIME` | Comes first. It's refused if that id is connected. |
-| `resume ID` | `welcome TIME` | Comes first in place of `hello`, and takes over if that id is connected. |
+| `resume ID` | `welcome TIME WORD` | Comes first in place of `hello`, and takes over if that id is connected. |
 | `plan X,Y@TIME …` | `ok` | Replaces its plan, and so its subscription. A step says when it enters a cell. |
 | `book WAIT X,Y@TIME …` | `booked X,Y@TIME …` or `blocked X,Y` | Replaces its plan with the earliest clear timetable for those steps, if there is one. |
 | `ping` | `pong` | It's alive and keeping to its plan. If it isn't keeping to it, it sends a new one. |
@@ -75,7 +75,11 @@ carried away, send `hello ID` and `leave` for it.
 ## Resuming
 A robot whose link may have died sends `resume ID` on a new one. If that id is connected, the new
 connection takes the old one's place, even on a full floor. The robot keeps its plan and its pace,
-and the other robots see no change. If it isn't connected, `resume` does just what `hello` does.
+and the other robots see no change. If it isn't connected, `resume` connects it as `hello` does.
+
+WORD is `kept` if the robot's plan stands, `lost` if it's an obstacle, or `none` if it has no plan,
+as after a restart. That's as of the `welcome`, after whatever was waiting on its old connection.
+After `lost` or `none`, a robot that's on the floor sends a `plan` next.
 
 The robot is sent its conflicts and obstacles again before the `welcome`. A reply that it missed
 isn't sent again, so if it missed one, its next command is a `plan` or `leave`.

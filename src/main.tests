@@ -1219,14 +1219,16 @@ test "whatever came before, a welcome's word is what a neighbor then finds on th
       old_links.push(replace(edit robot, net.connect("127.0.0.1", 8090)))
       robot.add("resume 1\n")
       expected = match word_in(read_through_welcome(robot)) {
-        "kept" => "conflict 1 "
-        "lost" => "obstacle 1 "
-        "none" => "ok\n"
+        "kept" => "conflict"
+        "lost" => "obstacle"
+        "none" => "nothing"
         else => panic("an unknown word")
       }
 
+      // A reset can discard the lines that were waiting, and leave the robot on an earlier plan.
       join("3")
-      expect send("3", "plan 0,9@0 1,9@1 2,9@2 3,9@3\nleave\n").starts_with(expected)
+      heard = send("3", "plan 0,0@0\nplan 999,0@0\nplan 1,9@0 2,9@1 3,9@2\nleave\n")
+      expect (notices_about(1, heard).first() else "nothing").starts_with(expected)
       drop_connection("3")
     }
   })

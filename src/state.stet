@@ -10,7 +10,7 @@ import ./links { Link, Links, Replaced }
 import ./notice { Notice }
 import ./route { Plan, Route, Stay, Time, Wait }
 import ./session { Message, Session, TooFarBehind }
-import ./wire { Refusal, RobotId }
+import ./wire { Refusal, RobotId, Standing }
 
 const max_robots = 2000
 const output_added = tasks.Notify.new()
@@ -272,6 +272,23 @@ pub fn State.robot_on(self, link: Link) -> RobotId fails Replaced {
 
   if not @speaks(link) { fail Replaced {} }
   link.robot
+}
+
+pub fn State.standing(self, id: RobotId) -> Standing {
+  // It agrees with what any other robot is due about this one.
+  claim every other: RobotId {
+    match @floor.due(other, id, @gap) {
+      :conflict(_) => result is :kept
+      :obstacle(_) => result is :lost
+      :clear => true
+    }
+  }
+
+  claim (result is :no_plan) == @floor.route_of(id).value.stays.is_empty()
+
+  route = @floor.route_of(id)
+  if route.value.stays.is_empty() { return :no_plan }
+  if route.value.is_obstacle { :lost } else { :kept }
 }
 
 // On a new link a robot holds no notices, so it's sent all that it's due.

@@ -43,7 +43,7 @@ pub fn now() -> Time {
 }
 
 // However the connection ends, even in a panic, this is dropped, and that runs the cleanup.
-unique type Connected { link: Link } cleanup hang_up(link)
+unique type Connected { link: Link, has_resumed: Bool } cleanup hang_up(link)
 
 fn hang_up(link: Link) {
   // At a shutdown every robot is going, and their obstacles could take a minute to work out.
@@ -56,13 +56,14 @@ fn is_replaced(link: Link) -> Bool {
 }
 
 fn connect(line: [u8]) -> Connected fails Refusal {
-  link = match wire.parse_command(line) {
+  greeting = wire.parse_command(line)
+  link = match greeting {
     :hello(id) => shared_state.change(Shared, (broker, _) => broker.connect(id, now()))
     :resume(id) => shared_state.change(Shared, (broker, tx) => broker.resume(edit tx, id, now()))
     else => fail Refusal.hello_first
   }
 
-  Connected { link }
+  Connected { link, has_resumed: greeting is :resume(_) }
 }
 
 // The old link goes first, since the robot may be following a plan that's still unread there.
@@ -72,6 +73,12 @@ fn take_over(link: Link) {
   })
 
   shared_state.change(Shared, (broker, tx) => broker.take_over(edit tx, link))
+}
+
+fn welcome_line(robot: Connected) -> Text {
+  if not robot.has_resumed { return "welcome {now()}\n" }
+  standing = shared_state.read(Shared, broker => broker.standing(robot.link.robot))
+  "welcome {now()} {standing.word}\n"
 }
 
 pub fn handle_connection(edit connection: listener.Connection, started_at: Time) {
@@ -95,7 +102,7 @@ fn serve(edit connection: listener.Connection, take robot: Connected, started_at
   // When the broker last saw that no line was waiting, so the next one may be as old as this.
   // Dating it later would leave the cells where its robot was then out of an obstacle.
   var caught_up_at: Time? = none
-  var reply = "welcome {now()}\n"
+  var reply = welcome_line(robot)
   loop {
     send_notices(edit connection, link, reply) catch failure {
       // It can't be answered any more, but it's still following the last plan that it sent.

@@ -9,6 +9,13 @@ pub const max_line_size = 32 << 10
 pub type RobotId = u32
 pub type Command = hello(RobotId) | resume(RobotId) | plan(Plan) | book(Wait, Plan) | leave | ping
 
+// What has become of a robot's plan.
+pub table Standing | word: Str {
+  kept             | "kept"
+  lost             | "lost"
+  no_plan          | "none"
+}
+
 // Why a command had no effect.
 pub table Refusal    | reason: Str {
   bad_command        | "bad-command"
