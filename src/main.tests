@@ -1233,3 +1233,38 @@ test "whatever came before, a welcome's word is what a neighbor then finds on th
     }
   })
 }
+
+// Opens the named connection, and sends nothing yet.
+fn open(connection: Str) { expect receive(connection) == "" }
+
+test "a late resume on an older connection doesn't cut off the robot's newer one" {
+  with_server(flags: [], () => {
+    t = join_at("1") + 3_600_000
+    expect ask(t, "1", "plan 0,0@+0") == "ok"
+    open("B")
+    expect resume_word("C") == "kept"
+    expect ask(t, "C", "plan 1,0@+0") == "ok"
+    expect_last_words("B", "resume 1\nplan 0,0@{t}\n", "bye replaced\n")
+    expect send("C", "ping\n") == "pong\n"
+
+    join("2")
+    expect ask(t, "2", "book 0 1,0@+0") == "blocked 1,0"
+    expect ask(t, "2", "plan 1,0@+0").starts_with("conflict 1 shared ")
+  })
+}
+
+test "a late greeting on an older connection doesn't move a lost robot" {
+  greeting = each("hello 1", "resume 1")
+  with_server(flags: [], () => {
+    t = Clock.now().ms() + 3_600_000
+    open("A")
+    resume_on("B")
+    expect ask(t, "B", "plan 1,0@+0") == "ok"
+    drop_connection("B")
+    expect_last_words("A", "{greeting}\nplan 0,0@{t}\n", "bye replaced\n")
+
+    join("2")
+    expect ask(t, "2", "book 0 1,0@+0") == "blocked 1,0"
+    expect is_welcome(send("C", "hello 1\n"))
+  })
+}
