@@ -1268,3 +1268,46 @@ test "a late greeting on an older connection doesn't move a lost robot" {
     expect is_welcome(send("C", "hello 1\n"))
   })
 }
+
+// One of robot 1's connections, by the order in which they opened.
+type Opened = Int where 0 <= it < 5
+
+// What a connection does after it's welcomed and has sent a plan.
+type Sequel = stays | closes | leaves | leaves_and_closes
+
+test "in whatever order a robot's connections greet, none undoes one that opened later" (
+  greetings: [(Opened, Bool, Sequel); 6],
+) {
+  with_server(() => {
+    for i in 0..5 { open("link-{i}") }
+
+    var greeted = Set<Int>(), latest: Int? = none, is_connected = false, column: Int? = none
+    for (i, resumes, sequel) in greetings {
+      if not greeted.add(i) { continue }
+      link = "link-{i}"
+      lines = "{if resumes { "resume" } else { "hello" }} 1\nplan {i},9@0\n"
+      if is_connected and not resumes {
+        expect_last_words(link, lines, "error id-in-use\n")
+      } else if (is_connected or column is not none) and latest is some(newer) and newer > i {
+        expect_last_words(link, lines, "bye replaced\n")
+      } else {
+        expect send(link, lines).strip_suffix("ok\n") is some(rest) and is_welcome(rest)
+        latest = i
+        column = if sequel is :stays | :closes { i } else { none }
+        is_connected = sequel is :stays | :leaves
+        if column is none { expect send(link, "leave\n") == "ok\n" }
+        if not is_connected { drop_connection(link) }
+      }
+
+      if is_connected and latest is some(newest) {
+        expect send("link-{newest}", "ping\n") == "pong\n"
+      }
+    }
+
+    join("3")
+    word = if is_connected { "conflict 1 shared" } else { "obstacle 1" }
+    expect send("3", "plan 0,9@0 1,9@1 2,9@2 3,9@3 4,9@4\n")
+      == if column is some(x) { "{word} {x},9@0..\nok\n" } else { "ok\n" }
+    expect send("fresh", "resume 1\n").contains("welcome ")
+  })
+}
