@@ -15,7 +15,7 @@ None. The earlier ones are settled, and README.md states them as the broker's li
    others are booking at once.
 8. I'm never made to wait, or told that I'm blocked, when a clear timetable would do better.
 9. A booking never changes another robot's route.
-10. Once I've resumed, nothing that happens to my old connection makes me lost or ends my new one.
+10. Once I'm welcomed, no older connection makes me lost, ends mine or changes my route.
 11. A `hello` never takes over a connected robot.
 12. I'm told `kept` exactly when my plan stands.
 
@@ -42,8 +42,9 @@ None. The earlier ones are settled, and README.md states them as the broker's li
   `welcome`, as it would at a loss. The `welcome` waits a second at most for that.
 - An old connection whose socket is full gets 100 ms to finish what it's being sent. After that it's
   reset, with no `bye replaced`.
-- Connections that resume one id at once are each welcomed in turn, and the last one stays. One
-  that's still in line when a later one has waited its second only gets `bye replaced`.
+- A connection whose `resume` is read before a newer one is welcomed is welcomed first, and then
+  replaced. One that's still in line when the newer one has waited its second only gets
+  `bye replaced`.
 - Once the broker is shutting down, it announces no more obstacles.
 - There's room for 2,000 robots, counting lost ones, and a lost one can always come back.
 - A line can have 32 KB.

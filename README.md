@@ -89,6 +89,12 @@ The old connection is sent `bye replaced` if it can take it, and is closed. The 
 does. The `welcome` usually comes at once, or after about 100 ms if the old socket is full. If the
 old connection hasn't made way in a second, what's waiting there is dropped.
 
+Connections count in the order in which the broker saw them open. While a robot is connected or an
+obstacle, one that's older than a connection already welcomed for it is never welcomed. Its `resume`
+or `hello` gets `bye replaced`, and nothing on it takes effect, though a `hello` for a connected
+robot still gets `id-in-use`. So of those that resume at once, the one that opened last stays. A
+lost robot can always come back on a fresh connection.
+
 ## Booking
 The steps of a `book` are as for `plan`. WAIT is how late the robot may run, from 0 to 3600000 ms.
 A timetable for those steps is a valid plan that:
@@ -192,9 +198,7 @@ undo that one change and end its connection.
 - Before a command changes anything, the broker has checked that its connection speaks for the robot.
 - A `hello` for a connected robot is refused, and changes nothing.
 
-In those rules, a connection only counts from when the broker reads its `hello` or `resume`. So a
-robot can be lost while its `resume` waits to be read, and a `resume` that arrives late on an older
-connection takes over from a newer one.
+In those rules, a connection only counts from when the broker reads its `hello` or `resume`.
 
 **Only tested**
 - Splitting a line into a command and its words, reading an id or a WAIT, refusing a step that's

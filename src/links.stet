@@ -1,7 +1,7 @@
 // Which connection speaks for a robot, and which are in line to take its place.
 import ./wire { RobotId }
 
-// One connection. Each gets a higher number than any before it, whichever robot it's for.
+// One connection. As it opens, it gets a higher number than any before it.
 pub data Link { robot: RobotId, number: Int }
 
 // A later connection has taken this one's place.
@@ -10,20 +10,16 @@ pub data Replaced {}
 pub type Links {
   pub readonly current: Int,
   is_open: Bool = true,     // whether `current` is
-  waiting: List<Int> = [],  // those that have sent `resume` since, oldest first
+  waiting: List<Int> = [],  // those that opened later, and have sent `resume`
 }
   claim every number in @waiting { @current < number }
 
 pub spec fn Links.has(self, number: Int) -> Bool { @speaks(number) or @waiting.has(number) }
 
-pub spec fn Links.oldest(self) -> Int {
+pub spec fn Links.any_one(self) -> Int {
   claim @is_empty() or @has(result)
 
   if @is_open { @current } else { @waiting.first() else @current }
-}
-
-pub spec fn Links.are_up_to(self, last: Int) -> Bool {
-  @current <= last and every number in @waiting { number <= last }
 }
 
 pub fn Links.new(first: Int) -> Links { Links { current: first } }

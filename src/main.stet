@@ -7,6 +7,7 @@ import cli
 import net
 import tasks
 import server/listener
+import ./connections { Connections, Register }
 import ./state { Shared }
 import ./talk
 
@@ -23,7 +24,7 @@ data Options is cli.Cli {
 fn main() {
   Options { listen: address, gap, timeout } = cli.read<Options>("broker")
   started_at = talk.now()
-  with Shared = state.new(gap.ms()) {
+  with Shared = state.new(gap.ms()), Connections = Register() {
     has_listened = listener.serve(
       address.host,
       address.port,

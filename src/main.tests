@@ -922,21 +922,26 @@ test "a robot that resumes is told its conflicts and obstacles again, and nobody
 
 test "of several connections that resume one id at once, just one is left" {
   was_connected = each(true, false)
+  opens_in_turn = each(true, false)
   with_server(() => {
     join("2")
     _ = send("2", "plan 4,0@0\n")
     if was_connected { join("1") }
+    if opens_in_turn {
+      for i in 0..3 { open("twin-{i}") }
+    }
 
     heard = simulate(only: [], () => tasks.map_index(3, i => {
       send("twin-{i}", "resume 1\n") + receive("twin-{i}")
     }))
 
     for i, text in heard {
-      expect is_welcome(text.trim_suffix("bye replaced\n"))
+      expect text == "bye replaced\n" or is_welcome(text.trim_suffix("bye replaced\n"))
       if is_welcome(text) { expect send("twin-{i}", "ping\n") == "pong\n" }
     }
 
     expect heard.count(text => is_welcome(text)) == 1
+    if opens_in_turn { expect is_welcome(heard[2]) }
     expect receive("2") == ""
   })
 }

@@ -25,7 +25,7 @@ pub type State {
   pub readonly gap: Gap,
   sessions: Sessions = Table(),
   pub readonly floor: Floor = Floor(),
-  link_count: Int = 0,
+  last_links: Table<RobotId, Int> = Table(),  // the one that last spoke for each lost robot
 }
   // Each connected robot holds just the notices that it's due, unless it's about to be cut off.
   claim every me: RobotId {
@@ -52,15 +52,27 @@ pub type State {
     }
   }
 
-  // No link's number is used twice, so an old connection is never taken for a new one.
-  claim every id: RobotId {
-    if @sessions.get(id) is some(mine) { mine.links.are_up_to(@link_count) }
+  claim every id: RobotId { not (@sessions.has(id) and @last_links.has(id)) }
+
+  // A link only gets in if it opened after the last one that spoke for its robot. So one that has
+  // been replaced or passed over never comes back.
+  claim every method {
+    every link: Link {
+      if @has_link(link) and (old self).latest_link(link.robot) is some(latest) {
+        (old self).has_link(link) or link.number > latest
+      }
+    }
   }
 
-  // A link that has ended or been passed over never comes back.
+  // That order is only forgotten once the robot is neither connected nor an obstacle.
   claim every method {
-    @link_count >= old @link_count and every link: Link {
-      if @has_link(link) { (old self).has_link(link) or link.number > old @link_count }
+    every id: RobotId {
+      if (old self).latest_link(id) is some(was) {
+        match @latest_link(id) {
+          some(now) => now >= was
+          none => @floor.route_of(id).value.stays.is_empty()
+        }
+      }
     }
   }
 
@@ -133,57 +145,74 @@ fn State.visit_tables(edit self, edit visitor: Visitor) {
 
   @sessions.visit_with_rows(edit visitor, Session.visit_tables)
   @floor.visit_tables(edit visitor)
+  @last_links.visit(edit visitor)
 }
 
 pub fn new(gap: Gap) -> SharedState<State> { shared_state.new(State { gap }, State.visit_tables) }
 
 // A lost robot that comes back stays an obstacle until it sends a plan, and is told about every
 // robot that knows of it.
-pub fn State.connect(edit self, id: RobotId, now: Time) -> ignorable Link fails Refusal {
-  claim identical(@floor, old @floor) and @changes_only(old self, id)
-  claim if succeeds { (old self).last_heard(id) is none and @last_heard(id) == now }
-  claim if fails { identical(self, old self) }
-  claim if succeeds { result.robot == id and @speaks(result) }
-
-  // It never takes over a connected robot.
-  claim if (old self).last_heard(id) is not none { fails :id_in_use }
-
-  // A lost robot can always come back.
-  claim if not @floor.route_of(id).value.stays.is_empty() and (old self).last_heard(id) is none {
-    succeeds
+pub fn State.connect(edit self, link: Link, now: Time) fails Refusal | Replaced {
+  claim identical(@floor, old @floor) and @changes_only(old self, link.robot)
+  claim if succeeds {
+    (old self).last_heard(link.robot) is none and @last_heard(link.robot) == now
   }
 
+  claim if fails { identical(self, old self) } else { @speaks(link) }
+
+  // It never takes over a connected robot.
+  claim if (old self).last_heard(link.robot) is not none { fails Refusal.id_in_use }
+
+  // A lost robot can always come back on a fresh link.
+  claim if not @floor.route_of(link.robot).value.stays.is_empty()
+      and (old self).last_heard(link.robot) is none {
+    succeeds == (old self).is_fresh(link)
+  }
+
+  id = link.robot
   if @sessions.has(id) { fail Refusal.id_in_use }
+  if not @is_fresh(link) { fail Replaced {} }
   if not @floor.has(id) and @robot_count() >= max_robots { fail Refusal.too_many_robots }
 
-  @link_count += 1
-  joined = @new_session(id, Links(@link_count), now)
+  joined = @new_session(id, Links(link.number), now)
   @sessions.put(id, joined)
-  Link { robot: id, number: @link_count }
+  @last_links.remove(id)
 }
 
 // Puts a new link in line, and asks the ones ahead of it to finish. From now on, their end doesn't
 // make the robot lost.
-pub fn State.resume(edit self, edit tx: Tx, id: RobotId, now: Time) -> Link fails Refusal {
-  claim identical(@floor, old @floor) and @changes_only(old self, id)
-  claim if fails { identical(self, old self) }
-  claim if succeeds { result.robot == id and @has_link(result) }
-  claim if succeeds { @last_heard(id) == ((old self).last_heard(id) else now) }
-  claim every link: Link {
-    if (old self).has_link(link) { @has_link(link) }
+pub fn State.resume(edit self, edit tx: Tx, link: Link, now: Time) fails Refusal | Replaced {
+  claim identical(@floor, old @floor) and @changes_only(old self, link.robot)
+  claim if fails { identical(self, old self) } else { @has_link(link) }
+  claim if succeeds {
+    @last_heard(link.robot) == ((old self).last_heard(link.robot) else now)
   }
 
-  // A robot that's connected or lost can always resume, however full the floor is.
-  claim if (old self).last_heard(id) is not none or not @floor.route_of(id).value.stays.is_empty() {
-    succeeds
+  claim every other: Link {
+    if (old self).has_link(other) { @has_link(other) }
   }
 
-  if not @sessions.has(id) { return @connect(id, now) }
+  // A robot that's connected or lost can always resume on a fresh link, however full the floor is.
+  claim if (old self).last_heard(link.robot) is not none
+      or not @floor.route_of(link.robot).value.stays.is_empty() {
+    succeeds == (old self).is_fresh(link)
+  }
 
-  @link_count += 1
-  @sessions.at_to_edit(id).links.add(@link_count)
-  tx.wake_all(output_for(id))
-  Link { robot: id, number: @link_count }
+  if not @sessions.has(link.robot) { return @connect(link, now) }
+  if not @is_fresh(link) { fail Replaced {} }
+
+  @sessions.at_to_edit(link.robot).links.add(link.number)
+  tx.wake_all(output_for(link.robot))
+}
+
+// The last link to speak for the robot, while that's connected or an obstacle.
+fn State.latest_link(self, id: RobotId) -> Int? {
+  @sessions.get(id)?.links.current else @last_links.get(id)
+}
+
+fn State.is_fresh(self, link: Link) -> Bool {
+  latest = @latest_link(link.robot) else return true
+  link.number > latest
 }
 
 // Lets a link that's in line speak for its robot. That doesn't show that the robot has kept to its
@@ -246,7 +275,7 @@ pub fn State.hang_up(edit self, edit tx: Tx, link: Link) {
 
   edit mine = @sessions.get_to_edit(link.robot) else return
   mine.links.remove(link.number)
-  spec left = Link { ..link, number: mine.links.oldest() }
+  spec left = Link { ..link, number: mine.links.any_one() }
   prove mine.links.is_empty() or (left != link and (old self).has_link(left))
   if mine.links.is_empty() { @disconnect(edit tx, link.robot) }
   tx.wake_all(output_for(link.robot))
@@ -418,6 +447,7 @@ fn State.disconnect(edit self, edit tx: Tx, id: RobotId) {
   }
 
   last_heard = @sessions.get(id)?.last_heard else return
+  if @floor.has(id) { @last_links.put(id, @sessions.at(id).links.current) }
   @sessions.remove(id)
   @replace_route(edit tx, id, @floor.route_of(id).value.obstacle_since(last_heard - @gap))
 }

@@ -166,6 +166,12 @@ data World {
   paths: Map<RobotId, Path> = Map(),
   clients: Map<RobotId, Client> = Map(),
   old_links: List<Link> = [],
+  link_count: Int = 0,
+}
+
+fn World.open(edit self, id: RobotId) -> Link {
+  @link_count += 1
+  Link { robot: id, number: @link_count }
 }
 
 // A robot connects first if it has to.
@@ -175,10 +181,11 @@ fn World.run(edit self, event: Event) {
   @now += event.delay
   now_ms = @now * @tick_ms
   if not @clients.has(id) {
-    link = if event.action is :resume(_) {
-      @state.resume(edit tx, id, now_ms)
+    link = @open(id)
+    if event.action is :resume(_) {
+      @state.resume(edit tx, link, now_ms)
     } else {
-      @state.connect(id, now_ms)
+      @state.connect(link, now_ms)
     }
 
     @clients[id] = Client { link, last_heard: @now }
@@ -223,7 +230,8 @@ fn World.run(edit self, event: Event) {
 
   for each_id in @clients.keys() {
     expect @state.robot_on(@clients[each_id].link) == each_id
-    expect @state.connect(each_id, now_ms) fails :id_in_use
+    twin = @open(each_id)
+    expect @state.connect(twin, now_ms) fails Refusal.id_in_use
     @clients[each_id].hear(@state.take_text(each_id))
   }
 }
@@ -234,11 +242,17 @@ fn World.resume(edit self, id: RobotId, handover: Handover) {
   now_ms = @now * @tick_ms
   Client { link: old_link, last_heard, .. } = @clients[id]
   @old_links.push(old_link)
-  if handover is :another_resumes { @old_links.push(@state.resume(edit tx, id, now_ms)) }
+  if handover is :another_resumes {
+    passed_over = @open(id)
+    @state.resume(edit tx, passed_over, now_ms)
+    @old_links.push(passed_over)
+  }
 
-  link = @state.resume(edit tx, id, now_ms)
+  link = @open(id)
+  @state.resume(edit tx, link, now_ms)
   if handover is :old_link_ends { @state.hang_up(edit tx, old_link) }
-  expect @state.connect(id, now_ms) fails :id_in_use
+  twin = @open(id)
+  expect @state.connect(twin, now_ms) fails Refusal.id_in_use
 
   @state.take_over(edit tx, link)
   @clients[id] = Client { link, last_heard }
@@ -304,11 +318,13 @@ test "the model also holds with gaps of up to an hour" (gap: Small, events: List
   compare_with_model(gap, 1_800_000, events)
 }
 
+fn first_link(id: RobotId) -> Link { Link { robot: id, number: 0 } }
+
 test "an obstacle goes back exactly one gap from the last ping" {
   gap = each(0, 101, 2000, 3_600_000)
   is_within_gap = each(true, false)
   var state = State { gap }, tx = Tx.for_test()
-  for id in [1, 2] { state.connect(u32(id), 0) }
+  for id in [1, 2] { state.connect(first_link(u32(id)), 0) }
 
   state.publish(edit tx, 1, Plan([step(0, 0, 0), step(1, 0, 1000)]), 0, 0)
   state.publish(edit tx, 2, Plan([step(0, 1, 0), step(0, 0, 9_000_000)]), 0, 0)
@@ -319,7 +335,7 @@ test "an obstacle goes back exactly one gap from the last ping" {
 
 test "a robot isn't parked at the start of a round trip, and is from the moment that it's back" {
   var state = State { gap: 0 }, tx = Tx.for_test()
-  state.connect(1, 0)
+  state.connect(first_link(1), 0)
   state.publish(edit tx, 1, Plan([step(0, 0, 0), step(1, 0, 1000), step(0, 0, 2000)]), 0, 0)
   stay_put = Plan([step(0, 0, 0)])
   expect state.book(edit tx, 1, stay_put, 0, 0, each(500, 1999)) fails :not_parked
@@ -328,7 +344,7 @@ test "a robot isn't parked at the start of a round trip, and is from the moment 
 
 test "a booking whose times have passed makes its first move just at the broker's clock" {
   var state = State { gap: 2000 }, tx = Tx.for_test()
-  state.connect(1, 50_000)
+  state.connect(first_link(1), 50_000)
   state.publish(edit tx, 1, Plan([step(0, 0, 40_000)]), 50_000, 50_000)
   plan = Plan([step(0, 0, 40_000), step(1, 0, 41_000), step(2, 0, 42_000)])
   expect state.book(edit tx, 1, plan, each(1000, 8999), 50_000, 50_000)
@@ -339,16 +355,16 @@ test "a booking whose times have passed makes its first move just at the broker'
 
 test "lost robots count toward the limit, and can always come back" {
   var state = State { gap: 0 }, tx = Tx.for_test()
-  for id in 0..2000 { state.connect(u32(id), 0) }
+  for id in 0..2000 { state.connect(first_link(u32(id)), 0) }
 
   state.publish(edit tx, 0, Plan([Step { cell: Cell { x: 0, y: 0 }, at: 0 }]), 0, 0)
   state.disconnect(edit tx, 0)
-  expect state.connect(2000, 0) fails :too_many_robots
+  expect state.connect(first_link(2000), 0) fails :too_many_robots
 
-  state.connect(0, 0)
+  state.connect(Link { robot: 0, number: 1 }, 0)
   state.leave(edit tx, 0)
   state.disconnect(edit tx, 0)
-  state.connect(2000, 0)
+  state.connect(first_link(2000), 0)
 }
 
 fn long_plan(start: Time) -> Plan {
@@ -358,7 +374,7 @@ fn long_plan(start: Time) -> Plan {
 test "a robot that lets over 4 MB of notices pile up is cut off, and one that keeps up isn't" {
   var state = State { gap: 1000 }, tx = Tx.for_test()
   for id in [0, 1, 2] {
-    state.connect(u32(id), 0)
+    state.connect(first_link(u32(id)), 0)
     state.publish(edit tx, u32(id), long_plan(1_800_000_000_000), 0, 0)
   }
 
@@ -375,7 +391,7 @@ test "a robot that lets over 4 MB of notices pile up is cut off, and one that ke
 
 test "a robot that has missed a notice starts afresh when it resumes" {
   var state = State { gap: 1000 }, tx = Tx.for_test()
-  for id in [0, 1] { state.connect(u32(id), 0) }
+  for id in [0, 1] { state.connect(first_link(u32(id)), 0) }
 
   state.publish(edit tx, 1, long_plan(1_800_000_000_000), 0, 0)
   for round in 0..125 {
@@ -383,7 +399,8 @@ test "a robot that has missed a notice starts afresh when it resumes" {
   }
 
   expect state.take_output(1) fails TooFarBehind {}
-  link = state.resume(edit tx, 1, 0)
+  link = Link { robot: 1, number: 1 }
+  state.resume(edit tx, link, 0)
   state.take_over(edit tx, link)
   expect state.take_text(1).lines() is [line]
     and line.starts_with("conflict 0 ")

@@ -5,6 +5,7 @@ import tasks
 import server/config
 import server/listener
 import server/rate
+import ./connections { Connections }
 import ./links { Link, Replaced }
 import ./route { Time }
 import ./session
@@ -33,6 +34,7 @@ pub fn options(timeout: Duration) -> listener.Options {
     request_read_timeout: timeout,
     write_timeout: timeout,
     shutdown_timeout: 4s,
+    queues_new_callers: false,  // That queue lets a connection start ahead of an older one.
     files_per_connection: 0,
     memory_per_connection: 4 * wire.max_line_size,
   }
@@ -55,15 +57,19 @@ fn is_replaced(link: Link) -> Bool {
   shared_state.read(Shared, broker => broker.is_replaced(link))
 }
 
-fn connect(line: [u8]) -> Connected fails Refusal {
-  greeting = wire.parse_command(line)
-  link = match greeting {
-    :hello(id) => shared_state.change(Shared, (broker, _) => broker.connect(id, now()))
-    :resume(id) => shared_state.change(Shared, (broker, tx) => broker.resume(edit tx, id, now()))
+fn connect(line: [u8], number: Int) -> Connected fails Refusal | Replaced {
+  (id, has_resumed) = match wire.parse_command(line) {
+    :hello(robot) => (robot, false)
+    :resume(robot) => (robot, true)
     else => fail Refusal.hello_first
   }
 
-  Connected { link, has_resumed: greeting is :resume(_) }
+  link = Link { robot: id, number }
+  shared_state.change(Shared, (broker, tx) => {
+    if has_resumed { broker.resume(edit tx, link, now()) } else { broker.connect(link, now()) }
+  })
+
+  Connected { link, has_resumed }
 }
 
 // The old link goes first, since the robot may be following a plan that's still unread there.
@@ -82,9 +88,17 @@ fn welcome_line(robot: Connected) -> Text {
 }
 
 pub fn handle_connection(edit connection: listener.Connection, started_at: Time) {
+  // This comes before any wait, since a greeting may be held up in the network.
+  number = Connections.open()
   connection.mark_idle()
   greeting = connection.read_line(wire.max_line_size)
-  robot = connect(greeting) catch refusal { return connection.send(wire.refusal_line(refusal)) }
+  robot = connect(greeting, number) catch failure {
+    return connection.send(match failure {
+      Refusal(refusal) => wire.refusal_line(refusal)
+      Replaced(_) => "bye replaced\n"
+    })
+  }
+
   serve(edit connection, robot, started_at) catch failure {
     match failure {
       session.TooFarBehind(_) => send_in_time(edit connection, [], "bye too-far-behind\n")

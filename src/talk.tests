@@ -4,9 +4,10 @@ with scenarios
 
 fn main_with(settings: listener.Options, connected: [u32] = []) -> u8 {
   started_at = now()
-  with Shared = state.new(500) {
+  with Shared = state.new(500), Connections = connections.Register() {
     for id in connected {
-      _ = shared_state.change(Shared, (broker, _) => broker.connect(id, started_at)) catch _ {
+      link = Link { robot: id, number: Connections.open() }
+      shared_state.change(Shared, (broker, _) => broker.connect(link, started_at)) catch _ {
         return 1
       }
     }

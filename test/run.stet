@@ -373,6 +373,22 @@ fn run_resume_past_full_socket(port: net.Port) {
   for edit other in others { other.ask("leave", "ok") }
 }
 
+// Each robot opens two connections back to back, and greets on the second one first. Only the real
+// listener might start them out of order.
+fn run_late_resumes(port: net.Port) {
+  var pairs = List.filled_by(robot_count, i => {
+    older = Robot { socket: net.connect("127.0.0.1", port) }
+    newer = Robot { socket: net.connect("127.0.0.1", port) }
+    newer.socket.add("resume {10_000 + i}\n")
+    (older, newer)
+  })
+
+  for i, edit pair in pairs {
+    pair.1.ask("ping", "welcome ")
+    pair.0.ask("resume {10_000 + i}", "bye replaced")
+  }
+}
+
 fn start_broker(port: net.Port, memory: Setting) -> exec.Child {
   program = Env.get("PROGRAM") else panic("PROGRAM isn't set")
   command = exec.any_program(program, ["--listen", "127.0.0.1:{port}", "--timeout", "60s"])
@@ -401,6 +417,7 @@ fn main() {
 
   server = start_broker(port, "1G")
   run_resume_past_full_socket(port)
+  run_late_resumes(port)
   run_warehouse(port)
   run_longest_plans(port)
   run_laps(port)
