@@ -1,6 +1,8 @@
 // These tests run the real main on a simulated network and clock, so a wait takes no time and a
 // race can be repeated.
 import net
+import runtime
+import sim
 import tasks
 import server/scenarios { checkpoint, close, send_sigterm, wait, write_bytes, write_bytes_until }
 
@@ -1314,5 +1316,36 @@ test "in whatever order a robot's connections greet, none undoes one that opened
     expect send("3", "plan 0,9@0 1,9@1 2,9@2 3,9@3 4,9@4\n")
       == if column is some(x) { "{word} {x},9@0..\nok\n" } else { "ok\n" }
     expect send("fresh", "resume 1\n").contains("welcome ")
+  })
+}
+
+// Meanwhile, a change that adds to the broker's state panics.
+fn while_short_of_memory(scenario: fn()) {
+  sim.allow_panics(1000)
+  runtime.simulate_memory_shortage(true)
+  scenario()
+  runtime.simulate_memory_shortage(false)
+}
+
+const neighbors: List<Text> = ["2", "3", "4", "5", "6"]
+
+// Parks robot 1 and its neighbors in 4,0. They have read their notices.
+fn park_together() {
+  for id in ["1"] + neighbors {
+    join(id)
+    _ = send(id, "plan 4,0@0\n")
+  }
+
+  for id in ["1"] + neighbors { _ = receive(id) }
+}
+
+test "a robot that disconnects while memory is short becomes an obstacle, and can come back" {
+  with_server(() => {
+    park_together()
+    while_short_of_memory(() => drop_connection("1"))
+    wait(1s)
+    for id in neighbors { expect receive(id) == "obstacle 1 4,0@0..\n" }
+
+    expect send("1", "hello 1\n").contains("welcome ")
   })
 }
