@@ -1349,3 +1349,48 @@ test "a robot that disconnects while memory is short becomes an obstacle, and ca
     expect send("1", "hello 1\n").contains("welcome ")
   })
 }
+
+type Mishap = closes | falls_silent | sends_nonsense | resumes_and_closes | closes_and_greets
+type Probe = hello | resume | booking | waiting
+
+test "however a robot goes while memory is short, whoever asks next finds that it's lost" {
+  (mishap, probe) = (each(Mishap.all), each(Probe.all))
+  with_server(flags: ["--timeout", "8s"], () => {
+    park_together()
+    expect send("1", "plan 5,0@0 4,0@9000000000000\n") == "ok\n"
+    join("7")
+    while_short_of_memory(() => {
+      match mishap {
+        :closes => close("1")
+        :falls_silent => {}
+        :sends_nonsense => _ = send("1", "dance\n")
+        :resumes_and_closes | :closes_and_greets => {
+          if mishap is :closes_and_greets { drop_connection("1") }
+          _ = send("B", "resume 1\n")
+          close("B")
+        }
+      }
+
+      for _ in 0..6 {
+        for id in neighbors + ["7"] { expect send(id, "ping\n").ends_with("pong\n") }
+
+        wait(1s)
+      }
+    })
+
+    match probe {
+      :hello => expect send("C", "hello 1\n").contains("welcome ")
+      :resume => expect resume_word("C") == "lost"
+      :booking => expect send("7", "book 0 5,1@0 5,0@9000000090000\n") is "blocked 5,0\n"
+        | "error out-of-memory\n"
+      :waiting => {}
+    }
+
+    wait(500ms)
+    for id in neighbors {
+      expect receive(id) == "obstacle 1 5,0@0.. 4,0@9000000000000..\n"
+    }
+
+    expect send("7", "book 0 5,1@0 5,0@9000000090000\n") == "blocked 5,0\n"
+  })
+}
