@@ -45,6 +45,8 @@ None. The earlier ones are settled, and README.md states them as the broker's li
 - A connection whose `resume` is read before a newer one is welcomed is welcomed first, and then
   replaced. One that's still in line when the newer one has waited its second only gets
   `bye replaced`.
+- If there's no memory to announce a loss, it's tried again four times a second, and when that robot
+  greets. Until it has gone through, every booking gets `out-of-memory`.
 - Once the broker is shutting down, it announces no more obstacles.
 - There's room for 2,000 robots, counting lost ones, and a lost one can always come back.
 - A line can have 32 KB.

@@ -9,8 +9,8 @@ pub data Replaced {}
 
 pub type Links {
   pub readonly current: Int,
-  is_open: Bool = true,     // whether `current` is
-  waiting: List<Int> = [],  // those that opened later, and have sent `resume`
+  pub readonly is_open: Bool = true,  // whether `current` is
+  waiting: List<Int> = [],            // those that opened later, and have sent `resume`
 }
   claim every number in @waiting { @current < number }
 

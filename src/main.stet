@@ -32,6 +32,7 @@ fn main() {
       port => Console.line("listening on {address.line_with_port(port)}"),
       connection => talk.handle_connection(edit connection, started_at),
       talk.send_goodbye,
+      background: talk.hang_up_stranded_links,
     )
     if not has_listened { tasks.quit(1) }
   }

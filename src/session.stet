@@ -92,7 +92,10 @@ pub fn Session.take_output(edit self) -> List<Frozen<Text>> fails TooFarBehind {
   claim if succeeds { @backlog == 0 and @latest_sizes.is_empty() }
 
   if @has_missed_notice { fail TooFarBehind {} }
+  @empty_outbox()
+}
 
+pub fn Session.empty_outbox(edit self) -> List<Frozen<Text>> {
   @backlog = 0
   @latest_sizes = Table()
   var lines = List<Frozen<Text>>()

@@ -581,3 +581,16 @@ pub fn State.take_output(edit self, id: RobotId) -> List<Frozen<Text>> fails Too
 
   @sessions.at_to_edit(id).take_output()
 }
+
+// Whether the robot has an outbox with lines in it, which none of its other links will send.
+pub fn State.has_output_only_for(self, link: Link) -> Bool {
+  mine = @sessions.get(link.robot) else return false
+  mine.has_output() and (mine.links.current == link.number or not mine.links.is_open)
+}
+
+pub fn State.drop_output(edit self, link: Link) {
+  require @has_output_only_for(link)
+  claim every robot: RobotId { @is_unchanged_for(old self, robot) }
+
+  _ = @sessions.at_to_edit(link.robot).empty_outbox()
+}

@@ -50,7 +50,24 @@ unique type Connected { link: Link, has_resumed: Bool } cleanup hang_up(link)
 fn hang_up(link: Link) {
   // At a shutdown every robot is going, and their obstacles could take a minute to work out.
   if listener.is_draining() and not is_replaced(link) { return }
+
+  // The notices that nobody will read may be holding the memory that a loss needs.
+  if shared_state.read(Shared, broker => broker.has_output_only_for(link)) {
+    shared_state.change(Shared, (broker, _) => broker.drop_output(link))
+  }
+
   shared_state.change(Shared, (broker, tx) => broker.hang_up(edit tx, link))
+  Connections.forget(link)
+}
+
+// A hang-up panics if memory is short, so this tries it again until it goes through.
+pub fn hang_up_stranded_links() {
+  while tasks.sleep(look_interval) is :woke {
+    for link in Connections.stranded() {
+      tasks.isolated(() => hang_up(link)) catch tasks.StopReport(_) {}
+      if not tasks.yield_now() { return }
+    }
+  }
 }
 
 fn is_replaced(link: Link) -> Bool {
@@ -64,12 +81,19 @@ fn connect(line: [u8], number: Int) -> Connected fails Refusal | Replaced {
     else => fail Refusal.hello_first
   }
 
+  // If the robot's last link has ended, it has to be lost before it can come back.
+  for ended in Connections.stranded() {
+    if ended.robot == id { hang_up(ended) }
+  }
+
   link = Link { robot: id, number }
+  Connections.watch(link)
+  connected = Connected { link, has_resumed }
   shared_state.change(Shared, (broker, tx) => {
     if has_resumed { broker.resume(edit tx, link, now()) } else { broker.connect(link, now()) }
   })
 
-  Connected { link, has_resumed }
+  connected
 }
 
 // The old link goes first, since the robot may be following a plan that's still unread there.
@@ -269,6 +293,9 @@ fn run_command(link: Link, command: Command, caught_up_at: Time?, started_at: Ti
     }
     :book(wait, plan) => {
       admit_plan(link)
+
+      // The floor may be missing an obstacle that there wasn't memory for.
+      if not Connections.stranded().is_empty() { fail Refusal.out_of_memory }
       wire.answer_line(shared_state.change(Shared, (broker, tx) => {
         broker.book(edit tx, broker.robot_on(link), plan, wait, sent, now())
       }))
