@@ -1394,3 +1394,27 @@ test "however a robot goes while memory is short, whoever asks next finds that i
     expect send("7", "book 0 5,1@0 5,0@9000000090000\n") == "blocked 5,0\n"
   })
 }
+
+fn aisle(start: Int) -> Text {
+  "plan {List.filled_by(1000, i => "{100 + i},100@{start + 1000 * i}").join(" ")}\n"
+}
+
+fn wait_until(time: Int) { wait(Duration.from_ms(time - Clock.now().ms())) }
+
+test "a silent robot whose socket fills is lost on time" {
+  with_server(flags: [], () => {
+    t = join_at("1")
+    expect send("1", aisle(t)) == "ok\n"
+    wait_until(t + 8000)
+    join("2")
+    for i in 0..20 { _ = send("2", aisle(t + 1500 + i)) }
+
+    _ = send("2", "leave\n")
+    wait_until(t + 11_000)
+    expect send("2", "plan 101,100@{t + 90_000}\nleave\n").starts_with("obstacle 1 ")
+
+    wait_until(t + 15_000)
+    now = join_at("3")
+    expect send("3", "book 0 101,101@{now} 101,100@{now + 1000}\n") == "blocked 101,100\n"
+  })
+}
