@@ -1418,3 +1418,50 @@ test "a silent robot whose socket fills is lost on time" {
     expect send("3", "book 0 101,101@{now} 101,100@{now + 1000}\n") == "blocked 101,100\n"
   })
 }
+
+type Tick = Int where 0 <= it < 12  // of 250 ms
+
+// From `flood_at`, robot 1 is sent `notices` long notices a tick, and reads 5 KB a tick for each of
+// `appetite`. From `mumbles_at`, it sends a space each tick, and never ends the line.
+test "whatever a silent robot is sent or reads, it's lost one timeout after its last line" (
+  last_line: Line,
+  flood_at: Tick,
+  notices: Few,
+  appetite: Few,
+  mumbles_at: Tick?,
+) {
+  with_server(flags: ["--timeout", "3s"], () => {
+    for id in ["2", "3"] { join(id) }
+
+    _ = send("3", "plan 999,1@0 999,0@9000000000000\n")
+    robot = net.connect("127.0.0.1", 8090)
+    robot.add("hello 1\n{long_plan(0)}")
+    wait(1s)
+    robot.add(if last_line is :ping | :refused_plan { last_line.text() } else { long_plan(1) })
+    start = Clock.now().ms()
+    (lost_after, _, _) = tasks.all(
+      () => {
+        while not send("3", "ping\n").contains("obstacle 1 ") and Clock.now().ms() < start + 5000 {}
+
+        Clock.now().ms() - start
+      },
+      () => each_tick(start, tick => {
+        count = if tick < flood_at { 0 } else { notices }
+        _ = send("2", "ping\n" + List.filled_by(count, i => long_plan(4 * tick + i)).join(""))
+      }),
+      () => each_tick(start, tick => {
+        var heard = List<u8>()
+        _ = Net.read_some(robot, edit heard, 5000 * appetite)
+        if mumbles_at is some(first) and tick >= first { _ = Net.write(robot, " ") }
+      }),
+    )
+    expect 3000 <= lost_after <= 4000
+  })
+}
+
+fn each_tick(start: Int, act: fn(Int)) {
+  for tick in 0..16 {
+    _ = tasks.sleep(Duration.from_ms(start + 250 * tick - Clock.now().ms()))
+    act(tick)
+  }
+}
