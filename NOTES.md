@@ -49,7 +49,8 @@ None. The earlier ones are settled, and README.md states them as the broker's li
   greets. Until it has gone through, every booking gets `out-of-memory`.
 - Once the broker is shutting down, it announces no more obstacles.
 - There's room for 2,000 robots, counting lost ones, and a lost one can always come back.
-- A line can have 32 KB.
+- A line can have 32 KB. Part of one doesn't break a silence.
+- A robot that's lost while its socket is full is reset, with no `bye`.
 - After a burst of 50, a robot's plans and bookings are slowed to 20 a second between them, even if
   it reconnects or resumes. Each is still run and answered, unless its connection ends first.
 - A booking takes its turn, and is checked for memory, before the broker looks at whether the robot

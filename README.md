@@ -12,7 +12,7 @@ being lost.
 | Option | Default | Meaning |
 |-|-|-|
 | `--gap TIME` | `2s` | Robots conflict if one enters a cell this soon after the other leaves it, or sooner. |
-| `--timeout TIME` | `10s` | A robot is lost if it's silent for this long, or if its socket is full and a batch of notices takes this long to send. |
+| `--timeout TIME` | `10s` | A robot is lost if it has no line waiting this long after the broker ran its last one, or if its socket is full and a batch of notices takes this long to send. |
 
 Allow it 1 GB for 2,000 robots with the longest plans. Plans and bookings are refused as it nears
 70% of its memory limit, which is `STET_MEMORY`, or else its container's or the machine's.

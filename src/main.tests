@@ -1465,3 +1465,20 @@ fn each_tick(start: Int, act: fn(Int)) {
     act(tick)
   }
 }
+
+test "a shutdown lets a robot finish reading its notices" {
+  with_server(() => {
+    robot = held_up_link(:stopped_reading)
+    (last_words, _) = tasks.all(
+      () => {
+        _ = tasks.sleep(1s)
+        var heard = List<u8>()
+        while Net.read(robot, edit heard, 1 << 16) is :ok(_) {}
+
+        heard.utf8_lossy().lines().last_items(1).join("")
+      },
+      () => send_sigterm(),
+    )
+    expect last_words == "bye shutting-down"
+  })
+}

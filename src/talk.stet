@@ -7,6 +7,7 @@ import server/listener
 import server/rate
 import ./connections { Connections }
 import ./links { Link, Replaced }
+import ./patience { Patience, has_line_waiting, look_interval, piece_size }
 import ./route { Time }
 import ./session
 import ./state { Shared, State }
@@ -14,9 +15,6 @@ import ./wire { Command, Refusal, RobotId }
 
 // Each plan is copied to its neighbors, so one robot that replanned nonstop could swamp them.
 const plan_pace = rate.Rate { name: "plans", n: 20, per: 1s, burst: 50 }
-
-// How often the broker notes that a quiet robot has sent nothing yet.
-const look_interval = 250ms
 
 // An old link makes way well within this, unless its task has failed to or many are in line.
 const max_handover = 1s
@@ -26,7 +24,6 @@ const last_write = 100ms
 
 // More than a socket holds, so only a robot that never stops sending gets this far.
 const max_unread = 32 << 20
-const piece_size = 64 << 10  // for one read or write
 
 pub fn options(timeout: Duration) -> listener.Options {
   listener.Options {
@@ -123,17 +120,27 @@ pub fn handle_connection(edit connection: listener.Connection, started_at: Time)
     })
   }
 
-  serve(edit connection, robot, started_at) catch failure {
+  // From here on, the listener would time silence from the last byte, and only while it's reading.
+  var patience = Patience(replace(edit connection.idle_timeout, forever))
+  last_words = serve(edit connection, edit patience, robot, started_at) catch failure {
     match failure {
-      session.TooFarBehind(_) => send_in_time(edit connection, [], "bye too-far-behind\n")
-      Replaced(_) => send_in_time(edit connection, [], "bye replaced\n")
+      session.TooFarBehind(_) => "bye too-far-behind\n"
+      Replaced(_) => "bye replaced\n"
       listener.EndReason(reason) => fail reason
     }
   }
+
+  patience.send(edit connection, [], last_words)
 }
 
-// The robot is lost as soon as this ends, unless it has another link.
-fn serve(edit connection: listener.Connection, take robot: Connected, started_at: Time) {
+// Returns the last line to send. The robot is lost as soon as this ends, unless it has another
+// link.
+fn serve(
+  edit connection: listener.Connection,
+  edit patience: Patience,
+  take robot: Connected,
+  started_at: Time,
+) -> Text {
   link = robot.link
   take_over(link)
 
@@ -142,7 +149,7 @@ fn serve(edit connection: listener.Connection, take robot: Connected, started_at
   var caught_up_at: Time? = none
   var reply = welcome_line(robot)
   loop {
-    send_notices(edit connection, link, reply) catch failure {
+    send_notices(edit connection, edit patience, link, reply) catch failure {
       // It can't be answered any more, but it's still following the last plan that it sent.
       if last_move(unread_input(connection)) is some(command) {
         _ = run_command(link, command, caught_up_at, started_at) catch Refusal(_) {}
@@ -153,12 +160,14 @@ fn serve(edit connection: listener.Connection, take robot: Connected, started_at
 
     connection.mark_idle()
     looked_at = now()
-    if not may_have_line_waiting(connection) { caught_up_at = looked_at }
+    if not has_line_waiting(edit connection) { caught_up_at = looked_at }
+    if patience.is_silent(edit connection) { fail listener.EndReason.idle }
     line = next_line(edit connection, link) else {
       reply = ""
       continue
     }
 
+    patience.hear_line()
     reply = run_command(
       link,
       wire.parse_command(line),
@@ -166,7 +175,7 @@ fn serve(edit connection: listener.Connection, take robot: Connected, started_at
       started_at,
     ) catch Refusal(refusal) {
       // The client may be speaking some other protocol.
-      if refusal is :bad_command { return connection.send(wire.refusal_line(refusal)) }
+      if refusal is :bad_command { return wire.refusal_line(refusal) }
       wire.refusal_line(refusal)
     }
   }
@@ -213,15 +222,16 @@ fn last_move(input: [u8]) -> Command? {
   last
 }
 
-fn may_have_line_waiting(connection: listener.Connection) -> Bool {
-  connection.buffered().has('\n') or not net.read_would_block(connection.socket)
-}
-
 // The reply comes last, so a robot that has read it knows of every conflict that its command made.
-fn send_notices(edit connection: listener.Connection, link: Link, reply: Str) {
+fn send_notices(
+  edit connection: listener.Connection,
+  edit patience: Patience,
+  link: Link,
+  reply: Str,
+) {
   notices = shared_state.change(Shared, (broker, _) => broker.take_output(broker.robot_on(link)))
   tasks.cancel_when(
-    () => send_in_time(edit connection, notices, reply),
+    () => patience.send(edit connection, notices, reply),
     () => {
       if state.output_for(link.robot).wait_until(forever, () => is_replaced(link)) {
         _ = tasks.sleep(last_write)
@@ -230,23 +240,6 @@ fn send_notices(edit connection: listener.Connection, link: Link, reply: Str) {
   )
 
   if is_replaced(link) { fail Replaced {} }
-}
-
-// The listener only limits how long a robot reads nothing. One that reads a trickle would be
-// driving on old notices, with nobody told that it's lost. Without the flush, the listener could
-// hold the text back, and write it later with no limit.
-fn send_in_time(edit connection: listener.Connection, notices: [Frozen<Text>], reply: Str) {
-  tasks.limit_waits(connection.idle_timeout, () => {
-    // Robots share an obstacle's line, so each only copies a piece of its notices at a time.
-    var piece = ""
-    for line in notices {
-      piece.add(line.value)
-      if piece.size >= piece_size { connection.send(replace(edit piece, "")) }
-    }
-
-    connection.send(piece + reply)
-    connection.flush()
-  })
 }
 
 // A plan that comes too soon is delayed. If it were refused, others would be left with an old one.
