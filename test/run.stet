@@ -7,6 +7,7 @@ import settings
 import streams
 import tasks
 import unix
+import ./crowd { start_broker }
 
 const robot_count = 500
 const lost_count = 50
@@ -389,16 +390,6 @@ fn run_late_resumes(port: net.Port) {
   }
 }
 
-fn start_broker(port: net.Port, memory: Setting) -> exec.Child {
-  program = Env.get("PROGRAM") else panic("PROGRAM isn't set")
-  command = exec.any_program(program, ["--listen", "127.0.0.1:{port}", "--timeout", "60s"])
-  limit = exec.EnvVar { name: "STET_MEMORY", value: memory }
-  start = exec.Start { output: :pipe, error: :inherit, settings: [limit] }
-  :started(server) = exec.start(command, start) else panic("the broker didn't start")
-  if Exec.stream(server, :output)?.next() is none { panic("the broker didn't start") }
-  server
-}
-
 fn main() {
   port = settings.port("PORT") else panic("PORT isn't set")
   small_server = start_broker(port + 1, "150M")
@@ -414,6 +405,10 @@ fn main() {
   floor_server = start_broker(port + 3, "1G")
   run_full_floor(port + 3)
   _ = exec.stop(floor_server, :term, 4s)
+
+  rush_server = start_broker(port + 4, "1G", timeout: 2)
+  crowd.replan_together(port + 4, 220, 1)
+  _ = exec.stop(rush_server, :term, 4s)
 
   server = start_broker(port, "1G")
   run_resume_past_full_socket(port)

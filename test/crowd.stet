@@ -1,0 +1,84 @@
+// A crowd of healthy robots, for the scripts that run the built broker. Each pings once a second,
+// and reads all that it's sent.
+import exec
+import net
+import streams
+import tasks
+
+const counted = tasks.Notify.new()
+
+// How many steps the robots have finished between them.
+shared port Progress = Tally { add, count }
+
+type Tally { total: Int = 0 }
+
+fn Tally.add(edit self) {
+  @total += 1
+  counted.wake_all()
+}
+
+fn Tally.count(self) -> Int { @total }
+
+fn wait_for_progress(count: Int) {
+  _ = counted.wait_until(forever, () => Progress.count() >= count)
+}
+
+pub fn start_broker(port: net.Port, memory: Setting, timeout: Int = 60) -> exec.Child {
+  program = Env.get("PROGRAM") else panic("PROGRAM isn't set")
+  command = exec.any_program(program, ["--listen", "127.0.0.1:{port}", "--timeout", "{timeout}s"])
+  limit = exec.EnvVar { name: "STET_MEMORY", value: memory }
+  start = exec.Start { output: :pipe, error: :inherit, settings: [limit] }
+  :started(server) = exec.start(command, start) else panic("the broker didn't start")
+  if Exec.stream(server, :output)?.next() is none { panic("the broker didn't start") }
+  server
+}
+
+pub fn aisle(start: Int) -> Text {
+  "plan {List.filled_by(1000, i => "{100 + i},100@{start + 1000 * i}").join(" ")}\n"
+}
+
+// Runs `script` for as long as the connection lasts, and passes each line that arrives to `hear`.
+// Returns whether the script ran to its end.
+fn stay_healthy(socket: net.Conn, script: fn(), hear: concurrent fn([u8])) -> Bool {
+  (has_finished, _, _) = tasks.race(
+    () => {
+      script()
+      not tasks.is_canceled()
+    },
+    () => {
+      var lines = streams.LineReader.new_fail_fast(max_line_bytes: 1 << 20)
+      while (socket.next_line(edit lines) catch _ { false }) { hear(lines.line()) }
+    },
+    () => {
+      while tasks.sleep(1s) is :woke { _ = Net.write(socket, "ping\n") }
+    },
+  )
+  has_finished
+}
+
+// The robots plan one aisle in turn. Then, at one moment, each sends `rounds` more plans for it.
+pub fn replan_together(port: net.Port, robot_count: Int, rounds: Size) {
+  start = Clock.now().ms() + 3_600_000
+  new_plans = List.filled_by(rounds, i => aisle(start + 1000 * (i + 1))).join("")
+  with Progress = Tally {} {
+    tasks.each_index(robot_count, id => {
+      wait_for_progress(id)
+      socket = net.connect("127.0.0.1", port)
+      socket.add("hello {id}\n{aisle(start)}")
+      has_stayed = stay_healthy(
+        socket,
+        () => {
+          wait_for_progress(robot_count)
+          _ = Net.write(socket, new_plans)
+          wait_for_progress(robot_count * (1 + rounds))
+        },
+        line => match line.cut(' ').0 {
+          "ok" => Progress.add()
+          "welcome" | "pong" | "conflict" => {}
+          else => panic("a healthy robot heard: {line.first_items(40).utf8_lossy()}")
+        },
+      )
+      if not has_stayed { panic("a healthy robot was cut off") }
+    })
+  }
+}
