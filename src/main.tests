@@ -1482,3 +1482,58 @@ test "a shutdown lets a robot finish reading its notices" {
     expect last_words == "bye shutting-down"
   })
 }
+
+type Errand = plans | resumes | listens
+
+// Robot 1 is due several socketfuls of notices, and the broker is held up after it writes each.
+test "however often the broker is held up, a robot that reads promptly gets its reply and stays" (
+  errand: Errand,
+  held_for: [Wait; 8],
+  pings_meanwhile: Bool,
+) {
+  with_server(flags: ["--timeout", "3s"], () => {
+    robot = net.connect("127.0.0.1", 8090)
+    robot.add("hello 1\n{if errand is :plans { "" } else { long_plan(0) }}")
+    others = List.filled_by(12, i => {
+      other = net.connect("127.0.0.1", 8090)
+      other.add("hello {10 + i}\n{long_plan(0)}")
+      other
+    })
+
+    wait(100ms)
+    link = if errand is :resumes { net.connect("127.0.0.1", 8090).into_id() } else { robot.id() }
+    link.add(match errand {
+      :plans => long_plan(0)
+      :resumes => "resume 1\n"
+      :listens => "ping\n"
+    })
+
+    reply = match errand {
+      :plans => "\nok\n"
+      :resumes => " kept\n"
+      :listens => "\npong\n"
+    }
+
+    var heard = List<u8>(), turn = 0
+    while not heard.contains(reply) {
+      _ = tasks.sleep(10ms)
+      stall = Duration.from_ms(held_for[turn % 8])
+      scenarios.main_host().pause(stall)
+      read_what_has_come(link, edit heard)
+      if pings_meanwhile or heard.contains(reply) { link.add("ping\n") }
+      _ = tasks.sleep(stall)
+      turn += 1
+    }
+
+    link.add("plan\n")
+    while not heard.contains("error no-steps\n") {
+      expect Net.read(link, edit heard, 1 << 16) is :ok(_)
+    }
+
+    for other in others { Net.close(other) }
+  })
+}
+
+fn read_what_has_come(socket: net.Conn, edit heard: List<u8>) {
+  while not net.read_would_block(socket) { expect Net.read(socket, edit heard, 1 << 16) is :ok(_) }
+}
