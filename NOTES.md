@@ -18,6 +18,7 @@ None. The earlier ones are settled, and README.md states them as the broker's li
 10. Once I'm welcomed, no older connection makes me lost, ends mine or changes my route.
 11. A `hello` never takes over a connected robot.
 12. I'm told `kept` exactly when my plan stands.
+13. I'm lost if I'm gone or silent, but never cut off by a merely busy broker while I ping and read.
 
 ## Other rules
 - A conflict is between two robots, however many times they meet. It's named for the worst meeting:
@@ -39,7 +40,8 @@ None. The earlier ones are settled, and README.md states them as the broker's li
   until the timeout has passed.
 - A robot that resumes is sent all of its conflicts and obstacles again, before its `welcome`.
 - If the old connection has lines unanswered, its last `plan` or `leave` takes effect before the
-  `welcome`, as it would at a loss. The `welcome` waits a second at most for that.
+  `welcome`, as it would at a loss. The `welcome` waits a second at most for that, not counting the
+  time that the broker is busy.
 - An old connection whose socket is full gets 100 ms to finish what it's being sent. After that it's
   reset, with no `bye replaced`.
 - A connection whose `resume` is read before a newer one is welcomed is welcomed first, and then

@@ -1,5 +1,7 @@
-// How long the broker waits for a robot to send a line, and to read what it's sent.
+// How long the broker waits for a robot to send a line, and to read what it's sent. Time that the
+// broker spends on other work never counts against the robot.
 import net
+import runtime
 import tasks
 import server/listener { Connection, EndReason }
 
@@ -7,6 +9,9 @@ import server/listener { Connection, EndReason }
 pub const look_interval = 250ms
 
 pub const piece_size = 64 << 10  // for one read or write
+
+// An empty socket takes more than this, so one that takes less was still waiting for its robot.
+const least_room = 16 << 10
 
 // `silent_at` is none while the broker has one of the robot's lines to answer.
 pub type Patience { timeout: Duration, silent_at: MonotonicTime? = none }
@@ -45,6 +50,9 @@ pub fn Patience.send(edit self, edit connection: Connection, notices: [Frozen<Te
   }
 
   @write(edit connection, piece + reply, edit time_left)
+
+  // A robot may wait for its reply, so its silence leaves out the time that the broker held that
+  // up.
   if not reply.is_empty() { @silent_at = Clock.monotonic() + time_left }
 }
 
@@ -57,9 +65,11 @@ fn Patience.write(self, edit connection: Connection, bytes: [u8], edit time_left
     if is_silent or time_left <= 0s or tasks.is_canceled() { fail EndReason.aborted }
 
     start = Clock.monotonic()
-    _ = tasks.limit_waits(look_interval, () => Net.wait_for_any([], [connection.socket]))
-    sent += write_what_fits(connection, bytes[sent..])
-    time_left -= Clock.monotonic() - start
+    idle = idle_while(() => { _ = Net.wait_for_any([], [connection.socket]) })
+    count = write_what_fits(connection, bytes[sent..])
+    sent += count
+    was_still_full = sent < bytes.size and count < least_room
+    time_left -= if was_still_full { Clock.monotonic() - start } else { idle }
   }
 }
 
@@ -67,4 +77,19 @@ fn write_what_fits(connection: Connection, bytes: [u8]) -> Int {
   if bytes.is_empty() { return 0 }
   :sent(count) = Net.write_some(connection.socket, bytes) else fail EndReason.aborted
   count
+}
+
+// Waits for `look_interval` at most, and returns how much of that time the broker had nothing to
+// do.
+pub fn idle_while(wait: fn()) -> Duration {
+  before = idle_time()
+  tasks.limit_waits(look_interval, wait)
+  idle = idle_time() - before
+
+  // A process that's paused counts as idle, but it oversleeps.
+  if idle > look_interval + 50ms { 0s } else { idle }
+}
+
+fn idle_time() -> Duration {
+  1us * (runtime.read(:idle_micros) else panic("the runtime doesn't count idle time"))
 }

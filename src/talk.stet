@@ -7,7 +7,7 @@ import server/listener
 import server/rate
 import ./connections { Connections }
 import ./links { Link, Replaced }
-import ./patience { Patience, has_line_waiting, look_interval, piece_size }
+import ./patience { Patience, has_line_waiting, idle_while, look_interval, piece_size }
 import ./route { Time }
 import ./session
 import ./state { Shared, State }
@@ -95,11 +95,18 @@ fn connect(line: [u8], number: Int) -> Connected fails Refusal | Replaced {
 
 // The old link goes first, since the robot may be following a plan that's still unread there.
 fn take_over(link: Link) {
-  _ = state.output_for(link.robot).wait_until(max_handover, () => {
-    not shared_state.read(Shared, broker => broker.is_in_line_behind_another(link))
-  })
+  var time_left = max_handover
+  while not is_next(link) and time_left > 0s and not tasks.is_canceled() {
+    time_left -= idle_while(() => {
+      _ = state.output_for(link.robot).wait_until(time_left, () => is_next(link))
+    })
+  }
 
   shared_state.change(Shared, (broker, tx) => broker.take_over(edit tx, link))
+}
+
+fn is_next(link: Link) -> Bool {
+  not shared_state.read(Shared, broker => broker.is_in_line_behind_another(link))
 }
 
 fn welcome_line(robot: Connected) -> Text {

@@ -24,12 +24,6 @@ fn main_with(settings: listener.Options, connected: [u32] = []) -> u8 {
   }
 }
 
-// A real socket reports each bit of progress, so the listener's write timeout never ends a robot
-// that reads a trickle. The simulated one doesn't, so this turns that timeout off.
-fn main_without_write_timeout() -> u8 {
-  main_with(listener.Options { ..options(3s), write_timeout: forever })
-}
-
 fn send_as_neighbor(text: Str) -> Text { write_bytes("2", text, 200ms).bytes().utf8_lossy() }
 
 fn long_plan(start: Int) -> Text {
@@ -55,13 +49,15 @@ fn is_slow_reader_lost(half_sent: Str, command: Str, bytes_per_second: Int) -> B
   false
 }
 
-// The listener may hold output back while more input is waiting, as it is with half a line.
 test "a robot that reads a trickle is lost though it pings, and one that catches up isn't" {
   (half_sent, command) = each(("", "ping\n"), ("pi", "ng\npi"))
   (bytes_per_second, is_lost) = each((1000, true), (30_000, false))
-  scenarios.run(main_without_write_timeout, () => {
-    expect is_slow_reader_lost(half_sent, command, bytes_per_second) == is_lost
-  })
+  scenarios.run(
+    () => main_with(options(3s)),
+    () => {
+      expect is_slow_reader_lost(half_sent, command, bytes_per_second) == is_lost
+    },
+  )
 }
 
 test "a full broker turns a newcomer away, and keeps the robot that it has" {
