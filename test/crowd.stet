@@ -37,6 +37,14 @@ pub fn aisle(start: Int) -> Text {
   "plan {List.filled_by(1000, i => "{100 + i},100@{start + 1000 * i}").join(" ")}\n"
 }
 
+// Waits until each robot with a lower id has had its `ok`.
+fn join_in_turn(port: net.Port, id: Int, plan: Str) -> net.Conn {
+  wait_for_progress(id)
+  socket = net.connect("127.0.0.1", port)
+  socket.add("hello {id}\n{plan}")
+  socket
+}
+
 // Runs `script` for as long as the connection lasts, and passes each line that arrives to `hear`.
 // Returns whether the script ran to its end.
 fn stay_healthy(socket: net.Conn, script: fn(), hear: concurrent fn([u8])) -> Bool {
@@ -62,9 +70,7 @@ pub fn replan_together(port: net.Port, robot_count: Int, rounds: Size) {
   new_plans = List.filled_by(rounds, i => aisle(start + 1000 * (i + 1))).join("")
   with Progress = Tally {} {
     tasks.each_index(robot_count, id => {
-      wait_for_progress(id)
-      socket = net.connect("127.0.0.1", port)
-      socket.add("hello {id}\n{aisle(start)}")
+      socket = join_in_turn(port, id, aisle(start))
       has_stayed = stay_healthy(
         socket,
         () => {
@@ -79,6 +85,29 @@ pub fn replan_together(port: net.Port, robot_count: Int, rounds: Size) {
         },
       )
       if not has_stayed { panic("a healthy robot was cut off") }
+    })
+  }
+}
+
+// The robots plan one aisle in turn. Then nine in ten replan at one moment and disconnect, so each
+// of the rest is due megabytes of conflicts, and of obstacles that replace them.
+pub fn replan_and_vanish(port: net.Port, robot_count: Int) {
+  start = Clock.now().ms() + 3_600_000
+  new_plan = aisle(start + 1000)
+  staying = robot_count.ceil_div(10)
+  with Progress = Tally {} {
+    tasks.each_index(robot_count, id => {
+      socket = join_in_turn(port, id, aisle(start))
+      stays = id % 10 == 0
+      has_stayed = stay_healthy(
+        socket,
+        () => wait_for_progress(robot_count + if stays { staying * (robot_count - staying) } else { 0 }),
+        line => {
+          if line == "ok" or (stays and line.starts_with("obstacle ")) { Progress.add() }
+        },
+      )
+      if not has_stayed { panic("a healthy robot was cut off") }
+      if not stays { socket.add(new_plan) }
     })
   }
 }
