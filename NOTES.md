@@ -55,6 +55,8 @@ None. The earlier ones are settled, and README.md states them as the broker's li
 - A robot that's lost while its socket is full is reset, with no `bye`.
 - After a burst of 50, a robot's plans and bookings are slowed to 20 a second between them, even if
   it reconnects or resumes. Each is still run and answered, unless its connection ends first.
+- When many robots plan at once, each waits while the notices of those ahead of it are written. It's
+  sent its own meanwhile, and no plan waits for a full socket but its robot's.
 - A booking takes its turn, and is checked for memory, before the broker looks at whether the robot
   is parked. So `not-parked` uses up a turn, and `out-of-memory` comes before it.
 - A robot is parked once its plan's last move is due. Being in that cell earlier, as at the start of

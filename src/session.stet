@@ -15,6 +15,8 @@ pub fn Message.new(subject: RobotId, take update: Notice) -> Message {
   Message { subject, line: Frozen.of(wire.notice_line(subject, update)), notice: update }
 }
 
+pub fn Message.size(self) -> Size { @line.value.size }
+
 spec data Told { notices: List<Notice> }
 
 pub type Session {

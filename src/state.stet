@@ -26,6 +26,9 @@ pub type State {
   sessions: Sessions = Table(),
   pub readonly floor: Floor = Floor(),
   last_links: Table<RobotId, Int> = Table(),  // the one that last spoke for each lost robot
+
+  // The bytes that a robot would have been told so far, had it got each change's longest notice.
+  pub readonly most_told: Int = 0,
 }
   // Each connected robot holds just the notices that it's due, unless it's about to be cut off.
   claim every me: RobotId {
@@ -466,7 +469,7 @@ fn State.replace_route(edit self, edit tx: Tx, id: RobotId, take route: Route) {
   nearby = @floor.robots_near(before.value, @gap).union(@floor.robots_near(after.value, @gap))
   others = nearby.keys().sorted()
   is_connected = @sessions.has(id)
-  var last_told: Message? = none
+  var last_told: Message? = none, longest = 0
   for i, other in others {
     invariant every me: RobotId {
       is_undisturbed(old @sessions, @sessions, me, id, others[..i])
@@ -522,9 +525,11 @@ fn State.replace_route(edit self, edit tx: Tx, id: RobotId, take route: Route) {
     prove news(old @floor, @floor, other, id, @gap) == [message.notice]
     @sessions.at_to_edit(other).tell(message)
     tx.wake_all(output_for(other))
+    longest = max(longest, message.size())
     last_told = message
   }
 
+  @most_told += longest
   prove every robot: RobotId { others.has(robot) == nearby.has(robot) }
   proof only_neighbors_get_news(old @floor, @floor, id, nearby, @gap)
 }

@@ -155,37 +155,52 @@ fn serve(
   // Dating it later would leave the cells where its robot was then out of an obstacle.
   var caught_up_at: Time? = none
   var reply = welcome_line(robot)
+  var deferred: Command? = none  // It has been read, and is waiting for the broker to be free.
   loop {
-    send_notices(edit connection, edit patience, link, reply) catch failure {
+    send_notices(edit connection, edit patience, link, replace(edit reply, "")) catch failure {
       // It can't be answered any more, but it's still following the last plan that it sent.
-      if last_move(unread_input(connection)) is some(command) {
+      if last_move(deferred, unread_input(connection)) is some(command) {
+        while not may_run_now(command) {}
+
         _ = run_command(link, command, caught_up_at, started_at) catch Refusal(_) {}
       }
 
       fail failure
     }
 
-    connection.mark_idle()
-    looked_at = now()
-    if not has_line_waiting(edit connection) { caught_up_at = looked_at }
-    if patience.is_silent(edit connection) { fail listener.EndReason.idle }
-    line = next_line(edit connection, link) else {
-      reply = ""
-      continue
-    }
+    {
+      command = deferred.take() else {
+        connection.mark_idle()
+        looked_at = now()
+        if not has_line_waiting(edit connection) { caught_up_at = looked_at }
+        if patience.is_silent(edit connection) { fail listener.EndReason.idle }
+        line = next_line(edit connection, link) else continue
+        patience.hear_line()
+        wire.parse_command(line)
+      }
 
-    patience.hear_line()
-    reply = run_command(
-      link,
-      wire.parse_command(line),
-      caught_up_at,
-      started_at,
-    ) catch Refusal(refusal) {
+      if may_run_now(command) {
+        reply = run_command(link, command, caught_up_at, started_at)
+      } else {
+        deferred = command
+      }
+    } catch Refusal(refusal) {
+      reply = wire.refusal_line(refusal)
+
       // The client may be speaking some other protocol.
-      if refusal is :bad_command { return wire.refusal_line(refusal) }
-      wire.refusal_line(refusal)
+      if refusal is :bad_command { return reply }
     }
   }
+}
+
+// Before a plan, this lets every other task that's ready run. If they made many notices, those have
+// to be sent first. After hundreds of plans in a row, a robot could be too far behind however
+// promptly it read.
+fn may_run_now(command: Command) -> Bool {
+  if command is not :plan(_) | :book(_, _) { return true }
+  before = shared_state.read(Shared, broker => broker.most_told)
+  if tasks.sleep(0s) is not :woke { return true }
+  shared_state.read(Shared, broker => broker.most_told) - before < piece_size
 }
 
 // Returns none if there are notices to send first, the link is replaced or it's time to look again.
@@ -194,13 +209,16 @@ fn next_line(edit connection: listener.Connection, link: Link) -> List<u8>? {
   look_again_at = Clock.monotonic() + look_interval
   tasks.cancel_when(
     () => connection.read_line_or(wire.max_line_size, state.output_for(id), () => {
-      Clock.monotonic() >= look_again_at
-        or shared_state.read(Shared, broker => broker.is_replaced(link) or broker.has_output(id))
+      Clock.monotonic() >= look_again_at or has_news(link)
     }),
     () => {
       while tasks.sleep(look_interval) is :woke { state.output_for(id).wake_all() }
     },
   )
+}
+
+fn has_news(link: Link) -> Bool {
+  shared_state.read(Shared, broker => broker.is_replaced(link) or broker.has_output(link.robot))
 }
 
 // What has arrived so far. This doesn't wait for more.
@@ -213,11 +231,12 @@ fn unread_input(connection: listener.Connection) -> List<u8> {
   input
 }
 
-// The last `plan` or `leave` in whole lines, up to any line that would end the connection. A `book`
-// isn't one, since a robot doesn't follow it without the reply.
-fn last_move(input: [u8]) -> Command? {
-  var last: Command? = none
-  for line in input[..try input.find_last('\n')].split('\n') {
+// The last `plan` or `leave`, out of `first` and the whole lines after it, up to any line that
+// would end the connection. A `book` isn't one, since a robot doesn't follow it without the reply.
+fn last_move(first: Command?, input: [u8]) -> Command? {
+  var last: Command? = if first is some(:plan(_) | :leave) { first } else { none }
+  end = input.find_last('\n') else return last
+  for line in input[..end].split('\n') {
     if line.size > wire.max_line_size { break }
     command = wire.parse_command(line) catch refusal {
       if refusal is :bad_command { break } else { continue }
@@ -236,6 +255,7 @@ fn send_notices(
   link: Link,
   reply: Str,
 ) {
+  if reply.is_empty() and not has_news(link) { return }
   notices = shared_state.change(Shared, (broker, _) => broker.take_output(broker.robot_on(link)))
   tasks.cancel_when(
     () => patience.send(edit connection, notices, reply),
@@ -250,9 +270,9 @@ fn send_notices(
 }
 
 // A plan that comes too soon is delayed. If it were refused, others would be left with an old one.
-fn wait_for_turn(link: Link) {
+fn keep_to_pace(link: Link) {
   loop {
-    // A link that has been passed over mustn't use up the new one's turns.
+    // A link that has been passed over mustn't use up the new one's pace.
     id = shared_state.read(Shared, broker => broker.robot_on(link))
     if rate.spend(plan_pace, "{id}", 1) { return }
     delay = Duration.from_ms(rate.remaining(plan_pace, "{id}").wait_ms)
@@ -269,7 +289,7 @@ fn has_memory_for_plan() -> Bool {
 
 // A booking counts as a plan, even if it turns out to be blocked.
 fn admit_plan(link: Link) {
-  wait_for_turn(link)
+  keep_to_pace(link)
   if not has_memory_for_plan() { fail Refusal.out_of_memory }
 }
 

@@ -101,7 +101,9 @@ pub fn replan_and_vanish(port: net.Port, robot_count: Int) {
       stays = id % 10 == 0
       has_stayed = stay_healthy(
         socket,
-        () => wait_for_progress(robot_count + if stays { staying * (robot_count - staying) } else { 0 }),
+        () => wait_for_progress(
+          robot_count + if stays { staying * (robot_count - staying) } else { 0 }
+        ),
         line => {
           if line == "ok" or (stays and line.starts_with("obstacle ")) { Progress.add() }
         },
