@@ -87,6 +87,11 @@ pub fn Session.tell(edit self, message: Message) {
 
 pub fn Session.has_output(self) -> Bool { not @outbox.is_empty() }
 
+// The size of the outbox's lines that aren't out of date.
+pub fn Session.due_size(self) -> Int {
+  @latest_sizes.keys().sum(subject => @latest_sizes.at(subject))
+}
+
 pub data TooFarBehind {}
 
 pub fn Session.take_output(edit self) -> List<Frozen<Text>> fails TooFarBehind {

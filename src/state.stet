@@ -27,7 +27,8 @@ pub type State {
   pub readonly floor: Floor = Floor(),
   last_links: Table<RobotId, Int> = Table(),  // the one that last spoke for each lost robot
 
-  // The bytes that a robot would have been told so far, had it got each change's longest notice.
+  // The bytes that a robot would have been told so far, had it got the longest notice of each
+  // move, and all those for each new link.
   pub readonly most_told: Int = 0,
 }
   // Each connected robot holds just the notices that it's due, unless it's about to be cut off.
@@ -178,6 +179,7 @@ pub fn State.connect(edit self, link: Link, now: Time) fails Refusal | Replaced 
   if not @floor.has(id) and @robot_count() >= max_robots { fail Refusal.too_many_robots }
 
   joined = @new_session(id, Links(link.number), now)
+  @most_told += joined.due_size()
   @sessions.put(id, joined)
   @last_links.remove(id)
 }
@@ -213,6 +215,9 @@ fn State.latest_link(self, id: RobotId) -> Int? {
   @sessions.get(id)?.links.current else @last_links.get(id)
 }
 
+// It's an obstacle, and hasn't come back.
+pub fn State.is_away(self, id: RobotId) -> Bool { @last_links.has(id) }
+
 fn State.is_fresh(self, link: Link) -> Bool {
   latest = @latest_link(link.robot) else return true
   link.number > latest
@@ -246,6 +251,7 @@ pub fn State.take_over(edit self, edit tx: Tx, link: Link) fails Replaced {
 
   was = @sessions.get(link.robot) else fail Replaced {}
   joined = @new_session(link.robot, was.links.taken_over_by(link.number), was.last_heard)
+  @most_told += joined.due_size()
   @sessions.put(link.robot, joined)
   tx.wake_all(output_for(link.robot))
 }
@@ -284,7 +290,7 @@ pub fn State.hang_up(edit self, edit tx: Tx, link: Link) {
   tx.wake_all(output_for(link.robot))
 }
 
-fn State.speaks(self, link: Link) -> Bool {
+pub fn State.speaks(self, link: Link) -> Bool {
   @sessions.get(link.robot)?.links.speaks(link.number) else false
 }
 

@@ -67,6 +67,8 @@ pub fn hang_up_stranded_links() {
   }
 }
 
+fn speaks(link: Link) -> Bool { shared_state.read(Shared, broker => broker.speaks(link)) }
+
 fn is_replaced(link: Link) -> Bool {
   shared_state.read(Shared, broker => broker.is_replaced(link))
 }
@@ -77,6 +79,9 @@ fn connect(line: [u8], number: Int) -> Connected fails Refusal | Replaced {
     :resume(robot) => (robot, true)
     else => fail Refusal.hello_first
   }
+
+  // A lost robot is given all its notices as it connects.
+  while shared_state.read(Shared, broker => broker.is_away(id)) and not may_make_notices() {}
 
   // If the robot's last link has ended, it has to be lost before it can come back.
   for ended in Connections.stranded() {
@@ -101,6 +106,8 @@ fn take_over(link: Link) {
       _ = state.output_for(link.robot).wait_until(time_left, () => is_next(link))
     })
   }
+
+  while not speaks(link) and not may_make_notices() {}
 
   shared_state.change(Shared, (broker, tx) => broker.take_over(edit tx, link))
 }
@@ -193,14 +200,17 @@ fn serve(
   }
 }
 
-// Before a plan, this lets every other task that's ready run. If they made many notices, those have
-// to be sent first. After hundreds of plans in a row, a robot could be too far behind however
+// Lets every other task that's ready run. If they made many notices, those have to be sent before
+// this one makes more. After hundreds of plans in a row, a robot could be too far behind however
 // promptly it read.
-fn may_run_now(command: Command) -> Bool {
-  if command is not :plan(_) | :book(_, _) { return true }
+fn may_make_notices() -> Bool {
   before = shared_state.read(Shared, broker => broker.most_told)
   if tasks.sleep(0s) is not :woke { return true }
   shared_state.read(Shared, broker => broker.most_told) - before < piece_size
+}
+
+fn may_run_now(command: Command) -> Bool {
+  command is not :plan(_) | :book(_, _) or may_make_notices()
 }
 
 // Returns none if there are notices to send first, the link is replaced or it's time to look again.

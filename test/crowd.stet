@@ -33,6 +33,13 @@ pub fn start_broker(port: net.Port, memory: Setting, timeout: Int = 60) -> exec.
   server
 }
 
+// The timeout is in seconds.
+pub fn with_broker<E>(port: net.Port, memory: Setting, timeout: Int, run: fn() fails E) {
+  server = start_broker(port, memory, timeout)
+  run()
+  if exec.stop(server, :term, 4s) is :exited(code) and code != 0 { panic("the broker crashed") }
+}
+
 pub fn aisle(start: Int) -> Text {
   "plan {List.filled_by(1000, i => "{100 + i},100@{start + 1000 * i}").join(" ")}\n"
 }
@@ -112,4 +119,83 @@ pub fn replan_and_vanish(port: net.Port, robot_count: Int) {
       if not stays { socket.add(new_plan) }
     })
   }
+}
+
+shared port Resumes = Outcomes { record, cut_off }
+
+type Outcomes { is_connected: Map<Int, Bool> = Map() }
+
+// Returns whether this is the robot's first outcome.
+fn Outcomes.record(edit self, id: Int, is_connected: Bool) -> Bool {
+  is_first = not @is_connected.has(id)
+  @is_connected[id] = is_connected
+  is_first
+}
+
+fn Outcomes.cut_off(self) -> List<Int> { @is_connected.keys().filter(id => not @is_connected[id]) }
+
+// The robots plan in turn. Then all resume at once, leaving their old connections open, and begin
+// to read after `delay`. Those that are cut off don't try again, and have to be obstacles once the
+// broker has had `settle` to calm down. Returns how many they were.
+pub fn resume_together(port: net.Port, plans: [Text], delay: Duration, settle: Duration) -> Int {
+  with Progress = Tally {}, Resumes = Outcomes {} {
+    (cut_off, _) = tasks.all(
+      () => {
+        wait_for_progress(2 * plans.size)
+        _ = tasks.sleep(settle)
+        ids = Resumes.cut_off()
+        for id in ids { check_is_lost(port, id, plans[id]) }
+
+        Progress.add()
+        ids.size
+      },
+      () => tasks.each_index(plans.size, id => {
+        old_link = join_in_turn(port, id, plans[id])
+        _ = stay_healthy(
+          old_link,
+          () => wait_for_progress(plans.size),
+          line => {
+            if line.starts_with("error ") { panic("a first plan was refused") }
+            if line == "ok" { Progress.add() }
+          },
+        )
+
+        socket = net.connect("127.0.0.1", port)
+        socket.add("resume {id}\n")
+        _ = tasks.sleep(delay)
+        has_stayed = stay_healthy(
+          socket,
+          () => wait_for_progress(2 * plans.size + 1),
+          line => {
+            if line.starts_with("welcome ") and Resumes.record(id, true) { Progress.add() }
+          },
+        )
+
+        if not has_stayed and Resumes.record(id, false) { Progress.add() }
+        wait_for_progress(2 * plans.size + 1)
+        Net.close(old_link)
+      }),
+    )
+    cut_off
+  }
+}
+
+fn check_is_lost(port: net.Port, id: Int, plan: Str) {
+  if not is_heard(port, "resume 1000000\n{plan}leave\n", "obstacle {id} ") {
+    panic("a robot with no connection isn't an obstacle")
+  }
+
+  if not is_heard(port, "hello {id}\n", "welcome ") { panic("a lost robot can't come back") }
+}
+
+// Sends commands on a new connection, and says whether a line with that start came of them.
+fn is_heard(port: net.Port, commands: Str, start: Str) -> Bool {
+  socket = net.connect("127.0.0.1", port)
+  socket.add("{commands}ping\n")
+  var lines = streams.LineReader.new_fail_fast(max_line_bytes: 1 << 20), was_heard = false
+  while socket.next_line(edit lines) and lines.line() != "pong" {
+    if lines.line().starts_with(start) { was_heard = true }
+  }
+
+  was_heard
 }

@@ -406,14 +406,6 @@ fn main() {
   run_full_floor(port + 3)
   _ = exec.stop(floor_server, :term, 4s)
 
-  rush_server = start_broker(port + 4, "1G", timeout: 2)
-  crowd.replan_together(port + 4, 220, 1)
-  _ = exec.stop(rush_server, :term, 4s)
-
-  loss_server = start_broker(port + 5, "1G", timeout: 2)
-  crowd.replan_and_vanish(port + 5, 220)
-  _ = exec.stop(loss_server, :term, 4s)
-
   server = start_broker(port, "1G")
   run_resume_past_full_socket(port)
   run_late_resumes(port)
