@@ -1494,12 +1494,7 @@ test "however often the broker is held up, a robot that reads promptly gets its 
   with_server(flags: ["--timeout", "3s"], () => {
     robot = net.connect("127.0.0.1", 8090)
     robot.add("hello 1\n{if errand is :plans { "" } else { long_plan(0) }}")
-    others = List.filled_by(12, i => {
-      other = net.connect("127.0.0.1", 8090)
-      other.add("hello {10 + i}\n{long_plan(0)}")
-      other
-    })
-
+    others = robots_in_one_aisle(12)
     wait(100ms)
     link = if errand is :resumes { net.connect("127.0.0.1", 8090).into_id() } else { robot.id() }
     link.add(match errand {
@@ -1536,4 +1531,41 @@ test "however often the broker is held up, a robot that reads promptly gets its 
 
 fn read_what_has_come(socket: net.Conn, edit heard: List<u8>) {
   while not net.read_would_block(socket) { expect Net.read(socket, edit heard, 1 << 16) is :ok(_) }
+}
+
+test "a plan that's waiting behind others still takes effect if its connection ends" {
+  resumes = each(false, true)
+  sim.set_max_delay(0ms)
+  with_server(() => {
+    others = robots_in_one_aisle(10)
+    robot = net.connect("127.0.0.1", 8090)
+    robot.add("hello 1\n{long_plan(0)}")
+    new_socket = net.connect("127.0.0.1", 8090)
+    var heard = List<u8>()
+    for _ in 0..5 {
+      wait(100ms)
+      read_what_has_come(robot, edit heard)
+      for other in others { read_what_has_come(other, edit heard) }
+    }
+
+    // The broker finds all of these at once. The ping puts robot 1's plan behind the others.
+    scenarios.main_host().pause(1s)
+    for other in others { other.add(long_plan(1) + long_plan(2) + long_plan(3)) }
+
+    robot.add("ping\nplan 1,9@0\n")
+    if resumes { new_socket.add("resume 1\n") } else { Net.close(robot) }
+    wait(2s)
+
+    join("3")
+    word = if resumes { "conflict 1 shared" } else { "obstacle 1" }
+    expect send("3", "plan 1,9@0\n") == "{word} 1,9@0..\nok\n"
+  })
+}
+
+fn robots_in_one_aisle(count: Size) -> List<net.Conn> {
+  List.filled_by(count, i => {
+    robot = net.connect("127.0.0.1", 8090)
+    robot.add("hello {10 + i}\n{long_plan(0)}")
+    robot
+  })
 }
