@@ -1,7 +1,11 @@
 # Notes
 
 ## Open questions
-None. The earlier ones are settled, and README.md states them as the broker's limits.
+- A robot is to be lost and able to come back "however short memory is". Above 75% of the memory
+  limit, the runtime lets nothing be added to the state. So I took that to allow a delay: the loss
+  and the robot's return wait until some memory is free, and nobody is booked meanwhile.
+- How slow is "a trickle"? I kept the old measure: one batch of notices keeps the broker waiting for
+  a whole timeout. A large batch can do that to a robot that reads hundreds of KB a second.
 
 ## Rules that must always hold
 1. I'm told about every robot that would share a cell with me, meet me head-on or pass through a
@@ -55,8 +59,9 @@ None. The earlier ones are settled, and README.md states them as the broker's li
 - A robot that's lost while its socket is full is reset, with no `bye`.
 - After a burst of 50, a robot's plans and bookings are slowed to 20 a second between them, even if
   it reconnects or resumes. Each is still run and answered, unless its connection ends first.
-- When many robots plan at once, each waits while the notices of those ahead of it are written. It's
-  sent its own meanwhile, and no plan waits for a full socket but its robot's.
+- When many robots plan, resume or come back at once, each waits while the notices of those ahead of
+  it are written, though never for another's full socket. One whose plan is waiting is still sent
+  notices.
 - A booking takes its turn, and is checked for memory, before the broker looks at whether the robot
   is parked. So `not-parked` uses up a turn, and `out-of-memory` comes before it.
 - A robot is parked once its plan's last move is due. Being in that cell earlier, as at the start of

@@ -14,8 +14,13 @@ being lost.
 | `--gap TIME` | `2s` | Robots conflict if one enters a cell this soon after the other leaves it, or sooner. |
 | `--timeout TIME` | `10s` | A robot is lost if it has no line waiting this long after the broker ran its last one, or if its socket is full and a batch of notices takes this long to send. |
 
-Allow it 1 GB for 2,000 robots with the longest plans. Plans and bookings are refused as it nears
-70% of its memory limit, which is `STET_MEMORY`, or else its container's or the machine's.
+Time that the broker spends on other work never counts against a robot. One that pings and reads
+gets its reply and stays connected, however long that takes. A silent one is lost within a second of
+its timeout, whatever it's being sent, unless the broker is overloaded.
+
+Allow it 1 GB for 2,000 robots with the longest plans, and see the limits below for crowds that act
+at once. Plans and bookings are refused as it nears 70% of its memory limit, which is `STET_MEMORY`,
+or else its container's or the machine's.
 
 ## An example
 In bash, with the broker running, two robots plan to swap cells, and then one is lost:
@@ -87,7 +92,8 @@ isn't sent again, so if it missed one, its next command is a `plan` or `leave`.
 The old connection is sent `bye replaced` if it can take it, and is closed. The last `plan` or
 `leave` that was waiting there takes effect before the `welcome`, and nothing that reaches it later
 does. The `welcome` usually comes at once, or after about 100 ms if the old socket is full. If the
-old connection hasn't made way in a second, what's waiting there is dropped.
+old connection hasn't made way once the broker has been idle for a second, what's waiting there is
+dropped.
 
 Connections count in the order in which the broker saw them open. While a robot is connected or an
 obstacle, one that's older than a connection already welcomed for it is never welcomed. Its `resume`
@@ -123,7 +129,10 @@ has read the reply. If it was on the floor and is lost meanwhile, its obstacle i
 
 ## Limits
 - There's no sign-in. Anyone who can reach the port can resume as any robot, cutting off its
-  connection, or fill the floor with lost ones. So run the broker on the robots' own network.
+  connection and replacing or clearing its route, or fill the floor with lost ones. So run the
+  broker on the robots' own network.
+- The broker can't know in what order a robot opened its connections, only in what order they
+  reached it. It forgets that once the robot is neither connected nor an obstacle.
 - An old connection keeps its socket for a few seconds after it's replaced. A full floor that roams
   at once needs room for 4,000 connections, which takes the 1 GB and a limit of 5,400 open files.
   With less, a `resume` may get `bye full`, and can be tried again.
@@ -132,22 +141,43 @@ has read the reply. If it was on the floor and is lost meanwhile, its obstacle i
 - A robot is taken to follow a `plan` as soon as it has sent it, without waiting for `ok`.
 - A robot whose `plan` is refused has to stop and send a valid one. It isn't lost, since it isn't
   silent, and until then its neighbors go on trusting its last accepted plan.
+- A robot that misses `booked` is taken to be driving until it's lost or sends a plan.
+- A robot that's standing on the floor has to `plan` before its first `book`, or it holds no cell if
+  that's blocked.
 - Notices aren't confirmed. A robot that pings but has stopped reading is only lost once its socket
   is full, which may take very long. It's for the robot to notice that it gets no `pong`.
 - No plan is skipped for a newer one. If a robot keeps sending over 20 a second, its neighbors hear
-  of them later and later.
+  of them later and later. Slowed plans also put off a loss, since they count as lines waiting.
 - A lost robot may have stopped or driven on, so all that was left of its plan is blocked.
 - A `ping` doesn't say when it was sent. If the network holds one up for longer than the gap, and
   the robot stops meanwhile, its obstacle can begin too far along its route.
 - Neighboring cells aren't close. A robot is taken to fit in one cell, and never to move diagonally.
 - If hundreds of long routes share their cells, memory can run out a little before plans are
   refused. A plan or a booking then ends its connection, with no reply.
+- While over 75% of the memory limit is in use, a loss may not be announced until some is free.
+  Bookings get `out-of-memory` until it has been.
+- Hundreds of robots with long, crossing routes that resume, publish or are lost at once can need
+  more than 1 GB. Robots are then refused or cut off. One can also be lost while its `resume` waits
+  to be read.
+
+These crowds were measured to be safe at 1 GB, with 1,000 steps for each robot. Nobody was refused
+or cut off when all published, replanned or resumed at once, or when half were lost.
+
+| Robots, and floor | Each reads | Most memory | Time for all to replan |
+|-|-|-|-|
+| 100 in one aisle | 500 KB a second | 440 MB | 7 s |
+| 500 in one aisle | as fast as it's sent | 410 MB | 40 s |
+| 1,000 on 100 × 100, as in REVIEWS.md | as fast as it's sent | 340 MB | 66 s |
+
+The broker holds notices until they're read, so a slower network lowers those sizes. With 400 MB a
+second between them, over half of 300 in one aisle were cut off as they resumed. Losing half of
+2,000 on 300 × 300 cut off nobody, but took the whole 1 GB.
 
 ## What's proved, and what's tested
 The proofs hold for any gap and any number of robots. They run from a plan's words to the lines that
 are put in each robot's outbox. They don't cover how soon the broker gets to a line, or whether it
 has room for the connection and memory for the command. Nor do they rule out a panic, which would
-undo that one change and end its connection.
+undo that one change and end its connection. A loss that's undone is tried again.
 
 **Plans** (src/wire.stet, src/route.stet)
 - Steps that are written as `X,Y@TIME`, with numbers in range and no leading zeros, are accepted
@@ -186,31 +216,38 @@ undo that one change and end its connection.
   out-of-date bytes has reached 4 MB, and it can then take no more from its outbox.
 - A plan replaces that robot's route, `leave` removes it, and nothing changes another robot's.
 - A loss leaves an obstacle in every cell that the robot was to be in from one gap before it was
-  last heard. A lost robot can come back even to a full floor, and that doesn't change its obstacle.
+  last heard. A lost robot can come back on a fresh connection, even to a full floor, and that
+  doesn't change its obstacle.
 
 **Resuming** (src/links.stet, src/state.stet, src/talk.stet)
-- A robot that's connected or lost can resume even on a full floor.
+- A robot that's connected or lost can resume on a fresh connection, even on a full floor.
 - Taking over changes no route, nor when the robot was last heard. The new connection is given every
   notice that the robot is due.
 - If one of a robot's connections ends while it has another, the robot isn't lost and keeps the
   other. When its last one ends, it's lost.
-- Once a connection has taken over, the earlier ones never speak for the robot again.
+- Once a connection has spoken for a robot, no older one gets in or speaks for it, for as long as
+  the robot is connected or an obstacle.
+- A robot counts as `none` exactly when it has no route. It counts as `kept` if another is due a
+  conflict with it, and as `lost` if another is due its obstacle.
 - Before a command changes anything, the broker has checked that its connection speaks for the robot.
 - A `hello` for a connected robot is refused, and changes nothing.
 
-In those rules, a connection only counts from when the broker reads its `hello` or `resume`.
+In those rules, a connection only counts from when the broker reads its `hello` or `resume`, and
+its age is a number that it's given as it opens.
 
 **Only tested**
 - Splitting a line into a command and its words, reading an id or a WAIT, refusing a step that's
   malformed or out of range, and which error a refusal names.
 - Admitting a new robot, the defaults, and the limits on robots, lines, memory and pace.
 - Everything about a connection: passing on its commands, deciding when a robot was last heard, and
-  noticing that it's silent, slow or gone.
+  noticing that it's silent, slow or gone, however busy the broker is.
+- That connections are numbered in the order in which they open.
+- Trying a loss again when memory was short, and refusing bookings meanwhile.
 - Delivery: that an outbox keeps each line just once, counting its bytes, waking its robot's task,
   and sending its lines in order.
 - That `hello` is never handled as `resume`, or the other way around.
 - The handover: that the old connection's last plan is run first, that the `welcome` follows the
-  takeover, and closing the old connection.
+  takeover and has the right word, and closing the old connection.
 - That a command has no effect if its connection is replaced while it waits for its turn.
 - That a booking which the broker never came to isn't run when its robot is lost.
 - How long a plan, a booking, a resume or a shutdown takes.
@@ -222,6 +259,12 @@ the whole broker on a simulated network, and test/run.stet runs the built one wi
 that run, one core handles about 1,000 plans of 200 steps a second. Losing many robots at once is
 slower if they share an aisle: 500 hold the broker up for a second with 200 steps each, and for 9
 seconds with 1,000.
+
+test/rush.stet and test/losses.stet run crowds that replan, vanish or run short of memory at once.
+The largest crowds take about five minutes, so they're run by hand:
+
+    stet build
+    PROGRAM=tmp/main PORT=7400 stet run slow/full_size.stet
 
 Among 500 robots spread over a warehouse, a booking of 1,000 steps is searched in about 5 ms, and a
 plan takes 10 or more. If all 500 are to drive down its aisle within its WAIT, it takes about 35 ms,

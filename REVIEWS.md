@@ -1,4 +1,5 @@
 # Reviews
+Each finding below has since been fixed, or is among the limits in README.md.
 
 ## 2027-01-07, after `resume` was added (1c6474c)
 All of this was run on the built broker. The bugs use the default options, and T is an hour ahead.
