@@ -10,7 +10,7 @@ fn main() {
   // Each robot is due 4 MB of notices, which the broker has to hold until it starts to read.
   plans = List.filled(120, crowd.aisle(Clock.now().ms() + 3_600_000))
   with_broker(port, "150M", timeout: 10, () => {
-    cut_off = crowd.resume_together(port, plans, delay: 4s, settle: 3s)
+    cut_off = crowd.resume_together(port, plans, delay: 4s, settle: 8s)
     if cut_off == 0 { panic("memory was never short") }
   })
 }
