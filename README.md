@@ -154,8 +154,17 @@ has read the reply. If it was on the floor and is lost meanwhile, its obstacle i
 - Neighboring cells aren't close. A robot is taken to fit in one cell, and never to move diagonally.
 - If hundreds of long routes share their cells, memory can run out a little before plans are
   refused. A plan or a booking then ends its connection, with no reply.
-- While over 75% of the memory limit is in use, a loss may not be announced until some is free.
-  Bookings get `out-of-memory` until it has been.
+- While over 75% of the memory limit is in use, a loss and that robot's return may have to wait until
+  some is free. Nobody is booked meanwhile: every booking gets `out-of-memory`.
+- A robot that reads only a trickle is lost. A trickle is one batch of notices that keeps the broker
+  waiting for a whole timeout, which a large batch can do to a robot that reads hundreds of KB a
+  second.
+- A robot is sent no more, and is disconnected, once 4 MB of its unsent notices have been replaced
+  by later ones. The latest about each robot doesn't count.
+- There's room for 2,000 robots, counting lost ones, and a lost one can always come back.
+- A line can have 32 KB.
+- After a burst of 50, a robot's plans and bookings are slowed to 20 a second between them, even if
+  it reconnects or resumes. Each is still run and answered, unless its connection ends first.
 - Hundreds of robots with long, crossing routes that resume, publish or are lost at once can need
   more than 1 GB. Robots are then refused or cut off. One can also be lost while its `resume` waits
   to be read.
