@@ -5,30 +5,15 @@ import runtime
 import sim
 import tasks
 import server/scenarios { checkpoint, close, send_sigterm, wait, write_bytes, write_bytes_until }
+import ./scenes/scene {
+  DelayMs, Few, Holdup, Line, ask, begin_holdup, column_after, drop_connection, east,
+  expect_last_words, held_up_link, is_welcome, join, join_at, long_plan, open, open_socket,
+  read_through_pong, read_through_welcome, read_until_closed, read_what_has_come, receive,
+  resume_on, resume_word, robots_in_one_aisle, send, slowly_east, with_server, with_three_robots,
+  word_in,
+}
 
 with scenarios
-
-fn with_server(scenario: fn(), flags: [Str] = ["--gap", "500ms", "--timeout", "60s"]) {
-  var settings: List<Str> = ["--listen", "127.0.0.1:8090"]
-  settings.extend(flags)
-  scenarios.run(main, settings: settings, scenario)
-}
-
-// Sends text on the named connection, which stays open, and returns what arrives.
-fn send(connection: Str, text: Str) -> Text {
-  write_bytes(connection, text, 200ms).bytes().utf8_lossy()
-}
-
-fn receive(connection: Str) -> Text { send(connection, "") }
-
-// Connects a robot, on a connection that's named for its id.
-fn join(id: Str) { _ = join_at(id) }
-
-fn expect_last_words(connection: Str, text: Str, last_words: Str) {
-  reply = write_bytes(connection, text, 1s)
-  expect reply.bytes() == last_words
-  expect reply.is_closed()
-}
 
 test "a robot says hello first, and only once" {
   with_server(() => {
@@ -117,8 +102,6 @@ test "a plan is accepted, or refused with the reason" {
   })
 }
 
-const east = "plan 0,0@0 1,0@1000 2,0@2000 3,0@3000 4,0@4000\n"
-
 test "both robots in a swap get the other's stretch, and a bystander gets nothing" {
   with_server(() => {
     for id in ["1", "2", "3"] { join(id) }
@@ -202,21 +185,6 @@ test "robots that enter and leave a cell at once are told the same story of each
 // The lines about one robot, with its id left out.
 fn notices_about(id: Int, heard: Str) -> List<Text> {
   heard.lines().filter(line => line.words().get(1) == "{id}").map(line => line.replace(" {id}", ""))
-}
-
-// Connects a robot, and returns the broker's time.
-fn join_at(id: Str) -> Int {
-  send(id, "hello {id}\n").trim().strip_prefix("welcome ")?.to_int() else panic("no welcome")
-}
-
-// A plan to drive from 0,0 to 3,0, taking ten seconds for each cell.
-fn slowly_east(start: Int) -> Text {
-  "plan 0,0@{start} 1,0@{start + 10_000} 2,0@{start + 20_000} 3,0@{start + 30_000}\n"
-}
-
-fn drop_connection(id: Str) {
-  close(id)
-  wait(100ms)
 }
 
 test "a lost robot blocks what was left of its plan, but not the cells that it had passed" {
@@ -327,10 +295,6 @@ test "a robot that leaves the floor is in nobody's way" {
   })
 }
 
-fn long_plan(start: Int) -> Text {
-  "plan {List.filled_by(1000, x => "{x},0@{start + 10 * x}").join(" ")}\n"
-}
-
 test "a robot that stops reading holds nobody up, and is lost" {
   with_server(flags: ["--timeout", "3s"], () => {
     for id in ["1", "2"] { join(id) }
@@ -359,7 +323,7 @@ test "a robot that falls 4 MB behind is told so, and is lost along its last plan
   )
   with_server(() => {
     join("2")
-    slow = net.connect("127.0.0.1", 8090)
+    slow = open_socket()
     slow.add("hello 1\n")
     wait(100ms)
     slow.add(long_plan(t))
@@ -369,9 +333,7 @@ test "a robot that falls 4 MB behind is told so, and is lost along its last plan
 
     slow.add(last_line)
     wait(100ms)
-    var heard = List<u8>()
-    while Net.read(slow, edit heard, 1 << 16) is :ok(_) {}
-
+    var heard = read_until_closed(slow)
     expect heard.ends_with("..\nbye too-far-behind\n") and Net.read(slow, edit heard, 1) is :closed
     expect receive("2") == news
   })
@@ -404,8 +366,6 @@ test "a robot that keeps reconnecting has its plans slowed like any other" {
   })
 }
 
-type Few = Int where 0 <= it <= 3
-
 // Robot 1 connects again and again, sends a few lines, and closes without reading the replies.
 test "however a robot connects, a neighbor hears of 50 of its plans and then 20 a second" (
   pings: Few,
@@ -418,7 +378,7 @@ test "however a robot connects, a neighbor hears of 50 of its plans and then 20 
     _ = send("2", "plan 0,0@0\n")
     start = Clock.now()
     for round in 0..100 {
-      robot = net.connect("127.0.0.1", 8090)
+      robot = open_socket()
       plans = List.filled_by(1 + extra_plans, i => "plan 0,0@{4 * round + i}\n").join("")
       robot.add("hello 1\n{"ping\n".repeat(pings)}{if leaves { "leave\n" } else { "" }}{plans}")
       Net.close(robot)
@@ -451,7 +411,7 @@ test "a ping that waited behind unread notices counts from when it was sent" {
   pings_again = each(false, true)
   with_server(() => {
     t = join_at("2")
-    slow = net.connect("127.0.0.1", 8090)
+    slow = open_socket()
     steps = List.filled_by(999, x => "{x + 1},0@{t + 10_000 + 1000 * x}").join(" ")
     slow.add("hello 1\nplan 0,0@{t} {steps}\n")
     for round in 0..3 { _ = send("2", "plan 0,0@{t + round} {steps}\n") }
@@ -471,11 +431,6 @@ test "a ping that waited behind unread notices counts from when it was sent" {
   })
 }
 
-fn read_through_pong(socket: net.Conn) {
-  var heard = List<u8>()
-  while not heard.contains("pong\n") { expect Net.read(socket, edit heard, 1 << 16) is :ok(_) }
-}
-
 test "a robot that's lost before its last plan is answered blocks that plan, not an older one" {
   with_server(() => {
     join("1")
@@ -488,56 +443,17 @@ test "a robot that's lost before its last plan is answered blocks that plan, not
   })
 }
 
-type Column = Int where 1 <= it <= 3
-type Line = park(Column) | refused_booking | leave | ping | refused_plan | nonsense
-type Ending = closes | closes_while_slowed | stops_reading
-
-fn Line.text(self) -> Text {
-  match self {
-    :park(x) => "plan {x},9@0\n"
-    :refused_booking => "book soon 1,9@0\n"
-    :leave => "leave\n"
-    :ping => "ping\n"
-    :refused_plan => "plan 1,9@0 3,9@1\n"
-    :nonsense => "dance\n"
-  }
-}
-
-// Where a robot in column 1 is once it has sent these lines.
-fn column_after(lines: [Line]) -> Int? {
-  var column: Int? = 1
-  for line in lines {
-    match line {
-      :park(x) => column = x
-      :leave => column = none
-      :ping | :refused_plan | :refused_booking => {}
-      :nonsense => break
-    }
-  }
-
-  column
-}
-
 test "however a connection ends, the robot is where its last whole command put it" (
   lines: [Line; 4],
-  ending: Ending,
+  holdup: Holdup,
 ) {
   with_server(flags: ["--timeout", "3s"], () => {
     join("2")
-    robot = net.connect("127.0.0.1", 8090)
-    robot.add("hello 1\n")
-    match ending {
-      :closes => {}
-      :closes_while_slowed => robot.add("plan 0,0@0\n".repeat(60))
-      :stops_reading => {
-        robot.add(long_plan(0))
-        for start in 0..5 { _ = send("2", long_plan(start)) }
-      }
-    }
+    robot = begin_holdup(holdup, flood_size: 60)
 
     // The last line is cut short, so it isn't a command.
     robot.add("plan 1,9@0\n{lines.map(line => line.text()).join("")}plan 4,9@0")
-    if ending is not :stops_reading { Net.close(robot) }
+    if holdup is not :stopped_reading { Net.close(robot) }
     wait(4s)
 
     join("3")
@@ -558,15 +474,14 @@ test "a ping that waited for a stalled broker doesn't show that a robot kept goi
   })
 }
 
-type Wait = Int where 0 <= it <= 8000  // ms
 type Sign = ping | plan | end_of_ping | hello_and_plan
 
 // The robot's last sign of life is sent `late_by` into a stall, which goes on for `held_for`.
 test "an obstacle begins a gap before its robot was last heard, or not much before that" (
   sign: Sign,
-  quiet_for: Wait,
-  late_by: Wait,
-  held_for: Wait,
+  quiet_for: DelayMs,
+  late_by: DelayMs,
+  held_for: DelayMs,
 ) {
   with_server(() => {
     t = join_at("2")
@@ -598,34 +513,6 @@ test "an obstacle begins a gap before its robot was last heard, or not much befo
     expect x == 0 or t + 100 * x <= sent_at - 500
     if sign is not :hello_and_plan { expect t + 100 * (x + 1) >= stalled_at - 500 - 250 }
   })
-}
-
-// Runs with the usual gap, and robots 1 to 3 connected. It's given a time an hour from now.
-fn with_three_robots(scenario: fn(Int)) {
-  with_server(flags: ["--timeout", "60s"], () => {
-    for id in ["1", "2"] { join(id) }
-
-    scenario(join_at("3") + 3_600_000)
-  })
-}
-
-// Sends a line in which `@+N` stands for the time `t + N`, and writes what arrives the same way.
-fn ask(t: Int, id: Str, line: Str) -> Text {
-  sent = line.words().map(word => {
-    (cell, offset) = word.cut_text("@+")
-    if offset?.to_int() is some(n) { "{cell}@{t + n}" } else { copy word }
-  })
-
-  heard = send(id, "{sent.join(" ")}\n").lines().map(reply => {
-    words = reply.words().map(word => {
-      (cell, at) = word.cut('@')
-      if at?.to_int() is some(time) { "{cell}@+{time - t}" } else { copy word }
-    })
-
-    words.join(" ")
-  })
-
-  heard.join("\n")
 }
 
 test "with nobody in the way, a booking keeps its times and drops its waits" {
@@ -776,22 +663,13 @@ test "bookings, blocked or not, share the pace of plans" {
 }
 
 test "a robot that's lost without its booking's reply is an obstacle where it was parked" {
-  ending = each(Ending.all)
+  holdup = each(Holdup.all)
   with_server(flags: ["--timeout", "3s"], () => {
     t = join_at("2")
-    robot = net.connect("127.0.0.1", 8090)
-    robot.add("hello 1\n")
-    match ending {
-      :closes => {}
-      :closes_while_slowed => robot.add("plan 0,0@0\n".repeat(60))
-      :stops_reading => {
-        robot.add(long_plan(0))
-        for start in 0..5 { _ = send("2", long_plan(start)) }
-      }
-    }
+    robot = begin_holdup(holdup, flood_size: 60)
 
     robot.add("plan 1,9@0\nbook 60000 1,9@0 2,9@{t - 9000} 3,9@{t - 8000}\n")
-    if ending is not :stops_reading { Net.close(robot) }
+    if holdup is not :stopped_reading { Net.close(robot) }
     wait(4s)
 
     // The broker had given up on the connection before it came to the booking, so that's dropped.
@@ -803,7 +681,7 @@ test "a robot that's lost without its booking's reply is an obstacle where it wa
 test "a booking that's accepted but never read leaves an obstacle from its first cell" {
   with_server(flags: ["--timeout", "30s"], () => {
     t = Clock.now().ms()
-    robot = net.connect("127.0.0.1", 8090)
+    robot = open_socket()
     robot.add("hello 1\nplan 0,0@0\n")
     wait(5s)
     robot.add("book 60000 0,0@0 1,0@{t} 2,0@{t + 1000}\n")
@@ -814,11 +692,6 @@ test "a booking that's accepted but never read leaves an obstacle from its first
     expect heard.starts_with("obstacle 1 0,0@0.. 1,0@") and heard.contains(" 2,0@")
   })
 }
-
-// Resumes robot 1, which has no conflicts, on the named connection.
-fn resume_on(connection: Str) { expect is_welcome(send(connection, "resume 1\n")) }
-
-fn is_welcome(heard: Str) -> Bool { heard.lines() is [line] and line.starts_with("welcome ") }
 
 test "a robot that resumes keeps its plan, and its old connection is closed" {
   with_three_robots(t => {
@@ -948,39 +821,12 @@ test "of several connections that resume one id at once, just one is left" {
   })
 }
 
-type Holdup = nothing | slowed | stopped_reading
-
-// Connects robots 1 and 2, and leaves robot 1's next lines waiting for that reason.
-fn held_up_link(holdup: Holdup) -> net.Conn {
-  join("2")
-  robot = net.connect("127.0.0.1", 8090)
-  robot.add("hello 1\n")
-  match holdup {
-    :nothing => {}
-    :slowed => robot.add("plan 0,0@0\n".repeat(200))
-    :stopped_reading => {
-      robot.add(long_plan(0))
-      for start in 0..5 { _ = send("2", long_plan(start)) }
-    }
-  }
-
-  wait(100ms)
-  robot
-}
-
 // Resumes robot 1, and returns as soon as it's welcomed.
 fn new_link() -> net.Conn {
-  socket = net.connect("127.0.0.1", 8090)
+  socket = open_socket()
   socket.add("resume 1\n")
   _ = read_through_welcome(socket)
   socket
-}
-
-fn read_through_welcome(socket: net.Conn) -> Text {
-  var heard = List<u8>()
-  while not heard.contains("welcome ") { expect Net.read(socket, edit heard, 1 << 16) is :ok(_) }
-
-  heard.utf8_lossy()
 }
 
 test "a welcome doesn't wait for an old link that's held up, which is then closed" {
@@ -991,9 +837,7 @@ test "a welcome doesn't wait for an old link that's held up, which is then close
     robot = new_link()
     expect Clock.monotonic() - start < 250ms
 
-    var heard = List<u8>()
-    while Net.read(old_link, edit heard, 1 << 16) is :ok(_) {}
-
+    heard = read_until_closed(old_link)
     expect Clock.monotonic() - start < 500ms
     expect heard.ends_with("\nbye replaced\n") == (holdup is not :stopped_reading)
     robot.add("ping\n")
@@ -1070,15 +914,12 @@ test "a shutdown doesn't wait for a robot that's resuming" {
   holdup = each(Holdup.all)
   with_server(() => {
     old_link = held_up_link(holdup)
-    robot = net.connect("127.0.0.1", 8090)
+    robot = open_socket()
     robot.add("resume 1\n")
     wait(20ms)
     since = checkpoint()
     send_sigterm()
-    var heard = List<u8>()
-    while Net.read(robot, edit heard, 1 << 16) is :ok(_) {}
-
-    expect heard.ends_with("\nbye shutting-down\n")
+    expect read_until_closed(robot).ends_with("\nbye shutting-down\n")
     expect checkpoint().at - since.at < 500
     Net.close(old_link)
     expect since.exit_codes() == [0]
@@ -1107,7 +948,7 @@ test "a robot that's lost after it resumes is an obstacle from its last ping on 
 test "a robot that missed its booking's reply and resumes still leaves an obstacle where it was" {
   with_server(() => {
     t = Clock.now().ms()
-    old_link = net.connect("127.0.0.1", 8090)
+    old_link = open_socket()
     old_link.add("hello 1\nplan 0,0@0\n")
     wait(5s)
     old_link.add("book 60000 0,0@0 1,0@{t} 2,0@{t + 1000}\n")
@@ -1126,7 +967,7 @@ test "a broker that stalls during a resume still takes the old link's last plan"
   with_server(() => {
     old_link = held_up_link(holdup)
     old_link.add("plan 1,9@0\n")
-    robot = net.connect("127.0.0.1", 8090)
+    robot = open_socket()
     robot.add("resume 1\n")
     wait(each(10ms, 30ms, 60ms))
     scenarios.main_host().pause(5s)
@@ -1143,7 +984,7 @@ test "links that were passed over are closed, and use up none of the robot's pac
   with_server(() => {
     join("1")
     crowd = tasks.map_index(150, _ => {
-      socket = net.connect("127.0.0.1", 8090)
+      socket = open_socket()
       socket.add("resume 1\nplan 0,0@0\n")
       socket
     })
@@ -1154,26 +995,11 @@ test "links that were passed over are closed, and use up none of the robot's pac
     robot.add("{"plan 1,9@0\n".repeat(10)}ping\n")
     read_through_pong(robot)
     expect Clock.monotonic() - start < 600ms
-    for socket in crowd {
-      var heard = List<u8>()
-      while Net.read(socket, edit heard, 1 << 16) is :ok(_) {}
-
-      expect heard.ends_with("bye replaced\n")
-    }
+    for socket in crowd { expect read_until_closed(socket).ends_with("bye replaced\n") }
 
     expect Clock.monotonic() - start < 2s
   })
 }
-
-// The word that ends the reply to `resume`.
-fn word_in(heard: Str) -> Text {
-  line = heard.lines().last() else panic("no reply")
-  ["welcome", time, word] = line.words().list() else panic("not a welcome with a word")
-  expect time.to_int() is not none
-  word
-}
-
-fn resume_word(connection: Str) -> Text { word_in(send(connection, "resume 1\n")) }
 
 test "a robot that resumes is told when it has no plan, and then that its plan was kept" {
   with_server(flags: [], () => {
@@ -1223,7 +1049,7 @@ test "whatever came before, a welcome's word is what a neighbor then finds on th
         }
       }
 
-      old_links.push(replace(edit robot, net.connect("127.0.0.1", 8090)))
+      old_links.push(replace(edit robot, open_socket()))
       robot.add("resume 1\n")
       expected = match word_in(read_through_welcome(robot)) {
         "kept" => "conflict"
@@ -1240,9 +1066,6 @@ test "whatever came before, a welcome's word is what a neighbor then finds on th
     }
   })
 }
-
-// Opens the named connection, and sends nothing yet.
-fn open(connection: Str) { expect receive(connection) == "" }
 
 test "a late resume on an older connection doesn't cut off the robot's newer one" {
   with_server(flags: [], () => {
@@ -1434,7 +1257,7 @@ test "whatever a silent robot is sent or reads, it's lost one timeout after its 
     for id in ["2", "3"] { join(id) }
 
     _ = send("3", "plan 999,1@0 999,0@9000000000000\n")
-    robot = net.connect("127.0.0.1", 8090)
+    robot = open_socket()
     robot.add("hello 1\n{long_plan(0)}")
     wait(1s)
     robot.add(if last_line is :ping | :refused_plan { last_line.text() } else { long_plan(1) })
@@ -1472,10 +1295,7 @@ test "a shutdown lets a robot finish reading its notices" {
     (last_words, _) = tasks.all(
       () => {
         _ = tasks.sleep(1s)
-        var heard = List<u8>()
-        while Net.read(robot, edit heard, 1 << 16) is :ok(_) {}
-
-        heard.utf8_lossy().lines().last_items(1).join("")
+        read_until_closed(robot).utf8_lossy().lines().last_items(1).join("")
       },
       () => send_sigterm(),
     )
@@ -1488,15 +1308,15 @@ type Errand = plans | resumes | listens
 // Robot 1 is due several socketfuls of notices, and the broker is held up after it writes each.
 test "however often the broker is held up, a robot that reads promptly gets its reply and stays" (
   errand: Errand,
-  held_for: [Wait; 8],
+  held_for: [DelayMs; 8],
   pings_meanwhile: Bool,
 ) {
   with_server(flags: ["--timeout", "3s"], () => {
-    robot = net.connect("127.0.0.1", 8090)
+    robot = open_socket()
     robot.add("hello 1\n{if errand is :plans { "" } else { long_plan(0) }}")
     others = robots_in_one_aisle(12)
     wait(100ms)
-    link = if errand is :resumes { net.connect("127.0.0.1", 8090).into_id() } else { robot.id() }
+    link = if errand is :resumes { open_socket().into_id() } else { robot.id() }
     link.add(match errand {
       :plans => long_plan(0)
       :resumes => "resume 1\n"
@@ -1529,18 +1349,14 @@ test "however often the broker is held up, a robot that reads promptly gets its 
   })
 }
 
-fn read_what_has_come(socket: net.Conn, edit heard: List<u8>) {
-  while not net.read_would_block(socket) { expect Net.read(socket, edit heard, 1 << 16) is :ok(_) }
-}
-
 test "a plan that's waiting behind others still takes effect if its connection ends" {
   resumes = each(false, true)
   sim.set_max_delay(0ms)
   with_server(() => {
     others = robots_in_one_aisle(10)
-    robot = net.connect("127.0.0.1", 8090)
+    robot = open_socket()
     robot.add("hello 1\n{long_plan(0)}")
-    new_socket = net.connect("127.0.0.1", 8090)
+    new_socket = open_socket()
     var heard = List<u8>()
     for _ in 0..5 {
       wait(100ms)
@@ -1559,13 +1375,5 @@ test "a plan that's waiting behind others still takes effect if its connection e
     join("3")
     word = if resumes { "conflict 1 shared" } else { "obstacle 1" }
     expect send("3", "plan 1,9@0\n") == "{word} 1,9@0..\nok\n"
-  })
-}
-
-fn robots_in_one_aisle(count: Size) -> List<net.Conn> {
-  List.filled_by(count, i => {
-    robot = net.connect("127.0.0.1", 8090)
-    robot.add("hello {10 + i}\n{long_plan(0)}")
-    robot
   })
 }

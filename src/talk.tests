@@ -1,4 +1,5 @@
 import server/scenarios { wait, write_bytes }
+import ./scenes/scene { long_plan, open_socket, send }
 
 with scenarios
 
@@ -24,25 +25,19 @@ fn main_with(settings: listener.Options, connected: [u32] = []) -> u8 {
   }
 }
 
-fn send_as_neighbor(text: Str) -> Text { write_bytes("2", text, 200ms).bytes().utf8_lossy() }
-
-fn long_plan(start: Int) -> Text {
-  "plan {List.filled_by(1000, x => "{x},0@{start + 10 * x}").join(" ")}\n"
-}
-
 // Robot 1 has 90 KB of notices to read, of which its socket holds 64 KB. Each second it sends
 // `command` and reads `bytes_per_second`. Returns whether its neighbor hears of its loss in 5 s.
 fn is_slow_reader_lost(half_sent: Str, command: Str, bytes_per_second: Int) -> Bool {
-  slow = net.connect("127.0.0.1", 8090)
+  slow = open_socket()
   slow.add("hello 1\n{long_plan(0)}{half_sent}")
-  _ = send_as_neighbor("hello 2\n")
-  for start in 0..5 { _ = send_as_neighbor(long_plan(start)) }
+  _ = send("2", "hello 2\n")
+  for start in 0..5 { _ = send("2", long_plan(start)) }
 
   for _ in 0..5 {
     var notices = List<u8>()
     _ = Net.write(slow, command)
     _ = tasks.limit_waits(10ms, () => Net.read(slow, edit notices, bytes_per_second))
-    if send_as_neighbor("ping\n").contains("obstacle 1 999,0@9990..\n") { return true }
+    if send("2", "ping\n").contains("obstacle 1 999,0@9990..\n") { return true }
     wait(1s)
   }
 
@@ -64,10 +59,10 @@ test "a full broker turns a newcomer away, and keeps the robot that it has" {
   scenarios.run(
     () => main_with(listener.Options { ..options(60s), max_connections: 1 }),
     () => {
-      expect send_as_neighbor("hello 2\n").starts_with("welcome ")
+      expect send("2", "hello 2\n").starts_with("welcome ")
       reply = write_bytes("1", "hello 1\n", 10s)
       expect reply.bytes() == "bye full\n" and reply.is_closed()
-      expect send_as_neighbor("ping\n") == "pong\n"
+      expect send("2", "ping\n") == "pong\n"
     },
   )
 }
