@@ -7,50 +7,13 @@ import tasks
 import server/scenarios { checkpoint, close, send_sigterm, wait, write_bytes, write_bytes_until }
 import ./scenes/scene {
   DelayMs, Few, Holdup, Line, ask, begin_holdup, column_after, drop_connection, east,
-  expect_last_words, held_up_link, is_welcome, join, join_at, long_plan, open, open_socket,
-  read_through_pong, read_through_welcome, read_until_closed, read_what_has_come, receive,
-  resume_on, resume_word, robots_in_one_aisle, send, slowly_east, with_server, with_three_robots,
-  word_in,
+  expect_last_words, held_up_link, is_welcome, join, join_at, long_plan, notices_about, open,
+  open_socket, read_through_pong, read_through_welcome, read_until_closed, read_what_has_come,
+  receive, resume_on, resume_word, robots_in_one_aisle, send, slowly_east, with_server,
+  with_three_robots, word_in,
 }
 
 with scenarios
-
-test "a robot says hello first, and only once" {
-  with_server(() => {
-    expect_last_words("early", "ping\n", "error hello-first\n")
-    join("1")
-    expect send("1", "hello 2\nping\r\n") == "error already-greeted\npong\n"
-  })
-}
-
-test "a line that isn't a command ends the connection" {
-  with_server(() => {
-    expect_last_words("a", "hello 4294967296\n", "error bad-command\n")
-    join("1")
-    expect_last_words("1", "dance\nping\n", "error bad-command\n")
-    join("2")
-    expect_last_words("2", "x".repeat(40_000), "bye line-too-long\n")
-  })
-}
-
-test "an id is free again once its connection has ended" {
-  with_server(() => {
-    join("1")
-    expect_last_words("twin", "hello 1\n", "error id-in-use\n")
-    expect send("1", "ping\n") == "pong\n"
-    close("1")
-    wait(100ms)
-    join("1")
-  })
-}
-
-test "of several robots that ask for an id at once, one gets it" {
-  with_server(() => {
-    replies = simulate(only: [], () => tasks.map_index(3, i => send("twin-{i}", "hello 1\n")))
-    expect replies.count(reply => reply.starts_with("welcome ")) == 1
-    expect replies.count(reply => reply == "error id-in-use\n") == 2
-  })
-}
 
 test "a robot stays connected for as long as it pings" {
   with_server(flags: ["--timeout", "3s"], () => {
@@ -87,34 +50,6 @@ test "a shutdown doesn't wait for an idle robot" {
   })
 }
 
-test "a plan is accepted, or refused with the reason" {
-  with_server(() => {
-    join("1")
-    expect send("1", "plan 0,0@0 0,1@1000\n") == "ok\n"
-    expect send("1", "plan 65535,65535@9999999999999\n") == "ok\n"
-    expect send("1", "plan\n") == "error no-steps\n"
-    expect send("1", "plan 0,0@5 0,1@5\n") == "error time-not-rising\n"
-    expect send("1", "plan 0,0@0 1,1@1000\n") == "error cells-not-adjacent\n"
-    expect send("1", "plan{" 0,0@0".repeat(1001)}\n") == "error too-many-steps\n"
-    for step in ["0,0", "0@0", "0,0,0@0", "-1,0@0", "0,65536@0", "0,0@10000000000000", "0,0@"] {
-      expect send("1", "plan {step}\n") == "error bad-step\n"
-    }
-  })
-}
-
-test "both robots in a swap get the other's stretch, and a bystander gets nothing" {
-  with_server(() => {
-    for id in ["1", "2", "3"] { join(id) }
-
-    expect send("1", east) == "ok\n"
-    expect send("3", "plan 1,1@0 2,1@1000\n") == "ok\n"
-    expect send("2", "plan 1,0@0 0,0@1000\n")
-      == "conflict 1 swap 0,0@0..1000 1,0@1000..2000 2,0@2000..3000\nok\n"
-    expect receive("1") == "conflict 2 swap 1,0@0..1000 0,0@1000..\n"
-    expect receive("3") == ""
-  })
-}
-
 test "the gap is 2 seconds unless it's set, and can be from 0 to an hour" {
   cases: List<(List<Str>, Int)> = [([], 2000), (["--gap", "0s"], 0), (["--gap", "1h"], 3_600_000)]
   (flags, gap) = each(cases)
@@ -126,65 +61,6 @@ test "the gap is 2 seconds unless it's set, and can be from 0 to an hour" {
       == "conflict 1 following 0,0@0..1000 1,0@1000..\nok\n"
     expect send("2", "plan 0,1@0 0,0@{1001 + gap}\n") == "clear 1\nok\n"
   })
-}
-
-test "a new plan withdraws the conflict that has gone, and leaves the other alone" {
-  with_server(() => {
-    for id in ["1", "2", "3"] { join(id) }
-
-    _ = send("2", "plan 1,1@0 1,0@2500 1,1@2600\n")
-    _ = send("3", "plan 4,0@0\n")
-    expect send("1", east)
-      == "conflict 2 following 1,1@0..2500 1,0@2500..2600 1,1@2600..\n"
-        + "conflict 3 shared 4,0@0..\nok\n"
-    expect receive("2") == "conflict 1 following 0,0@0..1000 1,0@1000..2000 2,0@2000..3000\n"
-    expect receive("3") == "conflict 1 shared 3,0@3000..4000 4,0@4000..\n"
-
-    expect send("1", "plan 0,0@0 1,0@1000 2,0@1999 3,0@3000 4,0@4000\n") == "clear 2\nok\n"
-    expect receive("2") == "clear 1\n"
-    expect receive("3") == ""
-  })
-}
-
-test "a refused plan leaves the last one in force" {
-  with_server(() => {
-    for id in ["1", "2"] { join(id) }
-
-    expect send("1", "plan 4,0@0\nplan 7,7@0 9,9@1\n") == "ok\nerror cells-not-adjacent\n"
-    expect send("2", east) == "conflict 1 shared 4,0@0..\nok\n"
-  })
-}
-
-test "a notice doesn't wait for the rest of a half-sent line" {
-  with_server(() => {
-    for id in ["1", "2"] { join(id) }
-
-    expect send("1", "plan 4,0@0\npi") == "ok\n"
-    _ = send("2", "plan 4,0@0\n")
-    expect receive("1") == "conflict 2 shared 4,0@0..\n"
-    expect send("1", "ng\n") == "pong\n"
-  })
-}
-
-test "robots that enter and leave a cell at once are told the same story of each other" {
-  with_server(() => {
-    for id in ["0", "1", "2"] { join(id) }
-
-    heard = simulate(only: [], () => tasks.map_index(3, i => {
-      send("{i}", "plan 5,5@0\nplan {i},0@0\nplan 6,6@0\n") + receive("{i}")
-    }))
-
-    for (a, b) in [(0, 1), (0, 2), (1, 2)] {
-      story = notices_about(b, heard[a])
-      expect story == notices_about(a, heard[b])
-      expect story.last() == "conflict shared 6,6@0.."
-    }
-  })
-}
-
-// The lines about one robot, with its id left out.
-fn notices_about(id: Int, heard: Str) -> List<Text> {
-  heard.lines().filter(line => line.words().get(1) == "{id}").map(line => line.replace(" {id}", ""))
 }
 
 test "a lost robot blocks what was left of its plan, but not the cells that it had passed" {
@@ -279,19 +155,6 @@ test "an obstacle doesn't shrink when its robot comes back and is lost again" {
 
     join("2")
     expect send("2", "plan 0,0@{t + 90_000}\n").starts_with("obstacle 1 0,0@{t}.. 1,0@")
-  })
-}
-
-test "a robot that leaves the floor is in nobody's way" {
-  with_server(() => {
-    for id in ["1", "2"] { join(id) }
-
-    _ = send("1", "plan 4,0@0\n")
-    _ = send("2", "plan 4,0@0\n")
-    _ = receive("1")
-    expect send("1", "leave\n") == "clear 2\nok\n"
-    drop_connection("1")
-    expect receive("2") == "clear 1\n"
   })
 }
 
@@ -515,139 +378,6 @@ test "an obstacle begins a gap before its robot was last heard, or not much befo
   })
 }
 
-test "with nobody in the way, a booking keeps its times and drops its waits" {
-  with_three_robots(t => {
-    expect ask(t, "1", "book 0 0,0@+0 0,0@+500 1,0@+1000 2,0@+2000")
-      == "booked 0,0@+0 1,0@+1000 2,0@+2000"
-  })
-}
-
-test "a booking waits at a crossing until just after the gap, if it may" {
-  with_three_robots(t => {
-    expect ask(t, "1", "plan 5,0@+0 5,1@+1000 5,2@+2000") == "ok"
-    expect ask(t, "2", "book 2000 3,1@+0 4,1@+1000 5,1@+2000 6,1@+3000") == "blocked 5,1"
-    expect ask(t, "2", "book 2001 3,1@+0 4,1@+1000 5,1@+2000 6,1@+3000")
-      == "booked 3,1@+0 4,1@+1000 5,1@+4001 6,1@+5001"
-    expect receive("1") == "" and receive("2") == ""
-  })
-}
-
-test "a booking waits outside an aisle that another robot is coming down" {
-  (wait, reply) = each(
-    (60_000, "booked 0,0@+0 1,0@+9001 2,0@+10001 3,0@+11001 4,0@+12001"),
-    (8000, "blocked 2,0"),
-  )
-  with_three_robots(t => {
-    expect ask(t, "1", "plan 3,0@+0 2,0@+5000 1,0@+6000 1,1@+7000") == "ok"
-    expect ask(t, "2", "book {wait} 0,0@+0 1,0@+1000 2,0@+2000 3,0@+3000 4,0@+4000") == reply
-  })
-}
-
-test "a booking crosses ahead of another robot, but waits to park in its way" {
-  (steps, reply) = each(
-    ("4,1@+0 5,1@+1000 6,1@+2000", "booked 4,1@+0 5,1@+1000 6,1@+2000"),
-    ("4,1@+0 5,1@+1000", "booked 4,1@+0 5,1@+23001"),
-  )
-  with_three_robots(t => {
-    expect ask(t, "1", "plan 5,0@+0 5,1@+20000 5,2@+21000") == "ok"
-    expect ask(t, "2", "book 60000 {steps}") == reply
-  })
-}
-
-test "an obstacle blocks a booking, and its robot can't book until it has sent a plan" {
-  with_three_robots(t => {
-    expect ask(t, "1", "plan 2,0@+0") == "ok"
-    drop_connection("1")
-    expect ask(t, "2", "plan 0,0@+0") == "ok"
-    expect ask(t, "2", "book 3600000 0,0@+0 1,0@+1000 2,0@+2000 3,0@+3000") == "blocked 2,0"
-    expect ask(t, "3", "book 0 0,1@+0 0,0@+60000") == "blocked 0,0"
-    expect receive("2") == ""
-
-    join("1")
-    expect ask(t, "1", "book 0 2,0@+0") == "error not-parked"
-    expect ask(t, "1", "plan 2,0@+0") == "ok"
-    expect ask(t, "1", "book 0 2,0@+0") == "booked 2,0@+0"
-  })
-}
-
-test "a booking withdraws the old route's conflicts, and a later plan may still cross it" {
-  with_three_robots(t => {
-    expect ask(t, "2", "plan 1,0@+0") == "ok"
-    expect ask(t, "1", "plan 0,0@+0 1,0@+10000 2,0@+11000").starts_with("conflict 2 shared ")
-    expect receive("2").starts_with("conflict 1 shared ")
-
-    expect ask(t, "2", "book 0 1,0@+0 1,1@+1000") == "clear 1\nbooked 1,0@+0 1,1@+1000"
-    expect receive("1") == "clear 2\n"
-
-    heard = ask(t, "3", "plan 1,1@+0")
-    expect heard.starts_with("conflict 2 shared ") and heard.ends_with("..\nok")
-    expect receive("2").starts_with("conflict 3 shared ")
-  })
-}
-
-test "a booking is refused with the reason, and the connection stays open" {
-  with_three_robots(t => {
-    expect ask(t, "1", "plan 0,0@+0 1,0@+1000") == "ok"
-    expect ask(t, "1", "book 0 0,0@+0") == "error not-parked"
-    expect ask(t, "1", "book 0 1,0@+1000") == "error not-parked"
-    expect ask(t, "1", "plan 0,0@+0") == "ok"
-    expect ask(t, "1", "book 0 1,0@+0") == "error not-parked"
-    for line in ["book", "book 0,0@+0", "book -1 0,0@+0", "book 3600001 0,0@+0"] {
-      expect ask(t, "1", line) == "error bad-wait"
-    }
-
-    expect ask(t, "1", "book 0") == "error no-steps"
-    expect ask(t, "1", "book 0 7,7@+0 9,7@+1000") == "error cells-not-adjacent"
-    expect ask(t, "1", "book 0 7,7") == "error bad-step"
-    expect ask(t, "1", "book 0 7,7@+0 8,7@+0") == "error time-not-rising"
-    expect ask(t, "1", "book 0{" 7,7@+0".repeat(1001)}") == "error too-many-steps"
-  })
-}
-
-test "a booking makes no move in the past, and its obstacle has the cell where it waited" {
-  with_three_robots(_ => {
-    t = Clock.now().ms() - 10_000
-    steps = "0,0@+0 1,0@+1000 2,0@+2000"
-    expect ask(t, "1", "plan 0,0@+0") == "ok"
-    expect ask(t, "1", "book 1000 {steps}") == "blocked 1,0"
-
-    sent_at = Clock.now().ms()
-    reply = ask(t, "1", "book 60000 {steps}")
-    now = t + (reply.words().get(2)?.cut('+').1?.to_int() else panic("not booked"))
-    expect sent_at <= now <= Clock.now().ms()
-    expect reply == "booked 0,0@+0 1,0@+{now - t} 2,0@+{now - t + 1000}"
-    wait(20s)
-    drop_connection("1")
-    expect send("2", "plan 2,0@0\n") == "obstacle 1 0,0@{t}.. 1,0@{now}.. 2,0@{now + 1000}..\nok\n"
-  })
-}
-
-test "robots that book one crossing at once each get a turn of their own" {
-  with_three_robots(t => {
-    trips = ["4,5@+0 5,5@+1000 6,5@+2000", "5,4@+0 5,5@+1000 5,6@+2000"]
-    expect ask(t, "3", "plan 9,9@+0") == "ok"
-    lines = trips.map(trip => "book 60000 {trip}") + ["book 60000 9,9@+0 9,8@+1000"]
-    replies = simulate(only: [], () => tasks.map_index(3, i => ask(t, "{i + 1}", lines[i])))
-    expect replies[..2].map(reply => reply.words().get(2) else "").sorted()
-      == ["5,5@+1000", "5,5@+4001"]
-    expect replies[2] == "booked 9,9@+0 9,8@+1000"
-    for id in ["1", "2", "3"] { expect receive(id) == "" }
-  })
-}
-
-test "of several robots that book one parking place at once, one gets it" {
-  with_three_robots(t => {
-    starts = ["4,5", "5,4", "6,5"]
-    replies = simulate(only: [], () => tasks.map_index(3, i => {
-      ask(t, "{i + 1}", "book 60000 {starts[i]}@+0 5,5@+1000")
-    }))
-
-    expect replies.count(reply => reply.starts_with("booked ")) == 1
-    expect replies.count(reply => reply == "blocked 5,5") == 2
-    for id in ["1", "2", "3"] { expect receive(id) == "" }
-  })
-}
-
 test "bookings, blocked or not, share the pace of plans" {
   with_server(() => {
     for id in ["1", "2"] { join(id) }
@@ -741,18 +471,6 @@ test "a robot can resume twice over, and its old connections can't speak for it"
   })
 }
 
-test "hello doesn't take over a robot, whether or not it has resumed" {
-  with_server(() => {
-    join("1")
-    expect_last_words("B", "hello 1\n", "error id-in-use\n")
-    expect send("1", "ping\n") == "pong\n"
-
-    resume_on("C")
-    expect_last_words("D", "hello 1\n", "error id-in-use\n")
-    expect send("C", "ping\n") == "pong\n"
-  })
-}
-
 test "resume does what hello does if the robot isn't connected" {
   with_three_robots(t => {
     expect is_welcome(send("B", "resume 7\n"))
@@ -760,19 +478,6 @@ test "resume does what hello does if the robot isn't connected" {
     drop_connection("1")
     resume_on("C")
     expect ask(t, "C", "book 0 2,0@+0") == "error not-parked"
-  })
-}
-
-test "resume needs an id, and can only come first" {
-  with_server(() => {
-    join("1")
-    for line in ["resume", "resume x", "resume 4294967296", "resume 1 1"] {
-      expect_last_words(line, "{line}\n", "error bad-command\n")
-    }
-
-    join("2")
-    expect send("2", "resume 1\nresume 2\n") == "error already-greeted\n".repeat(2)
-    for id in ["1", "2"] { expect send(id, "ping\n") == "pong\n" }
   })
 }
 

@@ -61,6 +61,11 @@ pub fn ask(t: Int, id: Str, line: Str) -> Text {
   heard.join("\n")
 }
 
+// The lines about one robot, with its id left out.
+pub fn notices_about(id: Int, heard: Str) -> List<Text> {
+  heard.lines().filter(line => line.words().get(1) == "{id}").map(line => line.replace(" {id}", ""))
+}
+
 // Greetings.
 
 // Connects a robot, on a connection that's named for its id.
