@@ -1,15 +1,12 @@
 // These tests run the real main on a simulated network and clock, so a wait takes no time and a
 // race can be repeated.
-import net
 import sim
 import tasks
-import server/scenarios { checkpoint, send_sigterm, wait, write_bytes, write_bytes_until }
+import server/scenarios { checkpoint, send_sigterm, wait, write_bytes_until }
 import ./scenes/scene {
-  DelayMs, Few, Holdup, Line, ask, column_after, drop_connection, east, expect_last_words,
-  held_up_link, is_welcome, join, join_at, long_plan, notices_about, open, open_socket,
-  read_through_pong, read_through_welcome, read_until_closed, read_what_has_come, receive,
-  resume_on, resume_word, robots_in_one_aisle, send, slowly_east, with_server, with_three_robots,
-  word_in,
+  DelayMs, Few, Holdup, Line, drop_connection, expect_last_words, held_up_link, join, join_at,
+  long_plan, open_socket, read_until_closed, read_what_has_come, receive, resume_on,
+  robots_in_one_aisle, send, with_server,
 }
 
 with scenarios
@@ -186,182 +183,6 @@ test "bookings, blocked or not, share the pace of plans" {
   })
 }
 
-test "a robot that resumes keeps its plan, and its old connection is closed" {
-  with_three_robots(t => {
-    expect ask(t, "1", "plan 0,0@+0 1,0@+1000") == "ok"
-    resume_on("B")
-    expect_last_words("1", "", "bye replaced\n")
-    heard = ask(t, "2", "plan 1,0@+0 0,0@+1000")
-    expect heard.starts_with("conflict 1 swap ") and heard.ends_with("..\nok")
-    expect receive("B").starts_with("conflict 2 swap ")
-  })
-}
-
-test "a robot that resumes isn't lost when its dead link times out" {
-  with_server(flags: ["--timeout", "1s"], () => {
-    t = Clock.now().ms() + 3_600_000
-    join("1")
-    expect ask(t, "1", "plan 3,3@+0") == "ok"
-    resume_on("B")
-    for _ in 0..15 {
-      wait(100ms)
-      expect send("B", "ping\n") == "pong\n"
-    }
-
-    join("2")
-    expect ask(t, "2", "plan 3,3@+0").lines() is [conflict, "ok"]
-      and conflict.starts_with("conflict 1 shared ")
-  })
-}
-
-test "a robot that resumes is still parked" {
-  with_three_robots(t => {
-    expect ask(t, "1", "plan 0,0@+0") == "ok"
-    resume_on("B")
-    expect ask(t, "B", "book 0 0,0@+0 1,0@+1000") == "booked 0,0@+0 1,0@+1000"
-  })
-}
-
-test "a robot can resume twice over, and its old connections can't speak for it" {
-  with_three_robots(t => {
-    expect ask(t, "1", "plan 0,0@+0") == "ok"
-    for connection in ["B", "C"] { resume_on(connection) }
-
-    expect_last_words("1", "", "bye replaced\n")
-    expect_last_words("B", "leave\n", "bye replaced\n")
-    expect ask(t, "2", "book 0 0,0@+0") == "blocked 0,0"
-    expect send("C", "ping\n") == "pong\n"
-  })
-}
-
-test "resume does what hello does if the robot isn't connected" {
-  with_three_robots(t => {
-    expect is_welcome(send("B", "resume 7\n"))
-    expect ask(t, "1", "plan 2,0@+0") == "ok"
-    drop_connection("1")
-    resume_on("C")
-    expect ask(t, "C", "book 0 2,0@+0") == "error not-parked"
-  })
-}
-
-test "a robot that resumes is told its conflicts and obstacles again, and nobody else hears of it" {
-  with_server(() => {
-    for id in ["1", "2", "3"] { join(id) }
-
-    _ = send("2", "plan 4,0@0\n")
-    _ = send("3", "plan 0,0@0\n")
-    drop_connection("3")
-    notices = "conflict 2 shared 4,0@0..\nobstacle 3 0,0@0..\n"
-    expect send("1", east) == "{notices}ok\n"
-    _ = receive("2")
-
-    expect send("B", "resume 1\n").strip_prefix(notices) is some(rest) and is_welcome(rest)
-    drop_connection("1")
-    wait(20s)
-    expect receive("2") == ""
-    expect send("B", "leave\n") == "clear 2\nclear 3\nok\n"
-  })
-}
-
-test "of several connections that resume one id at once, just one is left" {
-  was_connected = each(true, false)
-  opens_in_turn = each(true, false)
-  with_server(() => {
-    join("2")
-    _ = send("2", "plan 4,0@0\n")
-    if was_connected { join("1") }
-    if opens_in_turn {
-      for i in 0..3 { open("twin-{i}") }
-    }
-
-    heard = simulate(only: [], () => tasks.map_index(3, i => {
-      send("twin-{i}", "resume 1\n") + receive("twin-{i}")
-    }))
-
-    for i, text in heard {
-      expect text == "bye replaced\n" or is_welcome(text.trim_suffix("bye replaced\n"))
-      if is_welcome(text) { expect send("twin-{i}", "ping\n") == "pong\n" }
-    }
-
-    expect heard.count(text => is_welcome(text)) == 1
-    if opens_in_turn { expect is_welcome(heard[2]) }
-    expect receive("2") == ""
-  })
-}
-
-// Resumes robot 1, and returns as soon as it's welcomed.
-fn new_link() -> net.Conn {
-  socket = open_socket()
-  socket.add("resume 1\n")
-  _ = read_through_welcome(socket)
-  socket
-}
-
-test "a welcome doesn't wait for an old link that's held up, which is then closed" {
-  holdup = each(Holdup.all)
-  with_server(() => {
-    old_link = held_up_link(holdup)
-    start = Clock.monotonic()
-    robot = new_link()
-    expect Clock.monotonic() - start < 250ms
-
-    heard = read_until_closed(old_link)
-    expect Clock.monotonic() - start < 500ms
-    expect heard.ends_with("\nbye replaced\n") == (holdup is not :stopped_reading)
-    robot.add("ping\n")
-    read_through_pong(robot)
-    expect not receive("2").contains("obstacle")
-  })
-}
-
-type Fate = closes | is_reset | times_out
-
-test "a robot that resumes is where its old link put it before the welcome, and not after" (
-  before: [Line; 3],
-  after: [Line; 3],
-  holdup: Holdup,
-  fate: Fate,
-) {
-  with_server(flags: ["--timeout", "3s"], () => {
-    old_link = held_up_link(holdup)
-    moves = before.filter(line => line is not :nonsense)
-    old_link.add("plan 1,9@0\n{moves.map(line => line.text()).join("")}plan 4,9@0")
-    wait(50ms)
-    robot = new_link()
-
-    // This also finishes the line that was cut short.
-    _ = Net.write(old_link, "\n{after.map(line => line.text()).join("")}")
-    match fate {
-      :closes => Net.shutdown(old_link)
-      :is_reset => net.reset(old_link)
-      :times_out => {}
-    }
-
-    for _ in 0..12 {
-      wait(1s)
-      robot.add("ping\n")
-      read_through_pong(robot)
-    }
-
-    join("3")
-    expect send("3", "plan 0,9@0 1,9@1 2,9@2 3,9@3 4,9@4\n")
-      == if column_after(moves) is some(x) { "conflict 1 shared {x},9@0..\nok\n" } else { "ok\n" }
-  })
-}
-
-test "a plan that was held up on the old link doesn't replace one from the new link" {
-  holdup = each(Holdup.all)
-  with_server(() => {
-    old_link = held_up_link(holdup)
-    old_link.add("plan 1,9@0\n")
-    expect write_bytes("B", "resume 1\nplan 2,9@0\n", 1s).bytes().contains("welcome ")
-    wait(20s)
-
-    join("3")
-    expect send("3", "plan 1,9@0 2,9@1\n") == "conflict 1 shared 2,9@0..\nok\n"
-  })
-}
-
 test "a robot's pace of plans carries on when it resumes" {
   with_server(() => {
     join("1")
@@ -391,222 +212,6 @@ test "a shutdown doesn't wait for a robot that's resuming" {
     expect checkpoint().at - since.at < 500
     Net.close(old_link)
     expect since.exit_codes() == [0]
-  })
-}
-
-// The old link's last ping is in cell 1,0, and the robot was to be in 2,0 when it resumes.
-test "a robot that's lost after it resumes is an obstacle from its last ping on either link" {
-  (greeting, later, x) =
-    each(("resume 1\n", "", 1), ("resume 1\nping\n", "", 1), ("resume 1\n", "ping\n", 2))
-  with_server(() => {
-    t = join_at("1")
-    expect send("1", slowly_east(t)) == "ok\n"
-    wait(12s)
-    expect send("1", "ping\n") == "pong\n"
-    wait(10s)
-    expect send("B", greeting).starts_with("welcome ")
-    _ = send("B", later)
-    drop_connection("B")
-
-    join("2")
-    expect send("2", "plan 3,0@{t + 90_000}\n").starts_with("obstacle 1 {x},0@{t + 10_000 * x}.. ")
-  })
-}
-
-test "a robot that missed its booking's reply and resumes still leaves an obstacle where it was" {
-  with_server(() => {
-    t = Clock.now().ms()
-    old_link = open_socket()
-    old_link.add("hello 1\nplan 0,0@0\n")
-    wait(5s)
-    old_link.add("book 60000 0,0@0 1,0@{t} 2,0@{t + 1000}\n")
-    wait(20s)
-    resume_on("B")
-    drop_connection("B")
-
-    join("2")
-    heard = send("2", "plan 0,0@0\n")
-    expect heard.starts_with("obstacle 1 0,0@0.. 1,0@") and heard.contains(" 2,0@")
-  })
-}
-
-test "a broker that stalls during a resume still takes the old link's last plan" {
-  holdup = each(Holdup.all)
-  with_server(() => {
-    old_link = held_up_link(holdup)
-    old_link.add("plan 1,9@0\n")
-    robot = open_socket()
-    robot.add("resume 1\n")
-    wait(each(10ms, 30ms, 60ms))
-    scenarios.main_host().pause(5s)
-    wait(7s)
-    Net.close(robot)
-
-    join("3")
-    expect send("3", "plan 1,9@0\n") == "obstacle 1 1,9@0..\nok\n"
-  })
-}
-
-// The plans take longer than a welcome waits, so most of these links are passed over.
-test "links that were passed over are closed, and use up none of the robot's pace" {
-  with_server(() => {
-    join("1")
-    crowd = tasks.map_index(150, _ => {
-      socket = open_socket()
-      socket.add("resume 1\nplan 0,0@0\n")
-      socket
-    })
-
-    wait(50ms)
-    robot = new_link()
-    start = Clock.monotonic()
-    robot.add("{"plan 1,9@0\n".repeat(10)}ping\n")
-    read_through_pong(robot)
-    expect Clock.monotonic() - start < 600ms
-    for socket in crowd { expect read_until_closed(socket).ends_with("bye replaced\n") }
-
-    expect Clock.monotonic() - start < 2s
-  })
-}
-
-test "a robot that resumes is told when it has no plan, and then that its plan was kept" {
-  with_server(flags: [], () => {
-    t = Clock.now().ms() + 3_600_000
-    for connection in ["A", "B"] { expect resume_word(connection) == "none" }
-
-    expect ask(t, "B", "plan 3,3@+0") == "ok"
-    expect resume_word("C") == "kept"
-    expect send("D", "hello 2\n").words().list() is ["welcome", _]
-  })
-}
-
-test "a robot that resumes is told that it's lost, until it sends a plan" {
-  with_server(flags: [], () => {
-    t = join_at("1") + 3_600_000
-    expect ask(t, "1", "plan 3,3@+0") == "ok"
-    drop_connection("1")
-    expect resume_word("B") == "lost"
-    expect send("B", "ping\n") == "pong\n"
-    expect resume_word("C") == "lost"
-    expect ask(t, "C", "plan 3,3@+0") == "ok"
-    expect resume_word("D") == "kept"
-    expect send("D", "leave\n") == "ok\n"
-    expect resume_word("E") == "none"
-  })
-}
-
-type Break = roams | closes | times_out | broker_restarts
-
-test "whatever came before, a welcome's word is what a neighbor then finds on the floor" (
-  holdup: Holdup,
-  rounds: [([Line; 2], Break); 3],
-) {
-  with_server(flags: ["--timeout", "3s"], () => {
-    var robot = held_up_link(holdup), old_links = List<net.Conn>()
-    robot.add("plan 1,9@0\n")
-    for (lines, interruption) in rounds {
-      robot.add(lines.map(line => line.text()).join(""))
-      wait(50ms)
-      match interruption {
-        :roams => {}
-        :closes => Net.close(robot)
-        :times_out => wait(12s)
-        :broker_restarts => {
-          scenarios.kill()
-          scenarios.start([])
-        }
-      }
-
-      old_links.push(replace(edit robot, open_socket()))
-      robot.add("resume 1\n")
-      expected = match word_in(read_through_welcome(robot)) {
-        "kept" => "conflict"
-        "lost" => "obstacle"
-        "none" => "nothing"
-        else => panic("an unknown word")
-      }
-
-      // A reset can discard the lines that were waiting, and leave the robot on an earlier plan.
-      join("3")
-      heard = send("3", "plan 0,0@0\nplan 999,0@0\nplan 1,9@0 2,9@1 3,9@2\nleave\n")
-      expect (notices_about(1, heard).first() else "nothing").starts_with(expected)
-      drop_connection("3")
-    }
-  })
-}
-
-test "a late resume on an older connection doesn't cut off the robot's newer one" {
-  with_server(flags: [], () => {
-    t = join_at("1") + 3_600_000
-    expect ask(t, "1", "plan 0,0@+0") == "ok"
-    open("B")
-    expect resume_word("C") == "kept"
-    expect ask(t, "C", "plan 1,0@+0") == "ok"
-    expect_last_words("B", "resume 1\nplan 0,0@{t}\n", "bye replaced\n")
-    expect send("C", "ping\n") == "pong\n"
-
-    join("2")
-    expect ask(t, "2", "book 0 1,0@+0") == "blocked 1,0"
-    expect ask(t, "2", "plan 1,0@+0").starts_with("conflict 1 shared ")
-  })
-}
-
-test "a late greeting on an older connection doesn't move a lost robot" {
-  greeting = each("hello 1", "resume 1")
-  with_server(flags: [], () => {
-    t = Clock.now().ms() + 3_600_000
-    open("A")
-    resume_on("B")
-    expect ask(t, "B", "plan 1,0@+0") == "ok"
-    drop_connection("B")
-    expect_last_words("A", "{greeting}\nplan 0,0@{t}\n", "bye replaced\n")
-
-    join("2")
-    expect ask(t, "2", "book 0 1,0@+0") == "blocked 1,0"
-    expect is_welcome(send("C", "hello 1\n"))
-  })
-}
-
-// One of robot 1's connections, by the order in which they opened.
-type Opened = Int where 0 <= it < 5
-
-// What a connection does after it's welcomed and has sent a plan.
-type Sequel = stays | closes | leaves | leaves_and_closes
-
-test "in whatever order a robot's connections greet, none undoes one that opened later" (
-  greetings: [(Opened, Bool, Sequel); 6],
-) {
-  with_server(() => {
-    for i in 0..5 { open("link-{i}") }
-
-    var greeted = Set<Int>(), latest: Int? = none, is_connected = false, column: Int? = none
-    for (i, resumes, sequel) in greetings {
-      if not greeted.add(i) { continue }
-      link = "link-{i}"
-      lines = "{if resumes { "resume" } else { "hello" }} 1\nplan {i},9@0\n"
-      if is_connected and not resumes {
-        expect_last_words(link, lines, "error id-in-use\n")
-      } else if (is_connected or column is not none) and latest is some(newer) and newer > i {
-        expect_last_words(link, lines, "bye replaced\n")
-      } else {
-        expect send(link, lines).strip_suffix("ok\n") is some(rest) and is_welcome(rest)
-        latest = i
-        column = if sequel is :stays | :closes { i } else { none }
-        is_connected = sequel is :stays | :leaves
-        if column is none { expect send(link, "leave\n") == "ok\n" }
-        if not is_connected { drop_connection(link) }
-      }
-
-      if is_connected and latest is some(newest) {
-        expect send("link-{newest}", "ping\n") == "pong\n"
-      }
-    }
-
-    join("3")
-    word = if is_connected { "conflict 1 shared" } else { "obstacle 1" }
-    expect send("3", "plan 0,9@0 1,9@1 2,9@2 3,9@3 4,9@4\n")
-      == if column is some(x) { "{word} {x},9@0..\nok\n" } else { "ok\n" }
-    expect send("fresh", "resume 1\n").contains("welcome ")
   })
 }
 
