@@ -1,5 +1,5 @@
-// These tests run the real main on a simulated network and clock, so a wait takes no time and a
-// race can be repeated.
+// Scenes of the broker's options. Those of the protocol are in scenes/, with a file for each
+// subject.
 import server/scenarios { wait }
 import ./scenes/scene { expect_last_words, join, send, with_server }
 

@@ -24,6 +24,25 @@ fn each_tick(start: Int, act: fn(Int)) {
   }
 }
 
+// Robot 1 has 90 KB of notices to read, of which its socket holds 64 KB. Each second it sends
+// `command` and reads `bytes_per_second`. Returns whether its neighbor hears of its loss in 5 s.
+fn is_slow_reader_lost(half_sent: Str, command: Str, bytes_per_second: Int) -> Bool {
+  slow = open_socket()
+  slow.add("hello 1\n{long_plan(0)}{half_sent}")
+  _ = send("2", "hello 2\n")
+  for start in 0..5 { _ = send("2", long_plan(start)) }
+
+  for _ in 0..5 {
+    var notices = List<u8>()
+    _ = Net.write(slow, command)
+    _ = tasks.limit_waits(10ms, () => Net.read(slow, edit notices, bytes_per_second))
+    if send("2", "ping\n").contains("obstacle 1 999,0@9990..\n") { return true }
+    wait(1s)
+  }
+
+  false
+}
+
 test "a robot stays connected for as long as it pings" {
   with_server(flags: ["--timeout", "3s"], () => {
     join("1")
@@ -125,6 +144,14 @@ test "a robot that stops reading holds nobody up, and is lost" {
     }
 
     expect heard.contains("obstacle 1 999,0@9990..\n")
+  })
+}
+
+test "a robot that reads a trickle is lost though it pings, and one that catches up isn't" {
+  (half_sent, command) = each(("", "ping\n"), ("pi", "ng\npi"))
+  (bytes_per_second, is_lost) = each((1000, true), (30_000, false))
+  with_server(flags: ["--gap", "500ms", "--timeout", "3s"], () => {
+    expect is_slow_reader_lost(half_sent, command, bytes_per_second) == is_lost
   })
 }
 
