@@ -13,6 +13,16 @@ test "a robot says hello first, and only once" {
   })
 }
 
+test "a first line gets its own error before hello-first, and either ends the connection" {
+  (line, reason) = each(
+    ("plan 0,0@5 0,1@5", "time-not-rising"),
+    ("book soon 0,0@0", "bad-wait"),
+    ("plan 0,0@0", "hello-first"),
+    ("", "bad-command"),
+  )
+  with_server(flags: [], () => expect_last_words("A", "{line}\n", "error {reason}\n"))
+}
+
 test "a line that isn't a command ends the connection" {
   with_server(() => {
     expect_last_words("a", "hello 4294967296\n", "error bad-command\n")

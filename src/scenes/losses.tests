@@ -1,8 +1,9 @@
 // What a lost robot's obstacle covers, and how long it stays.
 import server/scenarios { close, wait, write_bytes, write_bytes_until }
 import ./scene {
-  DelayMs, Holdup, Line, begin_holdup, column_after, drop_connection, east, expect_last_words, join,
-  join_at, open_socket, read_through_pong, receive, send, slowly_east, with_server,
+  DelayMs, Holdup, Line, ask, begin_holdup, column_after, drop_connection, east, expect_last_words,
+  is_welcome, join, join_at, open_socket, read_through_pong, receive, send, slowly_east,
+  with_server,
 }
 
 with scenarios
@@ -78,6 +79,23 @@ test "an obstacle doesn't shrink when its robot comes back and is lost again" {
 
     join("2")
     expect send("2", "plan 0,0@{t + 90_000}\n").starts_with("obstacle 1 0,0@{t}.. 1,0@")
+  })
+}
+
+test "a cell with two obstacles is blocked until both robots have been carried away" {
+  with_server(flags: [], () => {
+    for id in ["1", "2"] {
+      join(id)
+      expect send(id, "plan 4,0@0\n").ends_with("ok\n")
+      drop_connection(id)
+    }
+
+    expect send("A", "hello 1\nleave\n").lines() is ["obstacle 2 4,0@0..", first, "clear 2", "ok"]
+      and is_welcome(first)
+    t = join_at("3") + 3_600_000
+    expect ask(t, "3", "book 0 3,0@+0 4,0@+1000") == "blocked 4,0"
+    expect send("B", "hello 2\nleave\n").lines() is [second, "ok"] and is_welcome(second)
+    expect ask(t, "3", "book 0 3,0@+0 4,0@+1000") == "booked 3,0@+0 4,0@+1000"
   })
 }
 

@@ -9,14 +9,18 @@ import ./scene {
 
 with scenarios
 
+// Sends all the lines at once, and expects those replies. Returns how many milliseconds they took.
+fn time_replies(connection: Str, lines: Str, replies: Str) -> Int {
+  since = checkpoint()
+  heard = write_bytes_until(connection, lines, 10s, so_far => so_far.bytes() == replies)
+  expect heard.bytes() == replies
+  checkpoint().at - since.at
+}
+
 test "a flood of plans is slowed to 20 a second after the first 50, and none is dropped" {
   with_server(() => {
     join("1")
-    since = checkpoint()
-    oks = "ok\n".repeat(110)
-    reply = write_bytes_until("1", "plan 0,0@0\n".repeat(110), 10s, so_far => so_far.bytes() == oks)
-    expect reply.bytes() == oks
-    expect 3000 <= checkpoint().at - since.at <= 3200
+    expect 3000 <= time_replies("1", "plan 0,0@0\n".repeat(110), "ok\n".repeat(110)) <= 3200
   })
 }
 
@@ -25,24 +29,27 @@ test "bookings, blocked or not, share the pace of plans" {
     for id in ["1", "2"] { join(id) }
 
     _ = send("2", "plan 1,0@0\n")
-    since = checkpoint()
     lines = "plan 0,0@0\nbook 0 0,0@0\nbook 0 0,0@0 1,0@1\n".repeat(40)
     replies = "ok\nbooked 0,0@0\nblocked 1,0\n".repeat(40)
-    expect write_bytes_until("1", lines, 10s, so_far => so_far.bytes() == replies).bytes()
-      == replies
-    expect 3500 <= checkpoint().at - since.at <= 3700
+    expect 3500 <= time_replies("1", lines, replies) <= 3700
+  })
+}
+
+test "a booking that's refused uses up a turn for not-parked, and none for bad-wait" {
+  with_server(flags: [], () => {
+    join("1")
+    expect time_replies("1", "book soon 1,0@0\n".repeat(109), "error bad-wait\n".repeat(109)) < 500
+    lines = "plan 0,0@0\n" + "book 0 1,0@0\n".repeat(109)
+    expect 3000 <= time_replies("1", lines, "ok\n" + "error not-parked\n".repeat(109)) <= 3200
   })
 }
 
 test "a robot that keeps reconnecting has its plans slowed like any other" {
   with_server(() => {
     since = checkpoint()
-    oks = "ok\n".repeat(50)
     for _ in 0..4 {
       join("1")
-      reply =
-        write_bytes_until("1", "plan 0,0@0\n".repeat(50), 10s, so_far => so_far.bytes() == oks)
-      expect reply.bytes() == oks
+      _ = time_replies("1", "plan 0,0@0\n".repeat(50), "ok\n".repeat(50))
       drop_connection("1")
     }
 
@@ -54,12 +61,9 @@ test "a robot's pace of plans carries on when it resumes" {
   with_server(() => {
     join("1")
     since = checkpoint()
-    oks = "ok\n".repeat(50)
     for round in 0..4 {
       resume_on("link-{round}")
-      lines = "plan 0,0@0\n".repeat(50)
-      expect write_bytes_until("link-{round}", lines, 10s, so_far => so_far.bytes() == oks).bytes()
-        == oks
+      _ = time_replies("link-{round}", "plan 0,0@0\n".repeat(50), "ok\n".repeat(50))
     }
 
     expect checkpoint().at - since.at >= 150 * 50

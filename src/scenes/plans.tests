@@ -1,7 +1,10 @@
 // Plans, and the conflicts that robots are told of.
 import tasks
 import server/scenarios
-import ./scene { drop_connection, east, join, notices_about, receive, send, with_server }
+import ./scene {
+  drop_connection, east, expect_last_words, is_welcome, join, notices_about, receive, send,
+  with_server,
+}
 
 with scenarios
 
@@ -70,6 +73,17 @@ test "a robot that leaves the floor is in nobody's way" {
     expect send("1", "leave\n") == "clear 2\nok\n"
     drop_connection("1")
     expect receive("2") == "clear 1\n"
+  })
+}
+
+test "a robot can leave with no plan, and is known by its id without the leading zeros" {
+  with_server(flags: [], () => {
+    expect send("A", "hello 007\nleave\nleave\n").strip_suffix("ok\nok\n") is some(rest)
+      and is_welcome(rest)
+    expect_last_words("B", "hello 7\n", "error id-in-use\n")
+    expect send("A", "plan 4,0@0\n") == "ok\n"
+    join("2")
+    expect send("2", "plan 4,0@0\n") == "conflict 7 shared 4,0@0..\nok\n"
   })
 }
 

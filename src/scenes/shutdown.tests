@@ -1,7 +1,10 @@
 // What robots are sent when the broker is stopped, and how long that takes.
 import tasks
 import server/scenarios { checkpoint, send_sigterm, wait }
-import ./scene { Holdup, held_up_link, join, open_socket, read_until_closed, receive, with_server }
+import ./scene {
+  Holdup, expect_last_words, held_up_link, join, open_socket, read_until_closed, receive, send,
+  with_server,
+}
 
 with scenarios
 
@@ -44,5 +47,20 @@ test "a shutdown lets a robot finish reading its notices" {
       () => send_sigterm(),
     )
     expect last_words == "bye shutting-down"
+  })
+}
+
+test "a shutdown announces no obstacle" {
+  with_server(flags: [], () => {
+    for id in ["1", "2"] { join(id) }
+
+    expect send("1", "plan 4,0@0\n") == "ok\n"
+    expect send("2", "plan 4,0@0\n") == "conflict 1 shared 4,0@0..\nok\n"
+    expect receive("1") == "conflict 2 shared 4,0@0..\n"
+    since = checkpoint()
+    send_sigterm()
+    for id in ["1", "2"] { expect_last_words(id, "", "bye shutting-down\n") }
+
+    expect since.exit_codes() == [0]
   })
 }

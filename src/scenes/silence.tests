@@ -43,6 +43,15 @@ fn is_slow_reader_lost(half_sent: Str, command: Str, bytes_per_second: Int) -> B
   false
 }
 
+test "a connection that never greets is closed after the timeout" {
+  with_server(flags: ["--timeout", "1s"], () => {
+    start = Clock.monotonic()
+    socket = open_socket()
+    expect read_until_closed(socket) == "bye silent\n"
+    expect 1s <= Clock.monotonic() - start <= 2s
+  })
+}
+
 test "a robot stays connected for as long as it pings" {
   with_server(flags: ["--timeout", "3s"], () => {
     join("1")
