@@ -11,7 +11,7 @@ import ./patience { Patience, has_line_waiting, idle_while, look_interval, piece
 import ./route { Time }
 import ./session
 import ./state { Shared, State }
-import ./wire { Command, Refusal, RobotId }
+import ./wire { Command, Goodbye, Refusal, RobotId }
 
 // Each plan is copied to its neighbors, so one robot that replanned nonstop could swamp them.
 const plan_pace = rate.Rate { name: "plans", n: 20, per: 1s, burst: 50 }
@@ -117,9 +117,9 @@ fn is_next(link: Link) -> Bool {
 }
 
 fn welcome_line(robot: Connected) -> Text {
-  if not robot.has_resumed { return "welcome {now()}\n" }
+  if not robot.has_resumed { return wire.welcome_line(now(), none) }
   standing = shared_state.read(Shared, broker => broker.standing(robot.link.robot))
-  "welcome {now()} {standing.word}\n"
+  wire.welcome_line(now(), standing)
 }
 
 pub fn handle_connection(edit connection: listener.Connection, started_at: Time) {
@@ -130,7 +130,7 @@ pub fn handle_connection(edit connection: listener.Connection, started_at: Time)
   robot = connect(greeting, number) catch failure {
     return connection.send(match failure {
       Refusal(refusal) => wire.refusal_line(refusal)
-      Replaced(_) => "bye replaced\n"
+      Replaced(_) => Goodbye.replaced.line
     })
   }
 
@@ -138,8 +138,8 @@ pub fn handle_connection(edit connection: listener.Connection, started_at: Time)
   var patience = Patience(replace(edit connection.idle_timeout, forever))
   last_words = serve(edit connection, edit patience, robot, started_at) catch failure {
     match failure {
-      session.TooFarBehind(_) => "bye too-far-behind\n"
-      Replaced(_) => "bye replaced\n"
+      session.TooFarBehind(_) => Goodbye.too_far_behind.line
+      Replaced(_) => Goodbye.replaced.line
       listener.EndReason(reason) => fail reason
     }
   }
@@ -319,7 +319,7 @@ fn run_command(link: Link, command: Command, caught_up_at: Time?, started_at: Ti
         broker.publish(edit tx, broker.robot_on(link), plan, sent, now())
       })
 
-      "ok\n"
+      wire.ok_line
     }
     :book(wait, plan) => {
       admit_plan(link)
@@ -332,7 +332,7 @@ fn run_command(link: Link, command: Command, caught_up_at: Time?, started_at: Ti
     }
     :leave => {
       shared_state.change(Shared, (broker, tx) => broker.leave(edit tx, broker.robot_on(link)))
-      "ok\n"
+      wire.ok_line
     }
     :ping => {
       // One that came right behind `resume` can't be dated, and would undo the old link's last.
@@ -340,18 +340,20 @@ fn run_command(link: Link, command: Command, caught_up_at: Time?, started_at: Ti
         shared_state.change(Shared, (broker, _) => broker.ping(broker.robot_on(link), sent))
       }
 
-      "pong\n"
+      wire.pong_line
     }
   }
 }
 
 // The listener calls this whenever a connection ends, unless handle_connection returned normally.
 pub fn send_goodbye(socket: net.Conn, reason: listener.EndReason) {
-  match reason {
-    :full => _ = Net.write(socket, "bye full\n")
-    :draining => _ = Net.write(socket, "bye shutting-down\n")
-    :idle => _ = Net.write(socket, "bye silent\n")
-    :too_long => _ = Net.write(socket, "bye line-too-long\n")
-    :stopped(_) | :closed | :aborted => {}
+  goodbye: Goodbye = match reason {
+    :full => :full
+    :draining => :shutting_down
+    :idle => :silent
+    :too_long => :line_too_long
+    :stopped(_) | :closed | :aborted => return
   }
+
+  _ = Net.write(socket, goodbye.line)
 }

@@ -33,6 +33,16 @@ pub table Refusal    | reason: Str {
   not_parked         | "not-parked"
 }
 
+// Why the broker is ending a connection.
+pub table Goodbye | line: Str {
+  replaced        | "bye replaced\n"
+  silent          | "bye silent\n"
+  too_far_behind  | "bye too-far-behind\n"
+  line_too_long   | "bye line-too-long\n"
+  full            | "bye full\n"
+  shutting_down   | "bye shutting-down\n"
+}
+
 pub fn parse_command(line: [u8]) -> Command fails Refusal {
   text = line.utf8() else fail Refusal.bad_command
   words = text.words().list()
@@ -90,6 +100,15 @@ fn parse_step(word: Str) -> Step? {
 }
 
 fn parse_coordinate(text: Str) -> u16? { u16.of(try text.parse_digits(10)) }
+
+pub const ok_line = "ok\n"
+pub const pong_line = "pong\n"
+
+// Only the reply to `resume` has a standing.
+pub fn welcome_line(now: Time, standing: Standing?) -> Text {
+  word = standing?.word else return "welcome {now}\n"
+  "welcome {now} {word}\n"
+}
 
 pub fn refusal_line(refusal: Refusal) -> Text { "error {refusal.reason}\n" }
 
