@@ -27,9 +27,9 @@ pub type State {
   pub readonly floor: Floor = Floor(),
   last_links: Table<RobotId, Int> = Table(),  // the one that last spoke for each lost robot
 
-  // The bytes that a robot would have been told so far, had it got the longest notice of each
-  // move, and all those for each new link.
-  pub readonly most_told: Int = 0,
+  // The bytes of notices that a robot would have been sent so far, had it got the longest about
+  // each change of route, and all those for each new link. pacing.stet watches how fast it grows.
+  pub readonly worst_case_notice_bytes: Int = 0,
 }
   // Each connected robot holds just the notices that it's due, unless it's about to be cut off.
   claim every me: RobotId {
@@ -179,7 +179,7 @@ pub fn State.connect(edit self, link: Link, now: Time) fails Refusal | Replaced 
   if not @floor.has(id) and @robot_count() >= max_robots { fail Refusal.too_many_robots }
 
   joined = @new_session(id, Links(link.number), now)
-  @most_told += joined.due_size()
+  @worst_case_notice_bytes += joined.due_size()
   @sessions.put(id, joined)
   @last_links.remove(id)
 }
@@ -251,7 +251,7 @@ pub fn State.take_over(edit self, edit tx: Tx, link: Link) fails Replaced {
 
   was = @sessions.get(link.robot) else fail Replaced {}
   joined = @new_session(link.robot, was.links.taken_over_by(link.number), was.last_heard)
-  @most_told += joined.due_size()
+  @worst_case_notice_bytes += joined.due_size()
   @sessions.put(link.robot, joined)
   tx.wake_all(output_for(link.robot))
 }
@@ -535,7 +535,7 @@ fn State.replace_route(edit self, edit tx: Tx, id: RobotId, take route: Route) {
     last_told = message
   }
 
-  @most_told += longest
+  @worst_case_notice_bytes += longest
   prove every robot: RobotId { others.has(robot) == nearby.has(robot) }
   proof only_neighbors_get_news(old @floor, @floor, id, nearby, @gap)
 }

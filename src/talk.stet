@@ -4,17 +4,14 @@ import shared_state
 import tasks
 import server/config
 import server/listener
-import server/rate
 import ./connections { Connections }
 import ./links { Link, Replaced }
+import ./pacing
 import ./patience { Patience, has_line_waiting, idle_while, look_interval, piece_size }
 import ./route { Time }
 import ./session
 import ./state { Shared, State }
 import ./wire { Command, Goodbye, Refusal, RobotId }
-
-// Each plan is copied to its neighbors, so one robot that replanned nonstop could swamp them.
-const plan_pace = rate.Rate { name: "plans", n: 20, per: 1s, burst: 50 }
 
 // An old link makes way well within this, unless its task has failed to or many are in line.
 const max_handover = 1s
@@ -81,7 +78,9 @@ fn connect(line: [u8], number: Int) -> Connected fails Refusal | Replaced {
   }
 
   // A lost robot is given all its notices as it connects.
-  while shared_state.read(Shared, broker => broker.is_away(id)) and not may_make_notices() {}
+  while shared_state.read(Shared, broker => broker.is_away(id)) {
+    if pacing.give_way() is :lull { break }
+  }
 
   // If the robot's last link has ended, it has to be lost before it can come back.
   for ended in Connections.stranded() {
@@ -107,8 +106,8 @@ fn take_over(link: Link) {
     })
   }
 
-  while not speaks(link) and not may_make_notices() {}
-
+  // A link that takes over is given all of its robot's notices.
+  if not speaks(link) { pacing.wait_for_lull() }
   shared_state.change(Shared, (broker, tx) => broker.take_over(edit tx, link))
 }
 
@@ -167,8 +166,7 @@ fn serve(
     send_notices(edit connection, edit patience, link, replace(edit reply, "")) catch failure {
       // It can't be answered any more, but it's still following the last plan that it sent.
       if last_move(deferred, unread_input(connection)) is some(command) {
-        while not may_run_now(command) {}
-
+        if needs_lull(command) { pacing.wait_for_lull() }
         _ = run_command(link, command, caught_up_at, started_at) catch Refusal(_) {}
       }
 
@@ -186,7 +184,7 @@ fn serve(
         wire.parse_command(line)
       }
 
-      if may_run_now(command) {
+      if not needs_lull(command) or pacing.give_way() is :lull {
         reply = run_command(link, command, caught_up_at, started_at)
       } else {
         deferred = command
@@ -200,18 +198,8 @@ fn serve(
   }
 }
 
-// Lets every other task that's ready run. If they made many notices, those have to be sent before
-// this one makes more. After hundreds of plans in a row, a robot could be too far behind however
-// promptly it read.
-fn may_make_notices() -> Bool {
-  before = shared_state.read(Shared, broker => broker.most_told)
-  if tasks.sleep(0s) is not :woke { return true }
-  shared_state.read(Shared, broker => broker.most_told) - before < piece_size
-}
-
-fn may_run_now(command: Command) -> Bool {
-  command is not :plan(_) | :book(_, _) or may_make_notices()
-}
+// These can make a long notice for each of a robot's neighbors.
+fn needs_lull(command: Command) -> Bool { command is :plan(_) | :book(_, _) }
 
 // Returns none if there are notices to send first, the link is replaced or it's time to look again.
 fn next_line(edit connection: listener.Connection, link: Link) -> List<u8>? {
@@ -279,17 +267,6 @@ fn send_notices(
   if is_replaced(link) { fail Replaced {} }
 }
 
-// A plan that comes too soon is delayed. If it were refused, others would be left with an old one.
-fn keep_to_pace(link: Link) {
-  loop {
-    // A link that has been passed over mustn't use up the new one's pace.
-    id = shared_state.read(Shared, broker => broker.robot_on(link))
-    if rate.spend(plan_pace, "{id}", 1) { return }
-    delay = Duration.from_ms(rate.remaining(plan_pace, "{id}").wait_ms)
-    if tasks.sleep(delay) is not :woke { fail listener.EndReason.draining }
-  }
-}
-
 // Near the limit, the change that announces a lost robot would panic. So this keeps room for every
 // connected robot's obstacle, whose line is about as long as its plan's.
 fn has_memory_for_plan() -> Bool {
@@ -299,7 +276,7 @@ fn has_memory_for_plan() -> Bool {
 
 // A booking counts as a plan, even if it turns out to be blocked.
 fn admit_plan(link: Link) {
-  keep_to_pace(link)
+  pacing.keep_to_pace(link)
   if not has_memory_for_plan() { fail Refusal.out_of_memory }
 }
 
