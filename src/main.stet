@@ -7,6 +7,7 @@ import cli
 import net
 import tasks
 import server/listener
+import ./broker_clock
 import ./connections { Connections, Register }
 import ./state { Shared }
 import ./talk
@@ -23,7 +24,7 @@ data Options is cli.Cli {
 // The exit code is 2 for a bad option, and 1 for any other failure.
 fn main() {
   Options { listen: address, gap, timeout } = cli.read<Options>("broker")
-  started_at = talk.now()
+  started_at = broker_clock.now()
   with Shared = state.new(gap.ms()), Connections = Register() {
     has_listened = listener.serve(
       address.host,

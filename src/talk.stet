@@ -2,15 +2,16 @@
 import net
 import shared_state
 import tasks
-import server/config
 import server/listener
+import ./broker_clock { now }
+import ./commands
 import ./connections { Connections }
 import ./links { Link, Replaced }
 import ./pacing
 import ./patience { Patience, has_line_waiting, idle_while, look_interval, piece_size }
 import ./route { Time }
 import ./session
-import ./state { Shared, State }
+import ./state { Shared }
 import ./wire { Command, Goodbye, Refusal, RobotId }
 
 // An old link makes way well within this, unless its task has failed to or many are in line.
@@ -32,10 +33,6 @@ pub fn options(timeout: Duration) -> listener.Options {
     files_per_connection: 0,
     memory_per_connection: 4 * wire.max_line_size,
   }
-}
-
-pub fn now() -> Time {
-  Time.of(Clock.now().ms()) else panic("the clock isn't between 1970 and 2286")
 }
 
 // However the connection ends, even in a panic, this is dropped, and that runs the cleanup.
@@ -165,9 +162,9 @@ fn serve(
   loop {
     send_notices(edit connection, edit patience, link, replace(edit reply, "")) catch failure {
       // It can't be answered any more, but it's still following the last plan that it sent.
-      if last_move(deferred, unread_input(connection)) is some(command) {
-        if needs_lull(command) { pacing.wait_for_lull() }
-        _ = run_command(link, command, caught_up_at, started_at) catch Refusal(_) {}
+      if commands.last_move(deferred, unread_input(connection)) is some(command) {
+        if commands.needs_lull(command) { pacing.wait_for_lull() }
+        _ = commands.run(link, command, caught_up_at, started_at) catch Refusal(_) {}
       }
 
       fail failure
@@ -184,8 +181,8 @@ fn serve(
         wire.parse_command(line)
       }
 
-      if not needs_lull(command) or pacing.give_way() is :lull {
-        reply = run_command(link, command, caught_up_at, started_at)
+      if not commands.needs_lull(command) or pacing.give_way() is :lull {
+        reply = commands.run(link, command, caught_up_at, started_at)
       } else {
         deferred = command
       }
@@ -197,9 +194,6 @@ fn serve(
     }
   }
 }
-
-// These can make a long notice for each of a robot's neighbors.
-fn needs_lull(command: Command) -> Bool { command is :plan(_) | :book(_, _) }
 
 // Returns none if there are notices to send first, the link is replaced or it's time to look again.
 fn next_line(edit connection: listener.Connection, link: Link) -> List<u8>? {
@@ -229,23 +223,6 @@ fn unread_input(connection: listener.Connection) -> List<u8> {
   input
 }
 
-// The last `plan` or `leave`, out of `first` and the whole lines after it, up to any line that
-// would end the connection. A `book` isn't one, since a robot doesn't follow it without the reply.
-fn last_move(first: Command?, input: [u8]) -> Command? {
-  var last: Command? = if first is some(:plan(_) | :leave) { first } else { none }
-  end = input.find_last('\n') else return last
-  for line in input[..end].split('\n') {
-    if line.size > wire.max_line_size { break }
-    command = wire.parse_command(line) catch refusal {
-      if refusal is :bad_command { break } else { continue }
-    }
-
-    if command is :plan(_) | :leave { last = command }
-  }
-
-  last
-}
-
 // The reply comes last, so a robot that has read it knows of every conflict that its command made.
 fn send_notices(
   edit connection: listener.Connection,
@@ -265,61 +242,6 @@ fn send_notices(
   )
 
   if is_replaced(link) { fail Replaced {} }
-}
-
-// Near the limit, the change that announces a lost robot would panic. So this keeps room for every
-// connected robot's obstacle, whose line is about as long as its plan's.
-fn has_memory_for_plan() -> Bool {
-  connected = shared_state.read(Shared, broker => broker.connected_count())
-  config.has_memory_for_growth(connected * wire.max_line_size)
-}
-
-// A booking counts as a plan, even if it turns out to be blocked.
-fn admit_plan(link: Link) {
-  pacing.keep_to_pace(link)
-  if not has_memory_for_plan() { fail Refusal.out_of_memory }
-}
-
-fn run_command(link: Link, command: Command, caught_up_at: Time?, started_at: Time) -> Text {
-  // A command only takes effect while its link speaks for the robot.
-  claim before State.publish(id: robot) { last State.robot_on(link: link) returned robot }
-  claim before State.book(id: robot) { last State.robot_on(link: link) returned robot }
-  claim before State.leave(id: robot) { last State.robot_on(link: link) returned robot }
-  claim before State.ping(id: robot) { last State.robot_on(link: link) returned robot }
-
-  sent = caught_up_at else started_at
-  match command {
-    :hello(_) | :resume(_) => fail Refusal.already_greeted
-    :plan(plan) => {
-      admit_plan(link)
-      shared_state.change(Shared, (broker, tx) => {
-        broker.publish(edit tx, broker.robot_on(link), plan, sent, now())
-      })
-
-      wire.ok_line
-    }
-    :book(wait, plan) => {
-      admit_plan(link)
-
-      // The floor may be missing an obstacle that there wasn't memory for.
-      if not Connections.stranded().is_empty() { fail Refusal.out_of_memory }
-      wire.answer_line(shared_state.change(Shared, (broker, tx) => {
-        broker.book(edit tx, broker.robot_on(link), plan, wait, sent, now())
-      }))
-    }
-    :leave => {
-      shared_state.change(Shared, (broker, tx) => broker.leave(edit tx, broker.robot_on(link)))
-      wire.ok_line
-    }
-    :ping => {
-      // One that came right behind `resume` can't be dated, and would undo the old link's last.
-      if caught_up_at is not none {
-        shared_state.change(Shared, (broker, _) => broker.ping(broker.robot_on(link), sent))
-      }
-
-      wire.pong_line
-    }
-  }
 }
 
 // The listener calls this whenever a connection ends, unless handle_connection returned normally.

@@ -44,7 +44,7 @@ fn make_way_late(link: Link, stretch_ms: Int) {
   }
 
   _ = tasks.sleep(500ms)
-  _ = run_command(link, wire.parse_command("plan 4,0@0"), now(), now()) catch _ { return }
+  _ = commands.run(link, wire.parse_command("plan 4,0@0"), now(), now()) catch _ { return }
   hang_up(link)
 }
 
