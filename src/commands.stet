@@ -2,7 +2,7 @@
 import shared_state
 import server/config
 import ./broker_clock { now }
-import ./connections { Connections }
+import ./link_tracker { LinkTracker }
 import ./links { Link }
 import ./pacing
 import ./route { Time }
@@ -31,7 +31,7 @@ pub fn run(link: Link, command: Command, caught_up_at: Time?, started_at: Time) 
       admit_plan(link)
 
       // The floor may be missing an obstacle that there wasn't memory for.
-      if not Connections.stranded().is_empty() { fail Refusal.out_of_memory }
+      if not LinkTracker.stranded().is_empty() { fail Refusal.out_of_memory }
       wire.answer_line(shared_state.change(Shared, (broker, tx) => {
         broker.book(edit tx, broker.robot_on(link), plan, wait, sent, now())
       }))

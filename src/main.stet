@@ -8,7 +8,7 @@ import net
 import tasks
 import server/listener
 import ./broker_clock
-import ./connections { Connections, Register }
+import ./link_tracker { LinkTracker, LinkTrackerState }
 import ./state { Shared }
 import ./talk
 
@@ -25,7 +25,7 @@ data Options is cli.Cli {
 fn main() {
   Options { listen: address, gap, timeout } = cli.read<Options>("broker")
   started_at = broker_clock.now()
-  with Shared = state.new(gap.ms()), Connections = Register() {
+  with Shared = state.new(gap.ms()), LinkTracker = LinkTrackerState() {
     has_listened = listener.serve(
       address.host,
       address.port,

@@ -1,6 +1,6 @@
 // A connected robot, and the notices that are on their way to it.
 import shared_state { Queue, Table, Visitor }
-import ./links { Links }
+import ./links { Lineup }
 import ./notice { Notice }
 import ./route { Time }
 import ./wire { RobotId }
@@ -20,7 +20,7 @@ pub fn Message.size(self) -> Size { @line.value.size }
 spec data Told { notices: List<Notice> }
 
 pub type Session {
-  pub links: Links,      // The outbox is for the current one.
+  pub links: Lineup,     // The outbox is for the current one.
   pub last_heard: Time,  // when it last showed that it was keeping to its plan
   outbox: Queue<Frozen<Text>> = Queue(),
   latest_sizes: Table<RobotId, Int> = Table(),  // of the outbox's last line about each robot
@@ -51,7 +51,9 @@ pub spec fn Session.was_also_told(self, was: Session, message: Message) -> Bool 
   }
 }
 
-pub fn Session.new(take links: Links, last_heard: Time) -> Session { Session { links, last_heard } }
+pub fn Session.new(take links: Lineup, last_heard: Time) -> Session {
+  Session { links, last_heard }
+}
 
 pub fn Session.visit_tables(edit self, edit visitor: Visitor) {
   @outbox.visit(edit visitor)

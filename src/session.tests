@@ -20,7 +20,7 @@ type Before = nothing | took_long_notices | has_short_notices_waiting
 test "a robot is never cut off by a notice about each of its neighbors, however long" {
   update = long_notice(each(false, true))
   neighbors = 160
-  var session = Session(Links(0), 0)
+  var session = Session(Lineup(0), 0)
   match each(Before.all) {
     :nothing => {}
     :took_long_notices => {
@@ -43,7 +43,7 @@ test "a robot is never cut off by a notice about each of its neighbors, however 
 test "notices that a robot has been sent no longer count against it" {
   message = Message(1, long_notice(false))
   count = (3 << 20) / message.line.value.size
-  var session = Session(Links(0), 0)
+  var session = Session(Lineup(0), 0)
   for _ in 0..3 {
     session.tell(message)
     expect session.backlog == 0

@@ -6,7 +6,7 @@ import tasks
 import ./booking { Answer }
 import ./conflict { Gap }
 import ./floor { Floor }
-import ./links { Link, Links, Replaced }
+import ./links { Lineup, Link, Replaced }
 import ./notice { Notice }
 import ./route { Plan, Route, Stay, Time, Wait }
 import ./session { Message, Session, TooFarBehind }
@@ -117,7 +117,7 @@ spec fn is_sent(
 // This is none unless the robot is connected.
 spec fn State.last_heard(self, id: RobotId) -> Time? { @sessions.get(id)?.last_heard }
 
-spec fn State.links_of(self, id: RobotId) -> Links? { @sessions.get(id)?.links }
+spec fn State.links_of(self, id: RobotId) -> Lineup? { @sessions.get(id)?.links }
 
 // The link speaks for its robot, or is in line to.
 spec fn State.has_link(self, link: Link) -> Bool {
@@ -178,7 +178,7 @@ pub fn State.connect(edit self, link: Link, now: Time) fails Refusal | Replaced 
   if not @is_fresh(link) { fail Replaced {} }
   if not @floor.has(id) and @robot_count() >= max_robots { fail Refusal.too_many_robots }
 
-  joined = @new_session(id, Links(link.number), now)
+  joined = @new_session(id, Lineup(link.number), now)
   @worst_case_notice_bytes += joined.due_size()
   @sessions.put(id, joined)
   @last_links.remove(id)
@@ -330,12 +330,12 @@ pub fn State.standing(self, id: RobotId) -> Standing {
 }
 
 // On a new link a robot holds no notices, so it's sent all that it's due.
-fn State.new_session(self, id: RobotId, line: Links, last_heard: Time) -> Session {
-  claim identical(result.links, line) and result.last_heard == last_heard
+fn State.new_session(self, id: RobotId, lineup: Lineup, last_heard: Time) -> Session {
+  claim identical(result.links, lineup) and result.last_heard == last_heard
   claim not result.has_missed_notice
   claim every other: RobotId { result.holds(other) == @floor.due(id, other, @gap) }
 
-  var joined = Session(line, last_heard)
+  var joined = Session(lineup, last_heard)
   mine = @floor.route_of(id)
   others = @floor.robots_near(mine.value, @gap).keys().sorted()
   for i, other in others {

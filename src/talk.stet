@@ -5,7 +5,7 @@ import tasks
 import server/listener
 import ./broker_clock { now }
 import ./commands
-import ./connections { Connections }
+import ./link_tracker { LinkTracker }
 import ./links { Link, Replaced }
 import ./pacing
 import ./patience { Patience, has_line_waiting, idle_while, look_interval, piece_size }
@@ -48,13 +48,13 @@ fn hang_up(link: Link) {
   }
 
   shared_state.change(Shared, (broker, tx) => broker.hang_up(edit tx, link))
-  Connections.forget(link)
+  LinkTracker.forget(link)
 }
 
 // A hang-up panics if memory is short, so this tries it again until it goes through.
 pub fn hang_up_stranded_links() {
   while tasks.sleep(look_interval) is :woke {
-    for link in Connections.stranded() {
+    for link in LinkTracker.stranded() {
       tasks.isolated(() => hang_up(link)) catch tasks.StopReport(_) {}
       if not tasks.yield_now() { return }
     }
@@ -80,12 +80,12 @@ fn connect(line: [u8], number: Int) -> Connected fails Refusal | Replaced {
   }
 
   // If the robot's last link has ended, it has to be lost before it can come back.
-  for ended in Connections.stranded() {
+  for ended in LinkTracker.stranded() {
     if ended.robot == id { hang_up(ended) }
   }
 
   link = Link { robot: id, number }
-  Connections.watch(link)
+  LinkTracker.watch(link)
   connected = Connected { link, has_resumed }
   shared_state.change(Shared, (broker, tx) => {
     if has_resumed { broker.resume(edit tx, link, now()) } else { broker.connect(link, now()) }
@@ -120,7 +120,7 @@ fn welcome_line(robot: Connected) -> Text {
 
 pub fn handle_connection(edit connection: listener.Connection, started_at: Time) {
   // This comes before any wait, since a greeting may be held up in the network.
-  number = Connections.open()
+  number = LinkTracker.next_number()
   connection.mark_idle()
   greeting = connection.read_line(wire.max_line_size)
   robot = connect(greeting, number) catch failure {

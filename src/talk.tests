@@ -11,8 +11,8 @@ type OldLink = absent | stuck | late(stretch_ms: Int)
 
 fn main_with(settings: listener.Options, old_link: OldLink = :absent) -> u8 {
   started_at = now()
-  with Shared = state.new(500), Connections = connections.Register() {
-    link = Link { robot: 1, number: Connections.open() }
+  with Shared = state.new(500), LinkTracker = link_tracker.LinkTrackerState() {
+    link = Link { robot: 1, number: LinkTracker.next_number() }
     if old_link is not :absent {
       shared_state.change(Shared, (broker, _) => broker.connect(link, started_at)) catch _ {
         return 1
