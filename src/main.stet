@@ -8,6 +8,7 @@ import net
 import tasks
 import server/listener
 import ./broker_clock
+import ./hang_ups
 import ./link_tracker { LinkTracker, LinkTrackerState }
 import ./state { Shared }
 import ./talk
@@ -33,7 +34,7 @@ fn main() {
       port => Console.line("listening on {address.line_with_port(port)}"),
       connection => talk.handle_connection(edit connection, started_at),
       talk.send_goodbye,
-      background: talk.hang_up_stranded_links,
+      background: hang_ups.keep_retrying,
     )
     if not has_listened { tasks.quit(1) }
   }

@@ -5,20 +5,16 @@ import tasks
 import server/listener
 import ./broker_clock { now }
 import ./commands
+import ./greeting { Admission }
+import ./handover
 import ./link_tracker { LinkTracker }
 import ./links { Link, Replaced }
 import ./pacing
-import ./patience { Patience, has_line_waiting, idle_while, look_interval, piece_size }
+import ./patience { Patience, has_line_waiting, look_interval, piece_size }
 import ./route { Time }
 import ./session
 import ./state { Shared }
-import ./wire { Command, Goodbye, Refusal, RobotId }
-
-// An old link makes way well within this, unless its task has failed to or many are in line.
-const max_handover = 1s
-
-// How long a link that's being replaced has to finish a write.
-const last_write = 100ms
+import ./wire { Command, Goodbye, Refusal }
 
 // More than a socket holds, so only a robot that never stops sending gets this far.
 const max_unread = 32 << 20
@@ -35,95 +31,12 @@ pub fn options(timeout: Duration) -> listener.Options {
   }
 }
 
-// However the connection ends, even in a panic, this is dropped, and that runs the cleanup.
-unique type Connected { link: Link, has_resumed: Bool } cleanup hang_up(link)
-
-fn hang_up(link: Link) {
-  // At a shutdown every robot is going, and their obstacles could take a minute to work out.
-  if listener.is_draining() and not is_replaced(link) { return }
-
-  // The notices that nobody will read may be holding the memory that a loss needs.
-  if shared_state.read(Shared, broker => broker.has_output_only_for(link)) {
-    shared_state.change(Shared, (broker, _) => broker.drop_output(link))
-  }
-
-  shared_state.change(Shared, (broker, tx) => broker.hang_up(edit tx, link))
-  LinkTracker.forget(link)
-}
-
-// A hang-up panics if memory is short, so this tries it again until it goes through.
-pub fn hang_up_stranded_links() {
-  while tasks.sleep(look_interval) is :woke {
-    for link in LinkTracker.stranded() {
-      tasks.isolated(() => hang_up(link)) catch tasks.StopReport(_) {}
-      if not tasks.yield_now() { return }
-    }
-  }
-}
-
-fn speaks(link: Link) -> Bool { shared_state.read(Shared, broker => broker.speaks(link)) }
-
-fn is_replaced(link: Link) -> Bool {
-  shared_state.read(Shared, broker => broker.is_replaced(link))
-}
-
-fn connect(line: [u8], number: Int) -> Connected fails Refusal | Replaced {
-  (id, has_resumed) = match wire.parse_command(line) {
-    :hello(robot) => (robot, false)
-    :resume(robot) => (robot, true)
-    else => fail Refusal.hello_first
-  }
-
-  // A lost robot is given all its notices as it connects.
-  while shared_state.read(Shared, broker => broker.is_away(id)) {
-    if pacing.give_way() is :lull { break }
-  }
-
-  // If the robot's last link has ended, it has to be lost before it can come back.
-  for ended in LinkTracker.stranded() {
-    if ended.robot == id { hang_up(ended) }
-  }
-
-  link = Link { robot: id, number }
-  LinkTracker.watch(link)
-  connected = Connected { link, has_resumed }
-  shared_state.change(Shared, (broker, tx) => {
-    if has_resumed { broker.resume(edit tx, link, now()) } else { broker.connect(link, now()) }
-  })
-
-  connected
-}
-
-// The old link goes first, since the robot may be following a plan that's still unread there.
-fn take_over(link: Link) {
-  var time_left = max_handover
-  while not is_next(link) and time_left > 0s and not tasks.is_canceled() {
-    time_left -= idle_while(() => {
-      _ = state.output_for(link.robot).wait_until(time_left, () => is_next(link))
-    })
-  }
-
-  // A link that takes over is given all of its robot's notices.
-  if not speaks(link) { pacing.wait_for_lull() }
-  shared_state.change(Shared, (broker, tx) => broker.take_over(edit tx, link))
-}
-
-fn is_next(link: Link) -> Bool {
-  not shared_state.read(Shared, broker => broker.is_in_line_behind_another(link))
-}
-
-fn welcome_line(robot: Connected) -> Text {
-  if not robot.has_resumed { return wire.welcome_line(now(), none) }
-  standing = shared_state.read(Shared, broker => broker.standing(robot.link.robot))
-  wire.welcome_line(now(), standing)
-}
-
 pub fn handle_connection(edit connection: listener.Connection, started_at: Time) {
   // This comes before any wait, since a greeting may be held up in the network.
   number = LinkTracker.next_number()
   connection.mark_idle()
-  greeting = connection.read_line(wire.max_line_size)
-  robot = connect(greeting, number) catch failure {
+  line = connection.read_line(wire.max_line_size)
+  admission = greeting.admit(line, number) catch failure {
     return connection.send(match failure {
       Refusal(refusal) => wire.refusal_line(refusal)
       Replaced(_) => Goodbye.replaced.line
@@ -132,7 +45,7 @@ pub fn handle_connection(edit connection: listener.Connection, started_at: Time)
 
   // From here on, the listener would time silence from the last byte, and only while it's reading.
   var patience = Patience(replace(edit connection.idle_timeout, forever))
-  last_words = serve(edit connection, edit patience, robot, started_at) catch failure {
+  last_words = serve(edit connection, edit patience, admission, started_at) catch failure {
     match failure {
       session.TooFarBehind(_) => Goodbye.too_far_behind.line
       Replaced(_) => Goodbye.replaced.line
@@ -148,16 +61,16 @@ pub fn handle_connection(edit connection: listener.Connection, started_at: Time)
 fn serve(
   edit connection: listener.Connection,
   edit patience: Patience,
-  take robot: Connected,
+  take admission: Admission,
   started_at: Time,
 ) -> Text {
-  link = robot.link
-  take_over(link)
+  link = admission.link()
+  handover.take_over(link)
 
   // When the broker last saw that no line was waiting, so the next one may be as old as this.
   // Dating it later would leave the cells where its robot was then out of an obstacle.
   var caught_up_at: Time? = none
-  var reply = welcome_line(robot)
+  var reply = admission.welcome_line()
   var deferred: Command? = none  // It has been read, and is waiting for the broker to be free.
   loop {
     send_notices(edit connection, edit patience, link, replace(edit reply, "")) catch failure {
@@ -232,16 +145,7 @@ fn send_notices(
 ) {
   if reply.is_empty() and not has_news(link) { return }
   notices = shared_state.change(Shared, (broker, _) => broker.take_output(broker.robot_on(link)))
-  tasks.cancel_when(
-    () => patience.send(edit connection, notices, reply),
-    () => {
-      if state.output_for(link.robot).wait_until(forever, () => is_replaced(link)) {
-        _ = tasks.sleep(last_write)
-      }
-    },
-  )
-
-  if is_replaced(link) { fail Replaced {} }
+  handover.write_or_make_way(link, () => patience.send(edit connection, notices, reply))
 }
 
 // The listener calls this whenever a connection ends, unless handle_connection returned normally.

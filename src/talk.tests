@@ -37,7 +37,7 @@ fn main_with(settings: listener.Options, old_link: OldLink = :absent) -> u8 {
 // Once another link is in line, the broker is busy for 3 s, in stretches of that length, and then
 // idle for half a second. Only then does the old link run its last plan and end.
 fn make_way_late(link: Link, stretch_ms: Int) {
-  _ = state.output_for(link.robot).wait_until(forever, () => is_replaced(link))
+  _ = state.output_for(link.robot).wait_until(forever, () => handover.is_replaced(link))
   for _ in 0..3000 / stretch_ms {
     Sim.delay(stretch_ms)
     _ = tasks.sleep(0s)
@@ -45,7 +45,7 @@ fn make_way_late(link: Link, stretch_ms: Int) {
 
   _ = tasks.sleep(500ms)
   _ = commands.run(link, wire.parse_command("plan 4,0@0"), now(), now()) catch _ { return }
-  hang_up(link)
+  shared_state.change(Shared, (broker, tx) => broker.hang_up(edit tx, link))
 }
 
 test "a full broker turns a newcomer away, and keeps the robot that it has" {
