@@ -9,14 +9,22 @@ import ./route { Time }
 import ./state { Shared, State }
 import ./wire { Command, Refusal }
 
-pub fn run(link: Link, command: Command, caught_up_at: Time?, started_at: Time) -> Text {
+// The earliest that a command may have been sent. That's when the broker last looked and found no
+// line waiting, or when it started, if it has yet to find none. Dating a command any later would
+// leave the cells where its robot was then out of an obstacle.
+pub type SentAfter = last_empty_look(Time) | broker_start(Time)
+
+pub fn run(link: Link, command: Command, sent_after: SentAfter) -> Text {
   // A command only takes effect while its link speaks for the robot.
   claim before State.publish(id: robot) { last State.robot_on(link: link) returned robot }
   claim before State.book(id: robot) { last State.robot_on(link: link) returned robot }
   claim before State.leave(id: robot) { last State.robot_on(link: link) returned robot }
   claim before State.ping(id: robot) { last State.robot_on(link: link) returned robot }
 
-  sent = caught_up_at else started_at
+  sent = match sent_after {
+    :last_empty_look(time) | :broker_start(time) => time
+  }
+
   match command {
     :hello(_) | :resume(_) => fail Refusal.already_greeted
     :plan(plan) => {
@@ -42,13 +50,19 @@ pub fn run(link: Link, command: Command, caught_up_at: Time?, started_at: Time) 
     }
     :ping => {
       // One that came right behind `resume` can't be dated, and would undo the old link's last.
-      if caught_up_at is not none {
+      if sent_after is :last_empty_look(_) {
         shared_state.change(Shared, (broker, _) => broker.ping(broker.robot_on(link), sent))
       }
 
       wire.pong_line
     }
   }
+}
+
+// For a link that's ending, and so has no notices to send while it waits.
+pub fn run_unanswered(link: Link, command: Command, sent_after: SentAfter) {
+  if needs_lull(command) { pacing.wait_for_lull() }
+  _ = run(link, command, sent_after) catch Refusal(_) {}
 }
 
 // A booking counts as a plan, even if it turns out to be blocked.

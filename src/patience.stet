@@ -37,9 +37,31 @@ pub fn has_line_waiting(edit connection: Connection) -> Bool {
   true
 }
 
-// The robot has one timeout to read the whole batch. One that reads a trickle would be driving on
-// old notices, with nobody told that it's lost.
-pub fn Patience.send(edit self, edit connection: Connection, notices: [Frozen<Text>], reply: Str) {
+// Being sent notices doesn't break a robot's silence.
+pub fn Patience.send_notices(self, edit connection: Connection, notices: [Frozen<Text>]) {
+  _ = @send_batch(edit connection, notices)
+}
+
+// A robot may wait for its reply, so its silence starts here, and leaves out the time that the
+// broker held that up.
+pub fn Patience.send_reply(
+  edit self,
+  edit connection: Connection,
+  notices: [Frozen<Text>],
+  reply: Str,
+) {
+  time_left = @send_batch(edit connection, notices, reply)
+  @silent_at = Clock.monotonic() + time_left
+}
+
+// The robot has one timeout to read the whole batch, and this returns what's left of it. One that
+// reads a trickle would be driving on old notices, with nobody told that it's lost.
+fn Patience.send_batch(
+  self,
+  edit connection: Connection,
+  notices: [Frozen<Text>],
+  ending: Str = "",
+) -> Duration {
   // Robots share an obstacle's line, so each only copies a piece of its notices at a time.
   var piece = "", time_left = @timeout
   for line in notices {
@@ -49,11 +71,8 @@ pub fn Patience.send(edit self, edit connection: Connection, notices: [Frozen<Te
     }
   }
 
-  @write(edit connection, piece + reply, edit time_left)
-
-  // A robot may wait for its reply, so its silence leaves out the time that the broker held that
-  // up.
-  if not reply.is_empty() { @silent_at = Clock.monotonic() + time_left }
+  @write(edit connection, piece + ending, edit time_left)
+  time_left
 }
 
 // `Connection.send` wouldn't let the broker look at the robot while its socket is full.

@@ -1,10 +1,10 @@
-// Handles one robot's connection.
+// One connection's loop, which reads a robot's commands and sends its replies and notices.
 import net
 import shared_state
 import tasks
-import server/listener
+import server/listener { Connection, EndReason }
 import ./broker_clock { now }
-import ./commands
+import ./commands { SentAfter }
 import ./greeting { Admission }
 import ./handover
 import ./link_tracker { LinkTracker }
@@ -31,7 +31,10 @@ pub fn options(timeout: Duration) -> listener.Options {
   }
 }
 
-pub fn handle_connection(edit connection: listener.Connection, started_at: Time) {
+// What a connection's task keeps once its robot has been let in.
+type Conversation { link: Link, patience: Patience, sent_after: SentAfter }
+
+pub fn handle_connection(edit connection: Connection, started_at: Time) {
   // This comes before any wait, since a greeting may be held up in the network.
   number = LinkTracker.next_number()
   connection.mark_idle()
@@ -44,72 +47,94 @@ pub fn handle_connection(edit connection: listener.Connection, started_at: Time)
   }
 
   // From here on, the listener would time silence from the last byte, and only while it's reading.
-  var patience = Patience(replace(edit connection.idle_timeout, forever))
-  last_words = serve(edit connection, edit patience, admission, started_at) catch failure {
+  timeout = replace(edit connection.idle_timeout, forever)
+  var conversation = Conversation {
+    link: admission.link(),
+    patience: Patience(timeout),
+    sent_after: :broker_start(started_at),
+  }
+
+  last_words = conversation.serve(edit connection, admission) catch failure {
     match failure {
       session.TooFarBehind(_) => Goodbye.too_far_behind.line
       Replaced(_) => Goodbye.replaced.line
-      listener.EndReason(reason) => fail reason
+      EndReason(reason) => fail reason
     }
   }
 
-  patience.send(edit connection, [], last_words)
+  conversation.patience.send_reply(edit connection, [], last_words)
 }
 
-// Returns the last line to send. The robot is lost as soon as this ends, unless it has another
-// link.
-fn serve(
-  edit connection: listener.Connection,
-  edit patience: Patience,
-  take admission: Admission,
-  started_at: Time,
-) -> Text {
-  link = admission.link()
-  handover.take_over(link)
-
-  // When the broker last saw that no line was waiting, so the next one may be as old as this.
-  // Dating it later would leave the cells where its robot was then out of an obstacle.
-  var caught_up_at: Time? = none
-  var reply = admission.welcome_line()
-  var deferred: Command? = none  // It has been read, and is waiting for the broker to be free.
+// Returns the last line to send. This drops the admission as it ends, so the robot is lost before
+// that line is sent, unless it has another link.
+fn Conversation.serve(edit self, edit connection: Connection, take admission: Admission) -> Text {
+  handover.take_over(@link)
+  @deliver(edit connection, reply: admission.welcome_line())
   loop {
-    send_notices(edit connection, edit patience, link, replace(edit reply, "")) catch failure {
-      // It can't be answered any more, but it's still following the last plan that it sent.
-      if commands.last_move(deferred, unread_input(connection)) is some(command) {
-        if commands.needs_lull(command) { pacing.wait_for_lull() }
-        _ = commands.run(link, command, caught_up_at, started_at) catch Refusal(_) {}
-      }
-
-      fail failure
-    }
-
-    {
-      command = deferred.take() else {
-        connection.mark_idle()
-        looked_at = now()
-        if not has_line_waiting(edit connection) { caught_up_at = looked_at }
-        if patience.is_silent(edit connection) { fail listener.EndReason.idle }
-        line = next_line(edit connection, link) else continue
-        patience.hear_line()
-        wire.parse_command(line)
-      }
-
-      if not commands.needs_lull(command) or pacing.give_way() is :lull {
-        reply = commands.run(link, command, caught_up_at, started_at)
-      } else {
-        deferred = command
-      }
-    } catch Refusal(refusal) {
-      reply = wire.refusal_line(refusal)
-
+    reply = @run_next_command(edit connection) catch Refusal(refusal) {
       // The client may be speaking some other protocol.
-      if refusal is :bad_command { return reply }
+      if refusal is :bad_command { return wire.refusal_line(refusal) }
+      wire.refusal_line(refusal)
     }
+
+    @deliver(edit connection, reply: reply)
   }
+}
+
+// Waits for a command and for its turn, and returns its reply.
+fn Conversation.run_next_command(edit self, edit connection: Connection) -> Text {
+  command = @wait_for_command(edit connection)
+  if commands.needs_lull(command) {
+    while pacing.give_way() is :burst { @deliver(edit connection, waiting: command) }
+  }
+
+  commands.run(@link, command, @sent_after)
+}
+
+// The robot is sent its notices meanwhile.
+fn Conversation.wait_for_command(edit self, edit connection: Connection) -> Command {
+  loop {
+    connection.mark_idle()
+    looked_at = now()
+    if not has_line_waiting(edit connection) { @sent_after = :last_empty_look(looked_at) }
+    if @patience.is_silent(edit connection) { fail EndReason.idle }
+    if wait_for_line(edit connection, @link) is some(line) {
+      @patience.hear_line()
+      return wire.parse_command(line)
+    }
+
+    @deliver(edit connection)
+  }
+}
+
+// Sends the robot's notices, and then any reply. So one that has read its reply knows of every
+// conflict that its command made. `waiting` is a command that has been read but not yet run.
+fn Conversation.deliver(
+  edit self,
+  edit connection: Connection,
+  reply: Str? = none,
+  waiting: read Command? = none,
+) {
+  if reply is none and not has_news(@link) { return }
+  @send_outbox(edit connection, reply) catch failure {
+    // It can't be answered any more, but it's still following the last plan that it sent.
+    last_move = commands.last_move(waiting, unread_input(connection))
+    if last_move is some(command) { commands.run_unanswered(@link, command, @sent_after) }
+    fail failure
+  }
+}
+
+fn Conversation.send_outbox(edit self, edit connection: Connection, reply: Str?) {
+  link = @link
+  notices = shared_state.change(Shared, (broker, _) => broker.take_output(broker.robot_on(link)))
+  handover.write_or_make_way(link, () => match reply {
+    some(line) => @patience.send_reply(edit connection, notices, line)
+    none => @patience.send_notices(edit connection, notices)
+  })
 }
 
 // Returns none if there are notices to send first, the link is replaced or it's time to look again.
-fn next_line(edit connection: listener.Connection, link: Link) -> List<u8>? {
+fn wait_for_line(edit connection: Connection, link: Link) -> List<u8>? {
   id = link.robot
   look_again_at = Clock.monotonic() + look_interval
   tasks.cancel_when(
@@ -127,7 +152,7 @@ fn has_news(link: Link) -> Bool {
 }
 
 // What has arrived so far. This doesn't wait for more.
-fn unread_input(connection: listener.Connection) -> List<u8> {
+fn unread_input(connection: Connection) -> List<u8> {
   var input = copy connection.buffered()
   while input.size < max_unread and not net.read_would_block(connection.socket) {
     if Net.read(connection.socket, edit input, piece_size) is not :ok(_) { break }
@@ -136,20 +161,8 @@ fn unread_input(connection: listener.Connection) -> List<u8> {
   input
 }
 
-// The reply comes last, so a robot that has read it knows of every conflict that its command made.
-fn send_notices(
-  edit connection: listener.Connection,
-  edit patience: Patience,
-  link: Link,
-  reply: Str,
-) {
-  if reply.is_empty() and not has_news(link) { return }
-  notices = shared_state.change(Shared, (broker, _) => broker.take_output(broker.robot_on(link)))
-  handover.write_or_make_way(link, () => patience.send(edit connection, notices, reply))
-}
-
 // The listener calls this whenever a connection ends, unless handle_connection returned normally.
-pub fn send_goodbye(socket: net.Conn, reason: listener.EndReason) {
+pub fn send_goodbye(socket: net.Conn, reason: EndReason) {
   goodbye: Goodbye = match reason {
     :full => :full
     :draining => :shutting_down

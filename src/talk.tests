@@ -44,7 +44,10 @@ fn make_way_late(link: Link, stretch_ms: Int) {
   }
 
   _ = tasks.sleep(500ms)
-  _ = commands.run(link, wire.parse_command("plan 4,0@0"), now(), now()) catch _ { return }
+  _ = commands.run(link, wire.parse_command("plan 4,0@0"), :last_empty_look(now())) catch _ {
+    return
+  }
+
   shared_state.change(Shared, (broker, tx) => broker.hang_up(edit tx, link))
 }
 
