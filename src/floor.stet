@@ -18,6 +18,11 @@ pub type Floor { routes: Table<RobotId, Frozen<Route>> = Table(), index: CellInd
     }
   }
 
+  // A robot that's off the floor has no entry.
+  claim every id: RobotId {
+    @routes.has(id) == not route_in(@routes, id).value.stays.is_empty()
+  }
+
 fn route_in(routes: Table<RobotId, Frozen<Route>>, id: RobotId) -> Frozen<Route> {
   routes.get(id) else Frozen.of(Route.off_floor())
 }
@@ -67,10 +72,6 @@ pub fn Floor.visit_tables(edit self, edit visitor: Visitor) {
 }
 
 pub fn Floor.has(self, id: RobotId) -> Bool { @routes.has(id) }
-
-pub fn Floor.count(self, matches: fn(RobotId) -> Bool) -> Int {
-  @routes.count((id, _) => matches(id))
-}
 
 pub fn Floor.route_of(self, id: RobotId) -> Frozen<Route> { route_in(@routes, id) }
 

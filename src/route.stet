@@ -208,7 +208,7 @@ pub fn Route.off_floor() -> Route { Route { stays: [], visits: Map(), departures
 // Where a lost robot might be, if it had kept to its route until `since`. It may have driven on
 // and stopped anywhere, so it holds each remaining cell from its planned arrival, with no end.
 pub fn Route.obstacle_since(self, since: Int) -> Route {
-  claim result.is_obstacle
+  claim result.is_obstacle and result.stays.is_empty() == @stays.is_empty()
   claim every stay in @stays {
     if stay.lasts_until(since) { result.stays.has(Stay { ..stay, until: none }) }
   }

@@ -19,13 +19,17 @@ pub shared port Shared = SharedState<State>
 
 type Sessions = Table<RobotId, Session>
 
-// A robot with a route and no session is lost. What a robot has been told is only kept for proofs,
-// since it follows from the routes.
+// A robot is lost when its last link ends. If it had a route, two things follow:
+// - It's *away* until it connects again.
+// - Its route is an *obstacle* until it sends `plan` or `leave`, even once it's connected. That's
+//   what the protocol's word `lost` means.
+//
+// What a robot has been told is only kept for proofs, since it follows from the routes.
 pub type State {
   pub readonly gap: Gap,
   sessions: Sessions = Table(),
   pub readonly floor: Floor = Floor(),
-  last_links: Table<RobotId, Int> = Table(),  // the one that last spoke for each lost robot
+  away: Table<RobotId, Int> = Table(),  // with the number of the last link to speak for each
 
   // The bytes of notices that a robot would have been sent so far, had it got the longest about
   // each change of route, and all those for each new link. pacing.stet watches how fast it grows.
@@ -56,23 +60,24 @@ pub type State {
     }
   }
 
-  claim every id: RobotId { not (@sessions.has(id) and @last_links.has(id)) }
+  // The robots that are away are those with a route and no session.
+  claim every id: RobotId { @away.has(id) == (@floor.has(id) and not @sessions.has(id)) }
 
   // A link only gets in if it opened after the last one that spoke for its robot. So one that has
   // been replaced or passed over never comes back.
   claim every method {
     every link: Link {
-      if @has_link(link) and (old self).latest_link(link.robot) is some(latest) {
+      if @has_link(link) and (old self).last_speaker(link.robot) is some(latest) {
         (old self).has_link(link) or link.number > latest
       }
     }
   }
 
-  // That order is only forgotten once the robot is neither connected nor an obstacle.
+  // That order is only forgotten once the robot is neither connected nor away.
   claim every method {
     every id: RobotId {
-      if (old self).latest_link(id) is some(was) {
-        match @latest_link(id) {
+      if (old self).last_speaker(id) is some(was) {
+        match @last_speaker(id) {
           some(now) => now >= was
           none => @floor.route_of(id).value.stays.is_empty()
         }
@@ -149,13 +154,12 @@ fn State.visit_tables(edit self, edit visitor: Visitor) {
 
   @sessions.visit_with_rows(edit visitor, Session.visit_tables)
   @floor.visit_tables(edit visitor)
-  @last_links.visit(edit visitor)
+  @away.visit(edit visitor)
 }
 
 pub fn new(gap: Gap) -> SharedState<State> { shared_state.new(State { gap }, State.visit_tables) }
 
-// A lost robot that comes back stays an obstacle until it sends a plan, and is told about every
-// robot that knows of it.
+// A robot that was away stays an obstacle, and is told about every robot that knows of it.
 pub fn State.connect(edit self, link: Link, now: Time) fails Refusal | Replaced {
   claim identical(@floor, old @floor) and @changes_only(old self, link.robot)
   claim if succeeds {
@@ -167,7 +171,7 @@ pub fn State.connect(edit self, link: Link, now: Time) fails Refusal | Replaced 
   // It never takes over a connected robot.
   claim if (old self).last_heard(link.robot) is not none { fails Refusal.id_in_use }
 
-  // A lost robot can always come back on a fresh link.
+  // A robot that's away can always come back on a fresh link.
   claim if not @floor.route_of(link.robot).value.stays.is_empty()
       and (old self).last_heard(link.robot) is none {
     succeeds == (old self).is_fresh(link)
@@ -176,12 +180,12 @@ pub fn State.connect(edit self, link: Link, now: Time) fails Refusal | Replaced 
   id = link.robot
   if @sessions.has(id) { fail Refusal.id_in_use }
   if not @is_fresh(link) { fail Replaced {} }
-  if not @floor.has(id) and @robot_count() >= max_robots { fail Refusal.too_many_robots }
+  if not @is_away(id) and @robot_count() >= max_robots { fail Refusal.too_many_robots }
 
   joined = @new_session(id, Lineup(link.number), now)
   @worst_case_notice_bytes += joined.due_size()
   @sessions.put(id, joined)
-  @last_links.remove(id)
+  @away.remove(id)
 }
 
 // Puts a new link in line, and asks the ones ahead of it to finish. From now on, their end doesn't
@@ -197,7 +201,7 @@ pub fn State.resume(edit self, edit tx: Tx, link: Link, now: Time) fails Refusal
     if (old self).has_link(other) { @has_link(other) }
   }
 
-  // A robot that's connected or lost can always resume on a fresh link, however full the floor is.
+  // A robot that's connected or away can always resume on a fresh link, however full the floor is.
   claim if (old self).last_heard(link.robot) is not none
       or not @floor.route_of(link.robot).value.stays.is_empty() {
     succeeds == (old self).is_fresh(link)
@@ -210,16 +214,17 @@ pub fn State.resume(edit self, edit tx: Tx, link: Link, now: Time) fails Refusal
   tx.wake_all(output_for(link.robot))
 }
 
-// The last link to speak for the robot, while that's connected or an obstacle.
-fn State.latest_link(self, id: RobotId) -> Int? {
-  @sessions.get(id)?.links.current else @last_links.get(id)
+// The number of the last link to speak for the robot, while that's connected or away.
+fn State.last_speaker(self, id: RobotId) -> Int? {
+  @sessions.get(id)?.links.current else @away.get(id)
 }
 
-// It's an obstacle, and hasn't come back.
-pub fn State.is_away(self, id: RobotId) -> Bool { @last_links.has(id) }
+pub spec fn State.is_connected(self, id: RobotId) -> Bool { @sessions.has(id) }
+
+pub fn State.is_away(self, id: RobotId) -> Bool { @away.has(id) }
 
 fn State.is_fresh(self, link: Link) -> Bool {
-  latest = @latest_link(link.robot) else return true
+  latest = @last_speaker(link.robot) else return true
   link.number > latest
 }
 
@@ -286,7 +291,7 @@ pub fn State.hang_up(edit self, edit tx: Tx, link: Link) {
   mine.links.remove(link.number)
   spec left = Link { ..link, number: mine.links.any_one() }
   prove mine.links.is_empty() or (left != link and (old self).has_link(left))
-  if mine.links.is_empty() { @disconnect(edit tx, link.robot) }
+  if mine.links.is_empty() { @lose(edit tx, link.robot) }
   tx.wake_all(output_for(link.robot))
 }
 
@@ -317,7 +322,7 @@ pub fn State.standing(self, id: RobotId) -> Standing {
   claim every other: RobotId {
     match @floor.due(other, id, @gap) {
       :conflict(_) => result is :kept
-      :obstacle(_) => result is :lost
+      :obstacle(_) => result is :obstacle
       :clear => true
     }
   }
@@ -326,7 +331,7 @@ pub fn State.standing(self, id: RobotId) -> Standing {
 
   route = @floor.route_of(id)
   if route.value.stays.is_empty() { return :no_plan }
-  if route.value.is_obstacle { :lost } else { :kept }
+  if route.value.is_obstacle { :obstacle } else { :kept }
 }
 
 // On a new link a robot holds no notices, so it's sent all that it's due.
@@ -353,8 +358,7 @@ fn State.new_session(self, id: RobotId, lineup: Lineup, last_heard: Time) -> Ses
 
 pub fn State.connected_count(self) -> Int { @sessions.size() }
 
-// The robots that are connected or lost.
-fn State.robot_count(self) -> Int { @sessions.size() + @floor.count(id => not @sessions.has(id)) }
+fn State.robot_count(self) -> Int { @sessions.size() + @away.size() }
 
 pub fn State.ping(edit self, id: RobotId, sent: Time) {
   claim @last_heard(id) == sent and identical(@floor, old @floor)
@@ -371,7 +375,7 @@ pub fn State.publish(edit self, edit tx: Tx, id: RobotId, plan: Plan, sent: Time
   @replace_route(edit tx, id, Route.planned(plan, now))
 }
 
-// It's off the floor, or it isn't lost and has begun a stay with no end where the steps begin.
+// It's off the floor, or it's no obstacle and has begun a stay with no end where the steps begin.
 spec fn State.may_book(self, id: RobotId, plan: Plan, now: Time) -> Bool {
   route = @floor.route_of(id).value
   route.stays.is_empty()
@@ -428,6 +432,7 @@ pub fn State.book(
 }
 
 pub fn State.leave(edit self, edit tx: Tx, id: RobotId) {
+  proved require @is_connected(id)
   claim @floor.route_of(id).value.stays.is_empty() and @last_heard(id) == (old self).last_heard(id)
   claim @changes_only(old self, id) and @has_same_links(old self, id)
 
@@ -436,7 +441,7 @@ pub fn State.leave(edit self, edit tx: Tx, id: RobotId) {
 
 // The robot may have stopped long before its connection ended, so the obstacle goes back to when it
 // was last heard, and by the gap more in case it was running late.
-fn State.disconnect(edit self, edit tx: Tx, id: RobotId) {
+fn State.lose(edit self, edit tx: Tx, id: RobotId) {
   claim @last_heard(id) is none and @changes_only(old self, id)
   claim match (old self).last_heard(id) {
     some(heard) =>
@@ -456,13 +461,15 @@ fn State.disconnect(edit self, edit tx: Tx, id: RobotId) {
   }
 
   last_heard = @sessions.get(id)?.last_heard else return
-  if @floor.has(id) { @last_links.put(id, @sessions.at(id).links.current) }
+  if @floor.has(id) { @away.put(id, @sessions.at(id).links.current) }
   @sessions.remove(id)
   @replace_route(edit tx, id, @floor.route_of(id).value.obstacle_since(last_heard - @gap))
 }
 
 // Every change to a route goes through here.
 fn State.replace_route(edit self, edit tx: Tx, id: RobotId, take route: Route) {
+  // Only a connected robot comes onto the floor or leaves it.
+  proved require @is_connected(id) or @floor.has(id) == not route.stays.is_empty()
   claim @floor.has_route(id, old route)
   claim every other: RobotId { other == id or @floor.agrees_on(old @floor, other) }
   claim every robot: RobotId { @last_heard(robot) == (old self).last_heard(robot) }

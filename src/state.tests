@@ -329,7 +329,7 @@ test "an obstacle goes back exactly one gap from the last ping" {
   state.publish(edit tx, 1, Plan([step(0, 0, 0), step(1, 0, 1000)]), 0, 0)
   state.publish(edit tx, 2, Plan([step(0, 1, 0), step(0, 0, 9_000_000)]), 0, 0)
   state.ping(1, 1000 + gap + if is_within_gap { 0 } else { 1 })
-  state.disconnect(edit tx, 1)
+  state.lose(edit tx, 1)
   expect state.take_text(2) == if is_within_gap { "obstacle 1 0,0@0.. 1,0@1000..\n" } else { "" }
 }
 
@@ -358,12 +358,12 @@ test "lost robots count toward the limit, and can always come back" {
   for id in 0..2000 { state.connect(first_link(u32(id)), 0) }
 
   state.publish(edit tx, 0, Plan([Step { cell: Cell { x: 0, y: 0 }, at: 0 }]), 0, 0)
-  state.disconnect(edit tx, 0)
+  state.lose(edit tx, 0)
   expect state.connect(first_link(2000), 0) fails :too_many_robots
 
   state.connect(Link { robot: 0, number: 1 }, 0)
   state.leave(edit tx, 0)
-  state.disconnect(edit tx, 0)
+  state.lose(edit tx, 0)
   state.connect(first_link(2000), 0)
 }
 

@@ -12,7 +12,7 @@ pub type Command = hello(RobotId) | resume(RobotId) | plan(Plan) | book(Wait, Pl
 // What has become of a robot's plan.
 pub table Standing | word: Str {
   kept             | "kept"
-  lost             | "lost"
+  obstacle         | "lost"
   no_plan          | "none"
 }
 
