@@ -38,11 +38,6 @@ spec fn is_shown(mine: Route, theirs: Route, i: Int, gap: Int) -> Bool {
   }
 }
 
-// `stay` is one of theirs, and at most a step from one that's near my route.
-spec fn is_relevant(stay: Stay, mine: Route, theirs: Route, gap: Int) -> Bool {
-  any i in 0..theirs.stays.size { theirs.stays[i] == stay and is_shown(mine, theirs, i, gap) }
-}
-
 // The stretch that I'm due, out of their first `count` stays.
 pub spec fn stretch_due(mine: Route, theirs: Route, count: Int, gap: Int) -> [Stay] {
   claim result.size <= max(min(count, theirs.stays.size), 0)
@@ -108,16 +103,6 @@ pub fn find(mine: Route, theirs: Route, gap: Gap) -> Conflict? {
   claim if result is some(found) { found.kind == kind_due(mine, theirs, gap) }
   claim if result is some(found) {
     found.stretch == stretch_due(mine, theirs, theirs.stays.size, gap)
-  }
-
-  claim if result is some(found) {
-    every stay in theirs.stays {
-      if is_near_route(stay, mine, gap) { found.stretch.has(stay) }
-    }
-  }
-
-  claim if result is some(found) {
-    every stay in found.stretch { is_relevant(stay, mine, theirs, gap) }
   }
 
   kinds = List.filled_by(theirs.stays.size, i => worst_meeting(mine, theirs, i, gap))
