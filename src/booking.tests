@@ -9,11 +9,11 @@ type Move = north_or_south | east | west | wait
 data Trip { x: Small, start: Tick, moves: [(Move, Small); 5], size: Small }
 data Other { trip: Trip, is_lost: Bool }
 
-fn Trip.plan(self, tick_ms: Int) -> Plan {
+fn Trip.plan(self) -> Plan {
   var x: Int = @x, y = 0, at: Int = @start
   var steps = List<Step>()
   for (move, pause) in @moves[..2 * @size + 1] {
-    steps.push(step(u16(x), u16(y), at * tick_ms))
+    steps.push(step(u16(x), u16(y), at))
     at += 1 + pause
     match move {
       :north_or_south => y = 1 - y
@@ -87,11 +87,11 @@ test "a booking gets the model's answer, among any robots and obstacles" (
   var floor = Floor()
   for id, other in others {
     found = other else continue
-    route = Route.planned(found.trip.plan(1), found.trip.start)
+    route = Route.planned(found.trip.plan(), found.trip.start)
     floor.set_route(u32(id), if found.is_lost { route.obstacle_since(now) } else { route })
   }
 
-  compare_with_model(floor, trip.plan(1), wait, now, gap)
+  compare_with_model(floor, trip.plan(), wait, now, gap)
 }
 
 // The robots above soon park in the way. These only cross, so most bookings have to wait for them.

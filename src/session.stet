@@ -60,9 +60,11 @@ pub fn Session.visit_tables(edit self, edit visitor: Visitor) {
   @latest_sizes.visit(edit visitor)
 }
 
-// Queues a notice that the robot's own command caused. Its task takes those at once, and they have
-// no limit, or a robot with very many conflicts could never get back in to replace its plan.
-pub fn Session.answer(edit self, message: Message) {
+// Puts a notice in the outbox, whatever the backlog. `tell` calls this once it has checked that.
+// Notices that the robot's own command or greeting caused come straight here, since its task takes
+// them at once. With a limit on those, one with very many conflicts could never get back in to
+// replace its plan.
+pub fn Session.enqueue(edit self, message: Message) {
   claim @outbox.get(old @outbox.size()) == message.line
   claim @was_also_told(old self, message)
   claim identical(@links, old @links)
@@ -84,7 +86,7 @@ pub fn Session.tell(edit self, message: Message) {
   claim @has_missed_notice or @was_also_told(old self, message)
   claim @last_heard == old @last_heard and identical(@links, old @links)
 
-  if @backlog >= max_backlog { @has_missed_notice = true } else { @answer(message) }
+  if @backlog >= max_backlog { @has_missed_notice = true } else { @enqueue(message) }
 }
 
 pub fn Session.has_output(self) -> Bool { not @outbox.is_empty() }

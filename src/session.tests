@@ -24,7 +24,7 @@ test "a robot is never cut off by a notice about each of its neighbors, however 
   match each(Before.all) {
     :nothing => {}
     :took_long_notices => {
-      for id in 0..neighbors { session.answer(Message(u32(id), update)) }
+      for id in 0..neighbors { session.enqueue(Message(u32(id), update)) }
 
       _ = session.take_output()
     }

@@ -19,7 +19,7 @@ fn State.new_session(self, id: RobotId, lineup: Lineup, last_heard: Time) -> Ses
 
     if other == id { continue }
     known = notice.about(@floor.route_of(other).value, mine.value, @gap)
-    if known is not :clear { joined.answer(Message(other, known)) }
+    if known is not :clear { joined.enqueue(Message(other, known)) }
   }
 
   joined
@@ -68,7 +68,7 @@ fn State.replace_route(edit self, edit tx: Tx, id: RobotId, take route: Route) {
     spec at_start = @sessions
     if is_connected
         and notice.update_for_mover(before.value, after.value, theirs.value, @gap) is some(update) {
-      @sessions.at_to_edit(id).answer(Message(other, update))
+      @sessions.at_to_edit(id).enqueue(Message(other, update))
     }
 
     // The mover has had its notice, and nothing else has been sent.
