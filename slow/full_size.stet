@@ -1,8 +1,8 @@
 // Runs the largest crowds on the built broker, with the default timeout and a limit of 1 GB. That
 // takes a few minutes. PROGRAM is the broker's path, and PORT is a free port.
 import random
-import settings
-import /test/crowd { with_broker }
+import /test/broker { with_broker }
+import /test/crowd
 
 const width = 100
 
@@ -26,13 +26,24 @@ fn warehouse_plan(seed: Int, start: Int) -> Text {
 }
 
 fn main() {
-  port = settings.port("PORT") else panic("PORT isn't set")
   start = Clock.now().ms() + 3_600_000
-  with_broker(port, "1G", timeout: 10, () => crowd.replan_together(port, 500, rounds: 1))
-  with_broker(port, "1G", timeout: 2, () => crowd.replan_together(port, 220, rounds: 3))
-  with_broker(port, "1G", timeout: 10, () => {
-    if crowd.resume_together(port, List.filled(300, crowd.aisle(start)), delay: 0s, settle: 12s)
-        > 0 {
+  with_broker(
+    "1G",
+    timeout_seconds: 10,
+    broker => crowd.replan_together(broker.port, 500, rounds: 1),
+  )
+  with_broker(
+    "1G",
+    timeout_seconds: 2,
+    broker => crowd.replan_together(broker.port, 220, rounds: 3),
+  )
+  with_broker("1G", timeout_seconds: 10, broker => {
+    if crowd.resume_together(
+      broker.port,
+      List.filled(300, crowd.aisle(start)),
+      delay: 0s,
+      settle: 12s,
+    ) > 0 {
       panic("a robot was cut off as its aisle resumed")
     }
   })
@@ -40,8 +51,8 @@ fn main() {
   // Memory is likelier to run short if the robots are slow to start reading.
   plans = List.filled_by(1000, id => warehouse_plan(id, start))
   for delay in [0s, 9s] {
-    with_broker(port, "1G", timeout: 10, () => {
-      cut_off = crowd.resume_together(port, plans, delay, settle: 30s)
+    with_broker("1G", timeout_seconds: 10, broker => {
+      cut_off = crowd.resume_together(broker.port, plans, delay, settle: 30s)
       Console.print("of 1000 that resumed and read after {delay}, {cut_off} were cut off")
     })
   }

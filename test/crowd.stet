@@ -1,6 +1,5 @@
 // A crowd of healthy robots, for the scripts that run the built broker. Each pings once a second,
 // and reads all that it's sent.
-import exec
 import net
 import streams
 import tasks
@@ -21,23 +20,6 @@ fn Tally.count(self) -> Int { @total }
 
 fn wait_for_progress(count: Int) {
   _ = counted.wait_until(forever, () => Progress.count() >= count)
-}
-
-pub fn start_broker(port: net.Port, memory: Setting, timeout: Int = 60) -> exec.Child {
-  program = Env.get("PROGRAM") else panic("PROGRAM isn't set")
-  command = exec.any_program(program, ["--listen", "127.0.0.1:{port}", "--timeout", "{timeout}s"])
-  limit = exec.EnvVar { name: "STET_MEMORY", value: memory }
-  start = exec.Start { output: :pipe, error: :inherit, settings: [limit] }
-  :started(server) = exec.start(command, start) else panic("the broker didn't start")
-  if Exec.stream(server, :output)?.next() is none { panic("the broker didn't start") }
-  server
-}
-
-// The timeout is in seconds.
-pub fn with_broker<E>(port: net.Port, memory: Setting, timeout: Int, run: fn() fails E) {
-  server = start_broker(port, memory, timeout)
-  run()
-  if exec.stop(server, :term, 4s) is :exited(code) and code != 0 { panic("the broker crashed") }
 }
 
 pub fn aisle(start: Int) -> Text {

@@ -1,13 +1,11 @@
 // Runs the built broker on real sockets, with a warehouse of 500 robots that all plan at once.
 // PROGRAM is the broker's path, and PORT is a free port.
-import exec
 import net
 import random
-import settings
 import streams
 import tasks
 import unix
-import ./crowd { start_broker }
+import ./broker { Broker, with_broker }
 
 const robot_count = 500
 const lost_count = 50
@@ -390,36 +388,33 @@ fn run_late_resumes(port: net.Port) {
   }
 }
 
-fn main() {
-  port = settings.port("PORT") else panic("PORT isn't set")
-  small_server = start_broker(port + 1, "150M")
-  run_short_of_memory(port + 1)
-  _ = exec.stop(small_server, :term, 4s)
-
-  booking_server = start_broker(port + 2, "1G")
-  run_bookings(port + 2)
-  run_booking_in_traffic(port + 2)
-  run_longest_booking(port + 2)
-  _ = exec.stop(booking_server, :term, 4s)
-
-  floor_server = start_broker(port + 3, "1G")
-  run_full_floor(port + 3)
-  _ = exec.stop(floor_server, :term, 4s)
-
-  server = start_broker(port, "1G")
-  run_resume_past_full_socket(port)
-  run_late_resumes(port)
-  run_warehouse(port)
-  run_longest_plans(port)
-  run_laps(port)
-  run_mass_loss(port)
-
-  var robots = queue_for_aisle(port)
+fn run_shutdown(broker: Broker) {
+  var robots = queue_for_aisle(broker.port)
   catch_up(edit robots)
-  stopped = exec.stop(server, :term, 4s)
-  if Process.system() is :windows { return }  // There, :term is a kill.
+  stopped = broker.stop()
+  if Process.system() is :windows { return }  // There, SIGTERM is a kill.
   if stopped is not :exited(0) { panic("the broker didn't stop cleanly within 4 s") }
   for edit robot in robots {
     if robot.last_line() != "bye shutting-down" { panic("a robot wasn't told of the shutdown") }
   }
+}
+
+fn main() {
+  with_broker("150M", timeout_seconds: 60, broker => run_short_of_memory(broker.port))
+  with_broker("1G", timeout_seconds: 60, broker => {
+    run_bookings(broker.port)
+    run_booking_in_traffic(broker.port)
+    run_longest_booking(broker.port)
+  })
+
+  with_broker("1G", timeout_seconds: 60, broker => run_full_floor(broker.port))
+  with_broker("1G", timeout_seconds: 60, broker => {
+    run_resume_past_full_socket(broker.port)
+    run_late_resumes(broker.port)
+    run_warehouse(broker.port)
+    run_longest_plans(broker.port)
+    run_laps(broker.port)
+    run_mass_loss(broker.port)
+    run_shutdown(broker)
+  })
 }

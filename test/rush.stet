@@ -1,9 +1,12 @@
 // Has a crowd replan at one moment on the built broker. PROGRAM is the broker's path, and PORT is a
 // free port. slow/full_size.stet has larger crowds.
-import settings
-import ./crowd { with_broker }
+import ./broker { with_broker }
+import ./crowd
 
 fn main() {
-  port = settings.port("PORT") else panic("PORT isn't set")
-  with_broker(port, "1G", timeout: 2, () => crowd.replan_together(port, 220, rounds: 1))
+  with_broker(
+    "1G",
+    timeout_seconds: 2,
+    broker => crowd.replan_together(broker.port, 220, rounds: 1),
+  )
 }
