@@ -3,6 +3,7 @@
 import net
 import streams
 import tasks
+import ./client { greeted, resumed }
 
 const counted = tasks.Notify.new()
 
@@ -162,22 +163,11 @@ pub fn resume_together(port: net.Port, plans: [Text], delay: Duration, settle: D
   }
 }
 
+// Another robot that plans the same route is sent its obstacle, and it can come back.
 fn check_is_lost(port: net.Port, id: Int, plan: Str) {
-  if not is_heard(port, "resume 1000000\n{plan}leave\n", "obstacle {id} ") {
-    panic("a robot with no connection isn't an obstacle")
-  }
-
-  if not is_heard(port, "hello {id}\n", "welcome ") { panic("a lost robot can't come back") }
-}
-
-// Sends commands on a new connection, and says whether a line with that start came of them.
-fn is_heard(port: net.Port, commands: Str, start: Str) -> Bool {
-  socket = net.connect("127.0.0.1", port)
-  socket.add("{commands}ping\n")
-  var lines = streams.LineReader.new_fail_fast(max_line_bytes: 1 << 20), was_heard = false
-  while socket.next_line(edit lines) and lines.line() != "pong" {
-    if lines.line().starts_with(start) { was_heard = true }
-  }
-
-  was_heard
+  var witness = resumed(port, 1_000_000)
+  witness.ask(plan.trim_end(), "ok")
+  if witness.known.get(id) != "obstacle" { panic("a robot with no connection isn't an obstacle") }
+  witness.ask("leave", "ok")
+  _ = greeted(port, id)
 }

@@ -2,44 +2,14 @@
 // PROGRAM is the broker's path, and PORT is a free port.
 import net
 import random
-import streams
 import tasks
 import unix
 import ./broker { Broker, with_broker }
+import ./client { Robot, catch_up, connect, greeted, new_robot, resumed }
 
 const robot_count = 500
 const lost_count = 50
 const rounds = 10
-
-// `known` has the first word of the notice that it holds about each other robot.
-unique type Robot {
-  socket: net.Conn,
-  lines: streams.LineReader = streams.LineReader.new_fail_fast(max_line_bytes: 1 << 20),
-  known: Map<Int, Text> = Map(),
-  notice_count: Int = 0,
-}
-
-// Sends a command, and reads notices until its reply comes.
-fn Robot.ask(edit self, command: Str, reply: Str) {
-  @socket.add("{command}\n".bytes)
-  while @socket.next_line(edit @lines) {
-    line = @lines.line().utf8_lossy()
-    if line.starts_with(reply) { return }
-
-    id = line.words().get(1)?.to_int() else panic("unexpected line: {line}")
-    if line.starts_with("clear ") { @known.swap_remove(id) } else { @known[id] = line.cut(' ').0 }
-    @notice_count += 1
-  }
-
-  panic("the broker closed a connection")
-}
-
-fn new_robot(port: net.Port, id: Int, steps: Str) -> Robot {
-  var robot = Robot { socket: net.connect("127.0.0.1", port) }
-  robot.ask("hello {id}", "welcome ")
-  robot.ask("plan {steps}", "ok")
-  robot
-}
 
 // A trip of 200 cells on a floor of 200 by 200, along aisles that are four cells apart.
 fn random_plan(edit rng: random.Rng) -> Text {
@@ -59,16 +29,8 @@ fn random_plan(edit rng: random.Rng) -> Text {
   plan
 }
 
-fn catch_up(edit robots: [Robot]) {
-  tasks.each(edit robots, (_, robot) => robot.ask("ping", "pong"))
-}
-
 fn run_warehouse(port: net.Port) {
-  var robots = List<Robot>()
-  for _ in 0..robot_count {
-    robots.push(Robot { socket: net.connect("127.0.0.1", port) })
-  }
-
+  var robots = List.filled_by(robot_count, _ => connect(port))
   start = Clock.monotonic()
   tasks.each(edit robots, (id, robot) => {
     var rng = random.new(u64(id))
@@ -205,19 +167,6 @@ fn run_bookings(port: net.Port) {
   for edit robot in robots { robot.ask("leave", "ok") }
 }
 
-// The least time that a command takes in five tries, from off the floor.
-fn Robot.time(edit self, command: Str, reply: Str) -> Duration {
-  times = List.filled_by(5, _ => {
-    start = Clock.monotonic()
-    @ask(command, reply)
-    taken = Clock.monotonic() - start
-    @ask("leave", "ok")
-    taken
-  })
-
-  times.sorted()[0]
-}
-
 // Robots drive down one aisle for most of an hour. A booking fits between any two of them, unless
 // it stops near the end, when it has to let them all go first.
 fn run_booking_in_traffic(port: net.Port) {
@@ -260,13 +209,6 @@ fn queue_for_aisle(port: net.Port) -> List<Robot> {
   })
 }
 
-fn Robot.last_line(edit self) -> Text {
-  var line = ""
-  while @socket.next_line(edit @lines) { line = @lines.line().utf8_lossy() }
-
-  line
-}
-
 // Fills the broker's memory with plans, and then loses all of their robots at once. Their neighbor
 // isn't reading just then, so their obstacles have to fit too.
 fn run_short_of_memory(port: net.Port) {
@@ -277,8 +219,7 @@ fn run_short_of_memory(port: net.Port) {
   loop {
     id = robots.size
     steps = List.filled_by(1000, x => "{x},{id + 1}@{now + 1000 * x}")
-    var robot = Robot { socket: net.connect("127.0.0.1", port) }
-    robot.ask("hello {id}", "welcome ")
+    var robot = greeted(port, id)
     robot.ask("plan {steps.join(" ")}", "")
     reply = robot.lines.line().utf8_lossy()
     if reply == "error out-of-memory" {
@@ -304,19 +245,11 @@ fn run_short_of_memory(port: net.Port) {
 
   // They can come back, and those that leave make room.
   for id in 0..10 {
-    var robot = Robot { socket: net.connect("127.0.0.1", port) }
-    robot.ask("hello {id}", "welcome ")
+    var robot = greeted(port, id)
     robot.ask("leave", "ok")
   }
 
   _ = new_robot(port, 1001, "0,0@0")
-}
-
-// Returns the robot on a new link, and leaves the old one open.
-fn resumed(port: net.Port, id: Int) -> Robot {
-  var robot = Robot { socket: net.connect("127.0.0.1", port) }
-  robot.ask("resume {id}", "welcome ")
-  robot
 }
 
 // All the robots on a full floor roam at once. Each has the longest plan, and one conflict.
@@ -326,7 +259,7 @@ fn run_full_floor(port: net.Port) {
     new_robot(port, id, steps.join(" "))
   })
 
-  var newcomer = Robot { socket: net.connect("127.0.0.1", port) }
+  var newcomer = connect(port)
   newcomer.ask("resume 5000", "error too-many-robots")
 
   start = Clock.monotonic()
@@ -376,8 +309,8 @@ fn run_resume_past_full_socket(port: net.Port) {
 // listener might start them out of order.
 fn run_late_resumes(port: net.Port) {
   var pairs = List.filled_by(robot_count, i => {
-    older = Robot { socket: net.connect("127.0.0.1", port) }
-    newer = Robot { socket: net.connect("127.0.0.1", port) }
+    older = connect(port)
+    newer = connect(port)
     newer.socket.add("resume {10_000 + i}\n")
     (older, newer)
   })
