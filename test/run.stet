@@ -1,11 +1,11 @@
-// Runs the built broker on real sockets, with a warehouse of 500 robots that all plan at once.
-// PROGRAM is the broker's path, and PORT is a free port.
+// Runs the built broker on real sockets, with the longest plans and bookings, a warehouse of 500
+// robots and a full floor that resumes. losses.stet has the robots that are lost in large numbers.
 import net
 import random
 import tasks
 import unix
 import ./broker { Broker, with_broker }
-import ./client { Robot, catch_up, connect, greeted, new_robot, resumed }
+import ./client { Robot, catch_up, connect, new_robot, resumed }
 
 const robot_count = 500
 const lost_count = 50
@@ -136,20 +136,6 @@ fn run_laps(port: net.Port) {
   }
 }
 
-// An access point fails, and one robot is due 12 MB of obstacles at once.
-fn run_mass_loss(port: net.Port) {
-  now = Clock.now().ms()
-  var others = List.filled_by(robot_count, i => {
-    steps = List.filled_by(1000, x => "{x},{2000 + i}@{now + 1000 * x}")
-    new_robot(port, 2000 + i, steps.join(" "))
-  })
-
-  across = List.filled_by(robot_count, i => "500,{2000 + i}@{now + 2_000_000 + i}")
-  var robot = new_robot(port, 3000, across.join(" "))
-  others.clear()
-  while robot.known.size < robot_count { robot.ask("ping", "pong") }
-}
-
 // Robots that are docked along one aisle all book a round trip to one of ten packing stations.
 fn run_bookings(port: net.Port) {
   var robots = List.filled_by(300, id => new_robot(port, id, "{id},0@0"))
@@ -207,49 +193,6 @@ fn queue_for_aisle(port: net.Port) -> List<Robot> {
     aisle = List.filled_by(998, x => "{i + x},1000@{start + 10 * (x + 1)}").join(" ")
     new_robot(port, 1000 + i, "{i},999@{start} {aisle} {i + 997},1001@{start + 10_000}")
   })
-}
-
-// Fills the broker's memory with plans, and then loses all of their robots at once. Their neighbor
-// isn't reading just then, so their obstacles have to fit too.
-fn run_short_of_memory(port: net.Port) {
-  now = Clock.now().ms()
-  across = List.filled_by(1000, y => "500,{y}@{now + 2_000_000 + y}").join(" ")
-  var neighbor = new_robot(port, 1000, across)
-  var robots = List<Robot>()
-  loop {
-    id = robots.size
-    steps = List.filled_by(1000, x => "{x},{id + 1}@{now + 1000 * x}")
-    var robot = greeted(port, id)
-    robot.ask("plan {steps.join(" ")}", "")
-    reply = robot.lines.line().utf8_lossy()
-    if reply == "error out-of-memory" {
-      robot.ask("book 0 {steps.join(" ")}", "error out-of-memory")
-      break
-    }
-
-    if reply != "ok" { panic("unexpected reply: {reply}") }
-    robots.push(robot)
-  }
-
-  count = robots.size
-  if count < 300 { panic("a plan was refused while there was room for it") }
-  robots.clear()
-  _ = tasks.sleep(2s)
-  for _ in 0..100 {
-    neighbor.ask("ping", "pong")
-    if neighbor.known.size == count { break }
-    _ = tasks.sleep(100ms)
-  }
-
-  if neighbor.known.size != count { panic("a lost robot didn't become an obstacle") }
-
-  // They can come back, and those that leave make room.
-  for id in 0..10 {
-    var robot = greeted(port, id)
-    robot.ask("leave", "ok")
-  }
-
-  _ = new_robot(port, 1001, "0,0@0")
 }
 
 // All the robots on a full floor roam at once. Each has the longest plan, and one conflict.
@@ -333,7 +276,6 @@ fn run_shutdown(broker: Broker) {
 }
 
 fn main() {
-  with_broker("150M", timeout_seconds: 60, broker => run_short_of_memory(broker.port))
   with_broker("1G", timeout_seconds: 60, broker => {
     run_bookings(broker.port)
     run_booking_in_traffic(broker.port)
@@ -347,7 +289,6 @@ fn main() {
     run_warehouse(broker.port)
     run_longest_plans(broker.port)
     run_laps(broker.port)
-    run_mass_loss(broker.port)
     run_shutdown(broker)
   })
 }

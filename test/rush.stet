@@ -1,5 +1,4 @@
-// Has a crowd replan at one moment on the built broker. PROGRAM is the broker's path, and PORT is a
-// free port. slow/full_size.stet has larger crowds.
+// Has a crowd replan at one moment on the built broker. slow/full_size.stet has larger crowds.
 import ./broker { with_broker }
 import ./crowd
 
