@@ -7,20 +7,23 @@ import ./client { greeted, resumed }
 
 const counted = tasks.Notify.new()
 
-// How many steps the robots have finished between them.
+// What the robots wait for each other to have done.
+type Event = joined | replanned | heard_obstacle | resumed_or_cut_off | losses_checked
+
+// How often each event has happened, over the whole crowd.
 shared port Progress = Tally { add, count }
 
-type Tally { total: Int = 0 }
+type Tally { counts: Map<Event, Int> = Map() }
 
-fn Tally.add(edit self) {
-  @total += 1
+fn Tally.add(edit self, event: Event) {
+  @counts.increment(event)
   counted.wake_all()
 }
 
-fn Tally.count(self) -> Int { @total }
+fn Tally.count(self, event: Event) -> Int { @counts.get(event) else 0 }
 
-fn wait_for_progress(count: Int) {
-  _ = counted.wait_until(forever, () => Progress.count() >= count)
+fn wait_for(event: Event, times: Int = 1) {
+  _ = counted.wait_until(forever, () => Progress.count(event) >= times)
 }
 
 pub fn aisle(start: Int) -> Text {
@@ -29,7 +32,7 @@ pub fn aisle(start: Int) -> Text {
 
 // Waits until each robot with a lower id has had its `ok`.
 fn join_in_turn(port: net.Port, id: Int, plan: Str) -> net.Conn {
-  wait_for_progress(id)
+  wait_for(:joined, times: id)
   socket = net.connect("127.0.0.1", port)
   socket.add("hello {id}\n{plan}")
   socket
@@ -64,12 +67,13 @@ pub fn replan_together(port: net.Port, robot_count: Int, rounds: Size) {
       has_stayed = stay_healthy(
         socket,
         () => {
-          wait_for_progress(robot_count)
+          wait_for(:joined, times: robot_count)
           _ = Net.write(socket, new_plans)
-          wait_for_progress(robot_count * (1 + rounds))
+          wait_for(:replanned, times: robot_count * rounds)
         },
         line => match line.cut(' ').0 {
-          "ok" => Progress.add()
+          "ok" if Progress.count(:joined) < robot_count => Progress.add(:joined)
+          "ok" => Progress.add(:replanned)
           "welcome" | "pong" | "conflict" => {}
           else => panic("a healthy robot heard: {line.first_items(40).utf8_lossy()}")
         },
@@ -85,17 +89,20 @@ pub fn replan_and_vanish(port: net.Port, robot_count: Int) {
   start = Clock.now().ms() + 3_600_000
   new_plan = aisle(start + 1000)
   staying = robot_count.ceil_div(10)
+  vanishing = robot_count - staying
   with Progress = Tally {} {
     tasks.each_index(robot_count, id => {
       socket = join_in_turn(port, id, aisle(start))
       stays = id % 10 == 0
       has_stayed = stay_healthy(
         socket,
-        () => wait_for_progress(
-          robot_count + if stays { staying * (robot_count - staying) } else { 0 }
-        ),
+        () => {
+          wait_for(:joined, times: robot_count)
+          if stays { wait_for(:heard_obstacle, times: staying * vanishing) }
+        },
         line => {
-          if line == "ok" or (stays and line.starts_with("obstacle ")) { Progress.add() }
+          if line == "ok" { Progress.add(:joined) }
+          if stays and line.starts_with("obstacle ") { Progress.add(:heard_obstacle) }
         },
       )
       if not has_stayed { panic("a healthy robot was cut off") }
@@ -124,22 +131,22 @@ pub fn resume_together(port: net.Port, plans: [Text], delay: Duration, settle: D
   with Progress = Tally {}, Resumes = Outcomes {} {
     (cut_off, _) = tasks.all(
       () => {
-        wait_for_progress(2 * plans.size)
+        wait_for(:resumed_or_cut_off, times: plans.size)
         _ = tasks.sleep(settle)
         ids = Resumes.cut_off()
         for id in ids { check_is_lost(port, id, plans[id]) }
 
-        Progress.add()
+        Progress.add(:losses_checked)
         ids.size
       },
       () => tasks.each_index(plans.size, id => {
         old_link = join_in_turn(port, id, plans[id])
         _ = stay_healthy(
           old_link,
-          () => wait_for_progress(plans.size),
+          () => wait_for(:joined, times: plans.size),
           line => {
             if line.starts_with("error ") { panic("a first plan was refused") }
-            if line == "ok" { Progress.add() }
+            if line == "ok" { Progress.add(:joined) }
           },
         )
 
@@ -148,14 +155,16 @@ pub fn resume_together(port: net.Port, plans: [Text], delay: Duration, settle: D
         _ = tasks.sleep(delay)
         has_stayed = stay_healthy(
           socket,
-          () => wait_for_progress(2 * plans.size + 1),
+          () => wait_for(:losses_checked),
           line => {
-            if line.starts_with("welcome ") and Resumes.record(id, true) { Progress.add() }
+            if line.starts_with("welcome ") and Resumes.record(id, true) {
+              Progress.add(:resumed_or_cut_off)
+            }
           },
         )
 
-        if not has_stayed and Resumes.record(id, false) { Progress.add() }
-        wait_for_progress(2 * plans.size + 1)
+        if not has_stayed and Resumes.record(id, false) { Progress.add(:resumed_or_cut_off) }
+        wait_for(:losses_checked)
         Net.close(old_link)
       }),
     )
