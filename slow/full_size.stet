@@ -27,31 +27,18 @@ fn warehouse_plan(seed: Int, start: Int) -> Text {
 
 fn main() {
   start = Clock.now().ms() + 3_600_000
-  with_broker(
-    "1G",
-    timeout_seconds: 10,
-    broker => crowd.replan_together(broker.port, 500, rounds: 1),
-  )
-  with_broker(
-    "1G",
-    timeout_seconds: 2,
-    broker => crowd.replan_together(broker.port, 220, rounds: 3),
-  )
-  with_broker("1G", timeout_seconds: 10, broker => {
-    if crowd.resume_together(
-      broker.port,
-      List.filled(300, crowd.aisle(start)),
-      delay: 0s,
-      settle: 12s,
-    ) > 0 {
-      panic("a robot was cut off as its aisle resumed")
-    }
+  with_broker("1G", timeout: 10s, broker => crowd.replan_together(broker.port, 500, rounds: 1))
+  with_broker("1G", timeout: 2s, broker => crowd.replan_together(broker.port, 220, rounds: 3))
+  with_broker("1G", timeout: 10s, broker => {
+    in_aisle = List.filled(300, crowd.aisle(start))
+    cut_off = crowd.resume_together(broker.port, in_aisle, delay: 0s, settle: 12s)
+    if cut_off > 0 { panic("a robot was cut off as its aisle resumed") }
   })
 
   // Memory is likelier to run short if the robots are slow to start reading.
   plans = List.filled_by(1000, id => warehouse_plan(id, start))
   for delay in [0s, 9s] {
-    with_broker("1G", timeout_seconds: 10, broker => {
+    with_broker("1G", timeout: 10s, broker => {
       cut_off = crowd.resume_together(broker.port, plans, delay, settle: 30s)
       Console.print("of 1000 that resumed and read after {delay}, {cut_off} were cut off")
     })

@@ -71,8 +71,8 @@ fn run_resumes_short_of_memory(port: net.Port) {
 }
 
 fn main() {
-  with_broker("1G", timeout_seconds: 2, broker => crowd.replan_and_vanish(broker.port, 220))
-  with_broker("1G", timeout_seconds: 60, broker => run_mass_loss(broker.port))
-  with_broker("150M", timeout_seconds: 60, broker => run_short_of_memory(broker.port))
-  with_broker("150M", timeout_seconds: 10, broker => run_resumes_short_of_memory(broker.port))
+  with_broker("1G", timeout: 2s, broker => crowd.replan_and_vanish(broker.port, 220))
+  with_broker("1G", timeout: 60s, broker => run_mass_loss(broker.port))
+  with_broker("150M", timeout: 60s, broker => run_short_of_memory(broker.port))
+  with_broker("150M", timeout: 10s, broker => run_resumes_short_of_memory(broker.port))
 }

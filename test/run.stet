@@ -276,14 +276,14 @@ fn run_shutdown(broker: Broker) {
 }
 
 fn main() {
-  with_broker("1G", timeout_seconds: 60, broker => {
+  with_broker("1G", timeout: 60s, broker => {
     run_bookings(broker.port)
     run_booking_in_traffic(broker.port)
     run_longest_booking(broker.port)
   })
 
-  with_broker("1G", timeout_seconds: 60, broker => run_full_floor(broker.port))
-  with_broker("1G", timeout_seconds: 60, broker => {
+  with_broker("1G", timeout: 60s, broker => run_full_floor(broker.port))
+  with_broker("1G", timeout: 60s, broker => {
     run_resume_past_full_socket(broker.port)
     run_late_resumes(broker.port)
     run_warehouse(broker.port)

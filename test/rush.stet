@@ -3,9 +3,5 @@ import ./broker { with_broker }
 import ./crowd
 
 fn main() {
-  with_broker(
-    "1G",
-    timeout_seconds: 2,
-    broker => crowd.replan_together(broker.port, 220, rounds: 1),
-  )
+  with_broker("1G", timeout: 2s, broker => crowd.replan_together(broker.port, 220, rounds: 1))
 }
