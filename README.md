@@ -1,16 +1,26 @@
 # Crossing Routes Broker
 
-Warehouse robots publish their timed paths over TCP. Each is sent only the routes that come close
-to its own in both place and time: a shared cell, a head-on swap or close following. A robot that
-disconnects is announced as an obstacle wherever it might be. A robot can also book its steps, and
-is told where to wait so that it meets nobody. One that roams can resume on a new connection without
-being lost.
+This broker tells each robot in a warehouse about the others that it might run into. Hundreds of
+robots would swamp the network if each heard every plan. So each publishes its timed path over TCP,
+and is sent only the routes that come close to it in both place and time: a shared cell, a head-on
+swap or close following.
+
+A robot that disconnects or falls silent is *lost*, and is announced as an obstacle wherever it
+might be. One that roams can resume on a new connection without being lost. A robot can also book
+its steps, and is then told where to wait so that it meets nobody.
+
+## Running it
+Build and start the broker from the project's top folder:
 
     stet build
     tmp/main --listen 127.0.0.1:7400
 
+It prints `listening on 127.0.0.1:7400`, and runs until it's stopped. Its exit code is 0 after
+SIGTERM, 2 for a missing or bad option, and 1 if it can't listen.
+
 | Option | Default | Meaning |
 |-|-|-|
+| `--listen HOST:PORT` | required | Robots connect to this address. |
 | `--gap TIME` | `2s` | Robots conflict if one enters a cell this soon after the other leaves it, or sooner. |
 | `--timeout TIME` | `10s` | A robot is lost if it has no line waiting this long after the broker ran its last one, or if its socket is full and a batch of notices takes this long to send. |
 
@@ -18,12 +28,12 @@ Time that the broker spends on other work never counts against a robot. One that
 gets its reply and stays connected, however long that takes. A silent one is lost within a second of
 its timeout, whatever it's being sent, unless the broker is overloaded.
 
-Allow it 1 GB for 2,000 robots with the longest plans, and see the limits below for crowds that act
-at once. Plans and bookings are refused as it nears 70% of its memory limit, which is `STET_MEMORY`,
-or else its container's or the machine's.
+Allow it 1 GB for 2,000 robots with the longest plans, and read "Sizes and timings" below if many of
+them may act at once. Its memory limit is `STET_MEMORY`, or else its container's or the machine's.
 
 ## An example
-In bash, with the broker running, two robots plan to swap cells, and then one is lost:
+With a broker just started, run this in bash in another terminal. Two robots plan to swap cells, and
+then robot 1 is lost:
 
 ```bash
 exec 3<>/dev/tcp/127.0.0.1/7400 4<>/dev/tcp/127.0.0.1/7400
@@ -41,8 +51,8 @@ Robot 2 hears this, with the broker's own time in the first line:
     obstacle 1 1,0@1000..
 
 ## The protocol
-Each message is a line. Times are milliseconds since 1970, so robots and the broker need to keep
-their clocks in step. An id is a 32-bit number, and a coordinate is from 0 to 65535.
+Each message is a line. Times are milliseconds since 1970. An id is a 32-bit number, and a
+coordinate is from 0 to 65535.
 
 | A robot sends | Reply | Meaning |
 |-|-|-|
@@ -127,60 +137,93 @@ checked first, then the steps, and then that.
 A booking isn't followed on sending. The robot stays where it is, and sends nothing more, until it
 has read the reply. If it was on the floor and is lost meanwhile, its obstacle includes that cell.
 
+## What a robot has to do
+- It keeps its clock in step with the broker's, and sends a line at least once in each timeout.
+- It follows a `plan` as soon as it has sent it. The broker takes it that it doesn't wait for `ok`.
+- If its `plan` is refused, it stops and sends a valid one. It isn't lost, since it isn't silent, and
+  until then its neighbors go on trusting its last accepted plan.
+- If it's standing on the floor, it sends a `plan` before its first `book`. Otherwise it holds no
+  cell if that booking is blocked.
+- If it misses the reply to a `book`, it sends a plan. Until it does, or is lost, it's taken to be
+  driving whatever was booked.
+- It reads all that it's sent, and notices for itself if it gets no `pong`.
+
 ## Limits
+**Trust and restarts**
 - There's no sign-in. Anyone who can reach the port can resume as any robot, cutting off its
   connection and replacing or clearing its route, or fill the floor with lost ones. So run the
   broker on the robots' own network.
-- The broker can't know in what order a robot opened its connections, only in what order they
-  reached it. It forgets that once the robot is neither connected nor an obstacle.
-- An old connection keeps its socket for a few seconds after it's replaced. A full floor that roams
-  at once needs room for 4,000 connections, which takes the 1 GB and a limit of 5,400 open files.
-  With less, a `resume` may get `bye full`, and can be tried again.
 - Nothing is saved. After a restart, live robots publish again, but one that's still lost is
   forgotten.
-- A robot is taken to follow a `plan` as soon as it has sent it, without waiting for `ok`.
-- A robot whose `plan` is refused has to stop and send a valid one. It isn't lost, since it isn't
-  silent, and until then its neighbors go on trusting its last accepted plan.
-- A robot that misses `booked` is taken to be driving until it's lost or sends a plan.
-- A robot that's standing on the floor has to `plan` before its first `book`, or it holds no cell if
-  that's blocked.
-- Notices aren't confirmed. A robot that pings but has stopped reading is only lost once its socket
-  is full, which may take very long. It's for the robot to notice that it gets no `pong`.
-- No plan is skipped for a newer one. If a robot keeps sending over 20 a second, its neighbors hear
-  of them later and later. Slowed plans also put off a loss, since they count as lines waiting.
+
+**What the broker can't know**
+- Neighboring cells aren't close. A robot is taken to fit in one cell, and never to move diagonally.
 - A lost robot may have stopped or driven on, so all that was left of its plan is blocked.
 - A `ping` doesn't say when it was sent. If the network holds one up for longer than the gap, and
   the robot stops meanwhile, its obstacle can begin too far along its route.
-- Neighboring cells aren't close. A robot is taken to fit in one cell, and never to move diagonally.
-- If hundreds of long routes share their cells, memory can run out a little before plans are
-  refused. A plan or a booking then ends its connection, with no reply.
-- While over 75% of the memory limit is in use, a loss and that robot's return may have to wait until
-  some is free. Nobody is booked meanwhile: every booking gets `out-of-memory`.
+- The broker can't know in what order a robot opened its connections, only in what order they
+  reached it. It forgets that once the robot is neither connected nor an obstacle.
+- Notices aren't confirmed. A robot that pings but has stopped reading is only lost once its socket
+  is full, which may take very long.
+
+**Robots that send too much or read too little**
+- A line can have 32 KB.
+- After a burst of 50, a robot's plans and bookings are slowed to 20 a second between them, even if
+  it reconnects or resumes. Each is still run and answered, unless its connection ends first. So if
+  a robot keeps sending more, its neighbors hear of them later and later. Slowed plans also put off
+  a loss, since they count as lines waiting.
 - A robot that reads only a trickle is lost. A trickle is one batch of notices that keeps the broker
   waiting for a whole timeout, which a large batch can do to a robot that reads hundreds of KB a
   second.
 - A robot is sent no more, and is disconnected, once 4 MB of its unsent notices have been replaced
   by later ones. The latest about each robot doesn't count.
-- There's room for 2,000 robots, counting lost ones, and a lost one can always come back.
-- A line can have 32 KB.
-- After a burst of 50, a robot's plans and bookings are slowed to 20 a second between them, even if
-  it reconnects or resumes. Each is still run and answered, unless its connection ends first.
+
+**Room and memory**
+- There's room for 2,000 robots, counting lost ones, so a full floor never keeps a lost one out.
+- An old connection keeps its socket for a few seconds after it's replaced. A full floor that roams
+  at once needs room for 4,000 connections, which takes the 1 GB and a limit of 5,400 open files.
+  With less, a `resume` may get `bye full`, and can be tried again.
+- Plans and bookings are refused as the broker nears 70% of its memory limit. If hundreds of long
+  routes share their cells, memory can run out a little before that. A plan or a booking then ends
+  its connection, with no reply.
+- While over 75% of the limit is in use, a loss and that robot's return may have to wait until some
+  memory is free. Nobody is booked meanwhile: every booking gets `out-of-memory`.
 - Hundreds of robots with long, crossing routes that resume, publish or are lost at once can need
-  more than 1 GB. Robots are then refused or cut off. One can also be lost while its `resume` waits
-  to be read.
+  more than 1 GB. Robots are then refused or cut off, even if they read promptly. One can also be
+  lost while its `resume` waits to be read.
 
-These crowds were measured to be safe at 1 GB, with 1,000 steps for each robot. Nobody was refused
-or cut off when all published, replanned or resumed at once, or when half were lost.
+## Sizes and timings
+These crowds were run with a limit of 1 GB. Each robot had a plan of 1,000 steps, a second apart,
+and pinged once a second. "In one aisle" means that all drive the same 1,000 cells at the same times.
 
-| Robots, and floor | Each reads | Most memory | Time for all to replan |
-|-|-|-|-|
-| 100 in one aisle | 500 KB a second | 440 MB | 7 s |
-| 500 in one aisle | as fast as it's sent | 410 MB | 40 s |
-| 1,000 on 100 × 100, as in REVIEWS.md | as fast as it's sent | 340 MB | 66 s |
+**100 robots in one aisle, each reading 500 KB a second, were measured to be safe.** Nobody was
+refused or cut off when all published, replanned or resumed at once, or when half were lost. The
+broker used 440 MB at most, and all had replanned in about 7 seconds.
 
-The broker holds notices until they're read, so a slower network lowers those sizes. With 400 MB a
-second between them, over half of 300 in one aisle were cut off as they resumed. Losing half of
-2,000 on 300 × 300 cut off nobody, but took the whole 1 GB.
+The broker holds notices until they're read, so what a larger crowd can do depends on the network.
+In this table, the sockets were read promptly over loopback, unless a row gives a speed.
+
+| Robots, and floor | What they did at once | What happened |
+|-|-|-|
+| 300 in one aisle, reading 400 MB a second between them | All resumed. | Over half were cut off. |
+| 500 in one aisle | All replanned. | Nobody was cut off. It took 40 s. |
+| 500 in one aisle | All resumed. | From 453 to 465 were cut off, in three runs. |
+| 1,000 on 100 × 100 | All published, replanned or resumed, or half were lost. | Nobody was cut off. It took 340 MB, and 66 s to replan. |
+| 1,997 on 300 × 300 | 1,000 were lost. | 653 others were cut off, in one run. |
+
+On a floor of W × W, each robot goes between random cells whose x is a multiple of 4. It changes x
+along the first, the middle or the last row, whichever makes the shortest trip. That's heavy
+traffic, in which a robot can have conflicts with most of the others.
+
+These timings are rough, and vary with the machine. The broker uses one core.
+- Among 500 robots spread over a warehouse, it handles about 1,000 plans of 200 steps a second. A
+  booking of 1,000 steps is searched there in about 5 ms, and a plan that long takes 10 or more.
+- If all 500 are to drive down a booking's aisle within its WAIT, it takes about 35 ms, or 100 if it
+  almost fits between each two of them. With 2,000 robots in that aisle, the slowest that was found
+  took 0.4 s, where a plan took 0.05.
+- Losing 500 robots that share an aisle holds the broker up for a second if they have 200 steps
+  each, and for 9 seconds if they have 1,000.
+- A full floor of 2,000 robots, with 1,000 steps and one conflict each, resumes in about 3 seconds.
 
 ## What's proved, and what's tested
 The proofs hold for any gap and any number of robots. They run from a plan's words to the lines that
@@ -203,7 +246,7 @@ undo that one change and end its connection. A loss that's undone is tried again
   later is due an obstacle that covers it.
 - A notice's line has its id, its kind and all of its stays, as the protocol spells them.
 
-**Bookings** (src/booking.stet, src/state.stet, src/rules.stet)
+**Bookings** (src/booking.stet, src/state/routes.stet, src/rules.stet)
 - A robot is booked or blocked exactly when it's off the floor or parked where its steps begin. The
   search always ends.
 - What it's booked on is a timetable for its steps, and becomes its route. At that moment it
@@ -215,7 +258,8 @@ undo that one change and end its connection. A loss that's undone is tried again
   as the broker's clock hasn't gone back.
 - The reply has all of the timetable's steps, or the blocked cell, as the protocol spells them.
 
-**The whole floor** (src/state.stet, src/floor.stet), after any commands, resumes and losses
+**The whole floor** (src/state.stet, src/state/, src/floor.stet), after any commands, resumes and
+losses
 - The index has all of every route, so it never hides a robot that comes close.
 - The last notice that a connected robot was given about each other one is the one that it's due.
   So of two connected robots, each knows of the other or neither does.
@@ -228,7 +272,7 @@ undo that one change and end its connection. A loss that's undone is tried again
   last heard. A lost robot can come back on a fresh connection, even to a full floor, and that
   doesn't change its obstacle.
 
-**Resuming** (src/links.stet, src/state.stet, src/talk.stet)
+**Resuming** (src/links.stet, src/state.stet, src/state/, src/commands.stet)
 - A robot that's connected or lost can resume on a fresh connection, even on a full floor.
 - Taking over changes no route, nor when the robot was last heard. The new connection is given every
   notice that the robot is due.
@@ -247,7 +291,8 @@ its age is a number that it's given as it opens.
 **Only tested**
 - Splitting a line into a command and its words, reading an id or a WAIT, refusing a step that's
   malformed or out of range, and which error a refusal names.
-- Admitting a new robot, the defaults, and the limits on robots, lines, memory and pace.
+- Admitting a new robot, the options, the exit codes, and the limits on robots, lines, memory and
+  pace.
 - Everything about a connection: passing on its commands, deciding when a robot was last heard, and
   noticing that it's silent, slow or gone, however busy the broker is.
 - That connections are numbered in the order in which they open.
@@ -256,28 +301,23 @@ its age is a number that it's given as it opens.
   and sending its lines in order.
 - That `hello` is never handled as `resume`, or the other way around.
 - The handover: that the old connection's last plan is run first, that the `welcome` follows the
-  takeover and has the right word, and closing the old connection.
+  takeover and has the right word, that its second leaves out the time that the broker is busy, and
+  closing the old connection.
 - That a command has no effect if its connection is replaced while it waits for its turn.
 - That a booking which the broker never came to isn't run when its robot is lost.
 - How long a plan, a booking, a resume or a shutdown takes.
 - That a robot which comes back or resumes is sent each notice just once.
 
 Random histories are compared, notice for notice, with a model that looks at every tick, with gaps
-from 0 to an hour. Bookings are compared with a model that tries every timetable. Other tests run
-the whole broker on a simulated network, and test/run.stet runs the built one with 500 robots. In
-that run, one core handles about 1,000 plans of 200 steps a second. Losing many robots at once is
-slower if they share an aisle: 500 hold the broker up for a second with 200 steps each, and for 9
-seconds with 1,000.
+from 0 to an hour. Bookings are compared with a model that tries every timetable. The tests in
+src/scenes/ run the whole broker on a simulated network. The scripts in test/ run the built one,
+with a full floor, and with crowds that replan, vanish or run short of memory at once. To run the
+proofs and all of those:
 
-test/rush.stet and test/losses.stet run crowds that replan, vanish or run short of memory at once.
+    stet prove --thorough
+    stet test --thorough --scripts
+
 The largest crowds take about five minutes, so they're run by hand:
 
     stet build
     PROGRAM=tmp/main PORT=7400 stet run slow/full_size.stet
-
-Among 500 robots spread over a warehouse, a booking of 1,000 steps is searched in about 5 ms, and a
-plan takes 10 or more. If all 500 are to drive down its aisle within its WAIT, it takes about 35 ms,
-or 100 if it almost fits between each two of them. With 2,000 robots in that aisle, the slowest that
-was found took 0.4 s, where a plan took 0.05.
-
-A full floor of 2,000 robots, with 1,000 steps and one conflict each, all resume in about 3 seconds.
